@@ -1,0 +1,81 @@
+// Replacement rules, and how they make a seed grow.
+import ./grid { Point, origin }
+import ./strokes { Color, Stroke }
+
+pub const generations = 3
+
+// Each generation is on a grid that is this many times finer than the last.
+pub const stretch = 3
+
+// A pattern is drawn around a line that goes from the origin to this point.
+pub const pattern_end = Point { q: stretch, r: 0 }
+
+// The pattern that replaces a line of each color.
+pub data Recipe { ice: List<Stroke> = [], rose: List<Stroke> = [], gold: List<Stroke> = [] }
+
+pub fn Recipe.pattern(self, color: Color) -> [Stroke] {
+  match color {
+    :ice => @ice
+    :rose => @rose
+    :gold => @gold
+  }
+}
+
+pub fn Recipe.set_pattern(edit self, color: Color, take pattern: List<Stroke>) {
+  claim @pattern(color) == pattern
+  claim every other: Color {
+    other == color or @pattern(other) == (old self).pattern(other)
+  }
+
+  match color {
+    :ice => @ice = pattern
+    :rose => @rose = pattern
+    :gold => @gold = pattern
+  }
+}
+
+// Where one stroke of a pattern lands when that pattern replaces `parent`.
+pub fn child(parent: Stroke, part: Stroke) -> Stroke {
+  claim result.color == part.color
+
+  // The ends of the pattern's line land exactly on the parent's ends.
+  claim if part.start == origin { result.start == parent.start.times(stretch) }
+  claim if part.end() == pattern_end { result.end() == parent.end().times(stretch) }
+
+  part.placed(parent.start.times(stretch), parent.direction)
+}
+
+// A pattern is never torn, squeezed or stretched on its way into a crystal.
+pub proof fn patterns_keep_their_shape(parent: Stroke, a: Stroke, b: Stroke) {
+  claim child(parent, a).end().minus(child(parent, b).start)
+    == a.end().minus(b.start).turned(parent.direction)
+}
+
+pub fn Recipe.replacement(self, parent: Stroke) -> List<Stroke> {
+  spec pattern = @pattern(parent.color)
+  claim result.size == pattern.size
+  claim every i in 0..result.size { result[i] == child(parent, pattern[i]) }
+
+  @pattern(parent.color).map(part => child(parent, part))
+}
+
+// Lines that overlap are all kept, so one that is covered still grows.
+pub fn Recipe.next_generation(self, parents: [Stroke]) -> List<Stroke> {
+  // Every line is replaced exactly once, and nothing else is added.
+  claim result == parents.flat_map(parent => @replacement(parent))
+  claim result.size == parents.sum(parent => @pattern(parent.color).size)
+
+  var children = List<Stroke>()
+  for parent in parents { children.append(@replacement(parent)) }
+
+  children
+}
+
+pub fn Recipe.grow(self, seed: [Stroke]) -> List<Stroke> {
+  claim result == @next_generation(@next_generation(@next_generation(seed)))
+
+  var lines: List<Stroke> = seed
+  for _ in 0..generations { lines = @next_generation(lines) }
+
+  lines
+}

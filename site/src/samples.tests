@@ -1,0 +1,30 @@
+// Recipes that are small enough to work through by hand, and inputs for generated tests.
+import ./grid { Direction }
+import ./recipes { Recipe }
+import ./strokes { Color, Stroke }
+
+// The pattern of Koch's snowflake, which is a line with a peak in its middle.
+pub fn peak(color: Color) -> List<Stroke> {
+  [
+    Stroke(0, 0, :east, color),
+    Stroke(1, 0, :northeast, color),
+    Stroke(1, 1, :southeast, color),
+    Stroke(2, 0, :east, color),
+  ]
+}
+
+pub fn straight(color: Color) -> List<Stroke> { List.filled_by(3, q => Stroke(q, 0, :east, color)) }
+
+pub type Near = Int where -2 <= it <= 2
+
+// Strokes that are generated this close together often overlap.
+pub data NearStroke { q: Near, r: Near, direction: Direction, color: Color }
+pub type Few = List<NearStroke> where it.size <= 4
+pub data AnyRecipe { ice: Few, rose: Few, gold: Few }
+
+pub fn NearStroke.stroke(self) -> Stroke { Stroke(@q, @r, @direction, @color) }
+pub fn strokes_of(few: [NearStroke]) -> List<Stroke> { few.map(near => near.stroke()) }
+
+pub fn AnyRecipe.recipe(self) -> Recipe {
+  Recipe { ice: strokes_of(@ice), rose: strokes_of(@rose), gold: strokes_of(@gold) }
+}
