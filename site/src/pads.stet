@@ -1,0 +1,70 @@
+// The two patches of the grid that a player draws on, and what may be drawn there.
+import ./grid { Edge, Point }
+import ./strokes { Stroke }
+
+// A pad is a hexagon that reaches this many steps from a line along its middle.
+const reach = 2
+
+pub table Pad | middle_length: Int | max_strokes: Int {
+  seed        | 0                  | 12
+  bench       | 3                  | 12
+}
+
+pub type Refusal = off_pad | full
+
+pub fn Pad.has(self, point: Point) -> Bool {
+  far = reach + @middle_length
+  -reach <= point.r <= reach and -reach <= point.q <= far and -reach <= point.q + point.r <= far
+}
+
+pub fn Pad.points(self) -> List<Point> {
+  var points = List<Point>()
+  for r in -reach..=reach {
+    for q in -reach..=reach + @middle_length {
+      if @has(Point(q, r)) { points.push(Point(q, r)) }
+    }
+  }
+
+  points
+}
+
+pub fn Pad.edges(self) -> List<Edge> {
+  @points()
+    .flat_map(point => [Edge(point, :east), Edge(point, :northeast), Edge(point, :northwest)])
+    .filter(edge => @has(edge.end()))
+}
+
+pub fn Pad.fits(self, stroke: Stroke) -> Bool { @has(stroke.start) and @has(stroke.end()) }
+
+// A sketch has a few strokes, which are all on the pad, and no two of which share an edge.
+pub fn Pad.allows(self, sketch: [Stroke]) -> Bool {
+  sketch.size <= @max_strokes and sketch.all(stroke => @fits(stroke)) and not overlaps(sketch)
+}
+
+fn overlaps(sketch: [Stroke]) -> Bool {
+  claim result == any i in 0..sketch.size {
+    any j in 0..i { sketch[j].edge() == sketch[i].edge() }
+  }
+
+  for i, stroke in sketch {
+    if sketch[..i].any(earlier => earlier.edge() == stroke.edge()) { return true }
+  }
+
+  false
+}
+
+pub fn erased(sketch: [Stroke], edge: Edge) -> List<Stroke> {
+  sketch.filter(stroke => stroke.edge() != edge)
+}
+
+// The sketch with `stroke` in place of whatever was on its edge.
+pub fn Pad.drawn(self, sketch: [Stroke], stroke: Stroke) -> List<Stroke> {
+  claim succeeds == (@fits(stroke) and erased(sketch, stroke.edge()).size < @max_strokes)
+  claim if succeeds and @allows(sketch) { @allows(result) }
+
+  if not @fits(stroke) { fail Refusal.off_pad }
+  var strokes = erased(sketch, stroke.edge())
+  if strokes.size >= @max_strokes { fail Refusal.full }
+  strokes.push(stroke)
+  strokes
+}
