@@ -1,0 +1,99 @@
+// The numbered chambers, and the generator that gives each one its secret.
+import random
+import ./crystals { finished, shows }
+import ./lock { test_seed }
+import ./pads { Pad }
+import ./proposals { Style }
+import ./recipes { Recipe }
+import ./strokes { Color }
+
+pub const last_number = 999
+pub type Number = Int where 1 <= it <= last_number
+
+pub data Level { name: Text, clue: Text, style: Style }
+
+// The colors that are in use, and the secret recipe.
+pub type Chamber { pub readonly colors: List<Color>, pub readonly secret: Recipe }
+  // Overlaps never hide a color completely. One stroke of any color grows to show them all.
+  claim every seed_color in @colors {
+    every color in @colors { shows(finished(@secret, test_seed(seed_color)), color) }
+  }
+  // The secret can be drawn on the workbench, so every chamber can be opened.
+  claim every color in @colors { Pad.bench.allows(@secret.pattern(color)) }
+
+// This is the only way to make a chamber. It's none if the puzzle would be unfair.
+pub fn seal(take secret: Recipe, take colors: List<Color>) -> Chamber? {
+  claim if result is some(chamber) { chamber.secret == secret and chamber.colors == colors }
+
+  for seed_color in colors {
+    if not Pad.bench.allows(secret.pattern(seed_color)) { return none }
+    crystal = finished(secret, test_seed(seed_color))
+    if not colors.all(color => shows(crystal, color)) { return none }
+  }
+
+  Chamber { colors, secret }
+}
+
+// A number always gives the same chamber, so friends can work on one together.
+pub fn generate(number: Number) -> Chamber {
+  style = level(number).style
+  var rng = random.new(number)
+  loop {
+    if seal(proposals.propose(edit rng, style), style.colors()) is some(chamber) { return chamber }
+  }
+}
+
+pub const levels: List<Level> = [
+  Level {
+    name: "First Frost",
+    clue: "One color, and a pattern of four strokes.",
+    style: Style { habits: [:ridge] },
+  },
+  Level {
+    name: "Window Fern",
+    clue: "One color. This pattern has branches, which point outward.",
+    style: Style { habits: [:fern] },
+  },
+  Level {
+    name: "Rose Rime",
+    clue: "Two colors, and each has a pattern of its own.",
+    style: Style { habits: [:fern, :ridge] },
+  },
+  Level {
+    name: "Lacework",
+    clue: "Two colors. Each pattern is the same on both sides of its line.",
+    style: Style { habits: [:plate, :fern] },
+  },
+  Level {
+    name: "Backdraft",
+    clue: "One color again, but one arrow points against the flow.",
+    style: Style { habits: [:thorn], backward_count: 1 },
+  },
+  Level {
+    name: "Briar Ice",
+    clue: "Two colors, and no mirror to help you.",
+    style: Style { habits: [:thorn, :feather] },
+  },
+  Level {
+    name: "Sun Dog",
+    clue: "Three colors. Gold covers rose, and rose covers ice.",
+    style: Style { habits: [:fern, :plate, :ridge] },
+  },
+  Level {
+    name: "Diamond Dust",
+    clue: "Three mirrored patterns, packed tight. Zoom in.",
+    style: Style { habits: [:plume, :plate, :fern] },
+  },
+  Level {
+    name: "Whiteout",
+    clue: "Three colors, and a backward arrow in every pattern.",
+    style: Style { habits: [:thorn, :coil, :feather], backward_count: 1 },
+  },
+]
+
+// After the last level, the hardest few come round again with new secrets.
+pub fn level(number: Number) -> Level {
+  if number <= levels.size { return levels[number - 1] }
+  hardest = levels[levels.size - 4..]
+  Level { ..hardest[(number - levels.size - 1) % hardest.size], name: "Deep Winter" }
+}
