@@ -1,4 +1,3 @@
-import ./grid { Edge }
 import ./samples { AnyRecipe, Few, peak, straight, strokes_of }
 
 test "a recipe that is written differently wins if its crystals are the same" {

@@ -1,0 +1,52 @@
+// A picture as plain data, in the plane's steps. canvas.stet puts it on the screen.
+import ./crystals { Crystal }
+import ./grid { Edge, Point }
+import ./plane { Frame, Vector, position }
+import ./strokes { Color }
+
+pub data Line { from: Vector, to: Vector }
+
+pub fn Line.between(from: Point, to: Point) -> Line {
+  Line { from: position(from), to: position(to) }
+}
+
+pub fn Line.along(edge: Edge) -> Line { Line.between(edge.start, edge.end()) }
+
+// Lines have round ends, so one that is very short is a dot.
+pub fn Line.dot(point: Point) -> Line {
+  Line { from: position(point), to: position(point) + Vector { x: 0.001 } }
+}
+
+// A line is `width` steps wide, but never more than `max_pixels`.
+pub data Ink {
+  color: Text,
+  width: F64 = 0.3,
+  max_pixels: F64 = 5.0,
+  opacity: F64 = 1.0,
+  glows: Bool = false,
+  is_dashed: Bool = false,
+}
+
+pub data Layer { lines: List<Line>, ink: Ink }
+
+pub table tint(color: Color) -> Literal {
+  :ice  => "#9be4ff"
+  :rose => "#ff6fb1"
+  :gold => "#ffd45e"
+}
+
+pub fn crystal_layers(crystal: Crystal) -> List<Layer> {
+  Color.all.map(color => {
+    var lines = List<Line>()
+    for edge, top in crystal {
+      if top == color { lines.push(Line.along(edge)) }
+    }
+
+    Layer { lines, ink: Ink { color: tint(color), glows: true } }
+  })
+}
+
+pub fn crystal_frame(crystal: Crystal) -> Frame {
+  tight = Frame.around(crystal.keys().flat_map(edge => [edge.start, edge.end()]), 1.0)
+  Frame { ..tight, size: tight.size * 1.08 }
+}
