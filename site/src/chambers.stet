@@ -10,7 +10,8 @@ import ./strokes { Color }
 pub const last_number = 999
 pub type Number = Int where 1 <= it <= last_number
 
-pub data Level { name: Text, clue: Text, style: Style }
+// `roll` starts the random numbers. Each of those below was chosen for its handsome crystals.
+pub data Level { name: Text, clue: Text, style: Style, roll: Int }
 
 // The colors that are in use, and the secret recipe.
 pub type Chamber { pub readonly colors: List<Color>, pub readonly secret: Recipe }
@@ -37,7 +38,7 @@ pub fn seal(take secret: Recipe, take colors: List<Color>) -> Chamber? {
 // A number always gives the same chamber, so friends can work on one together.
 pub fn generate(number: Number) -> Chamber {
   style = level(number).style
-  var rng = random.new(number)
+  var rng = random.new(level(number).roll)
   loop {
     if seal(proposals.propose(edit rng, style), style.colors()) is some(chamber) { return chamber }
   }
@@ -46,48 +47,57 @@ pub fn generate(number: Number) -> Chamber {
 pub const levels: List<Level> = [
   Level {
     name: "First Frost",
-    clue: "One color, and a pattern of four strokes.",
-    style: Style { habits: [:ridge] },
+    clue: "One color. Its pattern has five strokes.",
+    style: Style { habits: [:fern] },
+    roll: 1,
   },
   Level {
-    name: "Window Fern",
-    clue: "One color. This pattern has branches, which point outward.",
-    style: Style { habits: [:fern] },
+    name: "Frozen Coast",
+    clue: "One color. Its pattern is a single crooked path.",
+    style: Style { habits: [:ridge] },
+    roll: 4,
   },
   Level {
     name: "Rose Rime",
     clue: "Two colors, and each has a pattern of its own.",
     style: Style { habits: [:fern, :ridge] },
+    roll: 6,
   },
   Level {
     name: "Lacework",
     clue: "Two colors. Each pattern is the same on both sides of its line.",
     style: Style { habits: [:plate, :fern] },
+    roll: 2,
   },
   Level {
     name: "Backdraft",
     clue: "One color again, but one arrow points against the flow.",
     style: Style { habits: [:thorn], backward_count: 1 },
+    roll: 4,
   },
   Level {
     name: "Briar Ice",
     clue: "Two colors, and no mirror to help you.",
     style: Style { habits: [:thorn, :feather] },
+    roll: 4,
   },
   Level {
     name: "Sun Dog",
     clue: "Three colors. Gold covers rose, and rose covers ice.",
     style: Style { habits: [:fern, :plate, :ridge] },
+    roll: 5,
   },
   Level {
     name: "Diamond Dust",
     clue: "Three mirrored patterns, packed tight. Zoom in.",
     style: Style { habits: [:plume, :plate, :fern] },
+    roll: 3,
   },
   Level {
     name: "Whiteout",
     clue: "Three colors, and a backward arrow in every pattern.",
     style: Style { habits: [:thorn, :coil, :feather], backward_count: 1 },
+    roll: 2,
   },
 ]
 
@@ -95,5 +105,5 @@ pub const levels: List<Level> = [
 pub fn level(number: Number) -> Level {
   if number <= levels.size { return levels[number - 1] }
   hardest = levels[levels.size - 4..]
-  Level { ..hardest[(number - levels.size - 1) % hardest.size], name: "Deep Winter" }
+  Level { ..hardest[(number - levels.size - 1) % hardest.size], name: "Deep Winter", roll: number }
 }

@@ -1,4 +1,4 @@
-import ./samples { peak, straight }
+import ./samples { fern, peak, straight }
 import ./strokes { Stroke }
 
 test "a recipe is rejected if its ice grows, but is always covered by rose" {
@@ -31,4 +31,21 @@ test "every number has a chamber, which uses only its own colors" {
       expect chamber.secret.pattern(color).all(part => chamber.colors.has(part.color))
     }
   }
+}
+
+fn spelled(number: Number, color: Color) -> Text {
+  generate(number).secret
+    .pattern(color)
+    .map(part => "{part.start.q},{part.start.r} {part.direction.name} {part.color.name}")
+    .join("; ")
+}
+
+// Saved work is filed by number, so a change to the generator would swap a half-solved puzzle.
+test "the chambers keep their secrets from one version to the next" {
+  expect generate(1).secret == Recipe { ice: fern() }
+  expect generate(2).secret == Recipe { ice: peak(:ice) }
+  expect spelled(3, :rose) == "0,0 east rose; 1,0 east ice; 2,0 southeast ice; 3,-1 northeast ice"
+  expect spelled(9, :ice)
+    == "0,0 east ice; 1,0 east gold; 2,0 east ice; 1,1 southeast gold; 1,1 east gold"
+  expect spelled(500, :ice).starts_with("0,0 southeast rose; 1,-1 east ice; 2,-1 northeast gold")
 }

@@ -28,3 +28,8 @@ pub fn strokes_of(few: [NearStroke]) -> List<Stroke> { few.map(near => near.stro
 pub fn AnyRecipe.recipe(self) -> Recipe {
   Recipe { ice: strokes_of(@ice), rose: strokes_of(@rose), gold: strokes_of(@gold) }
 }
+
+// The secret of the first chamber.
+pub fn fern() -> List<Stroke> {
+  straight(:ice) + [Stroke(2, 0, :northeast, :ice), Stroke(2, 0, :southeast, :ice)]
+}
