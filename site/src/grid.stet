@@ -1,12 +1,15 @@
 // The triangular grid. Everything on it is a whole number, so growth never rounds.
+import json { Json }
 
 // The point that is `q` steps east of the origin, and then `r` steps northeast.
 pub data Point { q: Int, r: Int }
+Point is Json
 
 pub const origin = Point { q: 0, r: 0 }
 
 // These go counterclockwise. A direction also stands for the turn that takes east to it.
 pub type Direction = east | northeast | northwest | west | southwest | southeast
+Direction is Json
 
 // The line between two neighboring points. It has no arrow, and only one way to be written.
 pub data Edge { start: Point, direction: Direction }

@@ -38,10 +38,11 @@ pub fn Pad.fits(self, stroke: Stroke) -> Bool { @has(stroke.start) and @has(stro
 
 // A sketch has a few strokes, which are all on the pad, and no two of which share an edge.
 pub fn Pad.allows(self, sketch: [Stroke]) -> Bool {
-  sketch.size <= @max_strokes and sketch.all(stroke => @fits(stroke)) and not overlaps(sketch)
+  sketch.size <= @max_strokes and sketch.all(stroke => @fits(stroke)) and not @has_overlap(sketch)
 }
 
-fn overlaps(sketch: [Stroke]) -> Bool {
+fn Pad.has_overlap(self, sketch: [Stroke]) -> Bool {
+  proved require every stroke in sketch { @fits(stroke) }
   claim result == any i in 0..sketch.size {
     any j in 0..i { sketch[j].edge() == sketch[i].edge() }
   }

@@ -1,4 +1,5 @@
 // Replacement rules, and how they make a seed grow.
+import json { Json }
 import ./grid { Point, origin }
 import ./strokes { Color, Stroke }
 
@@ -12,6 +13,7 @@ pub const pattern_end = Point { q: stretch, r: 0 }
 
 // The pattern that replaces a line of each color.
 pub data Recipe { ice: List<Stroke> = [], rose: List<Stroke> = [], gold: List<Stroke> = [] }
+Recipe is Json
 
 pub fn Recipe.pattern(self, color: Color) -> [Stroke] {
   match color {

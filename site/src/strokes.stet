@@ -1,4 +1,5 @@
 // The colored lines that seeds, patterns and crystals are made of.
+import json { Json }
 import ./grid { Direction, Edge, Point }
 
 // Where lines overlap, a later color covers an earlier one.
@@ -8,10 +9,13 @@ pub table Color | label: Str {
   gold          | "Gold"
 }
 
+Color is Json
+
 pub fn Color.covers(self, other: Color) -> Bool { Int(self) > Int(other) }
 
 // A line one step long. It has an arrow, since the pattern that replaces it may be lopsided.
 pub data Stroke { start: Point, direction: Direction, color: Color }
+Stroke is Json
 
 pub fn Stroke.new(q: Int, r: Int, direction: Direction, color: Color) -> Stroke {
   Stroke { start: Point(q, r), direction, color }

@@ -1,0 +1,56 @@
+// All that a player has done in one chamber.
+import json { Json }
+import ./chambers { Chamber }
+import ./lock
+import ./pads { Pad }
+import ./recipes { Recipe }
+import ./strokes { Color, Stroke }
+
+pub type Notebook {
+  pub readonly seeds: List<List<Stroke>> = [],
+  pub readonly draft: Recipe = Recipe {},
+  pub readonly try_count: Size = 0,
+  pub readonly is_open: Bool = false,
+}
+  claim every seed in @seeds { not seed.is_empty() and Pad.seed.allows(seed) }
+  claim every color in Color.all {
+    @draft.pattern(color).is_empty() or Pad.bench.allows(@draft.pattern(color))
+  }
+
+pub Notebook is Json
+
+pub fn Notebook.new() -> Notebook { Notebook {} }
+
+// The order in which a seed's strokes were drawn makes no difference to it.
+pub fn is_same_seed(a: [Stroke], b: [Stroke]) -> Bool {
+  a.all(stroke => b.has(stroke)) and b.all(stroke => a.has(stroke))
+}
+
+pub fn Notebook.record_seed(edit self, seed: [Stroke]) {
+  require not seed.is_empty() and Pad.seed.allows(seed)
+
+  // The blizzard needs every seed, so none is ever dropped to make room.
+  claim any kept in @seeds { is_same_seed(kept, seed) }
+  claim (old @seeds).is_prefix_of(@seeds)
+  claim @is_open == old @is_open
+
+  if not @seeds.any(kept => is_same_seed(kept, seed)) { @seeds.push(seed) }
+}
+
+pub fn Notebook.sketch(edit self, color: Color, pattern: [Stroke]) {
+  require Pad.bench.allows(pattern)
+  claim @draft.pattern(color) == pattern
+  claim identical(self, Notebook { ..old self, draft: @draft })
+
+  @draft.set_pattern(color, pattern)
+}
+
+pub fn Notebook.try_lock(edit self, chamber: Chamber) {
+  // Only a winning recipe opens a chamber, and it then stays open.
+  claim @is_open == (old @is_open or lock.wins(chamber.secret, @draft, chamber.colors))
+  claim @seeds == old @seeds and @draft == old @draft
+
+  if @is_open { return }
+  @try_count += 1
+  @is_open = lock.wins(chamber.secret, @draft, chamber.colors)
+}
