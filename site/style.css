@@ -2,4 +2,80 @@
 
 @palette { color: #7fd6ff; gray: cool }
 
-.thumbnail { display: inline-block; width: 300px; height: 300px }
+:root {
+  --night: #050a18;
+  --edge: #9be4ff2b;
+  --frost: #9be4ff;
+  --mist: #a9bddb;
+  --radius: 0.6rem;
+  --font-heading: "Iowan Old Style", "Palatino Linotype", Palatino, Georgia, serif;
+}
+
+body { background: radial-gradient(120% 90% at 50% 0, #1a2f5c, #0a132b 60%, #070d1f) fixed #070d1f }
+h1, h2 { font-weight: 400; letter-spacing: 0.01em }
+p { margin: 0 }
+canvas { display: block; width: 100%; height: 100% }
+
+button:not(.primary, .plain, .ghost, .link, [role="tab"]) {
+  border-color: var(--edge);
+  background: #9be4ff12;
+
+  &:hover:enabled { background: #9be4ff26 }
+}
+
+.app {
+  display: flex;
+  flex-direction: column;
+  gap: 0.9rem;
+  max-width: 110rem;
+  min-height: 100dvh;
+  margin: auto;
+  padding: 0.9rem 1.25rem;
+}
+
+.masthead,
+main {
+  display: grid;
+  grid-template-columns: clamp(16rem, 20vw, 21rem) minmax(0, 1fr) clamp(20rem, 27vw, 29rem);
+  gap: 1.1rem;
+}
+
+main { flex: 1 }
+
+.masthead {
+  align-items: center;
+
+  h1 { color: var(--frost); font-size: 1.6rem; font-style: italic; white-space: nowrap }
+  h2 { font-size: 1.35rem }
+  hgroup { text-align: center }
+  hgroup p { color: var(--mist) }
+}
+
+.panel {
+  display: flex;
+  flex-direction: column;
+  align-self: start;
+  gap: 0.7rem;
+  padding: 0.9rem;
+  border: 1px solid var(--edge);
+  border-radius: 1.1rem;
+  background: #12204099;
+
+  > header { display: flex; align-items: baseline; justify-content: space-between }
+  h2 { font-size: 1.3rem }
+  small { color: var(--mist) }
+  .primary { min-height: 2.6rem; font-size: 1rem }
+}
+
+.shapes {
+  display: flex;
+  gap: 0.3rem;
+
+  button { flex: auto; padding-inline: 0.3rem }
+}
+
+@media (width < 66rem) {
+  .app { padding-inline: 0.75rem }
+  .masthead, main { grid-template-columns: minmax(0, 36rem); justify-content: center }
+  .masthead { gap: 0.4rem; text-align: center }
+}

@@ -1,12 +1,19 @@
-import ./chambers
-import ./shapes { Shape }
-import ./thumbnail { Thumbnail }
+import ./chamber_panel { ChamberPanel }
+import ./game
+import ./seed_panel { SeedPanel }
 
 view Page() {
-  <main class="dark">
-    <h1>"The Snowflake’s Recipe"</h1>
-    for number in 1..=12 {
-      <Thumbnail recipe={chambers.generate(number).secret} seed={Shape.star.seed(:ice)}/>
-    }
-  </main>
+  <div class="app dark">
+    <header class="masthead">
+      <h1>"The Snowflake’s Recipe"</h1>
+      <hgroup>
+        <h2>"Chamber {game.number} · {game.level.name}"</h2>
+        <p>{game.level.clue}</p>
+      </hgroup>
+    </header>
+    <main>
+      <SeedPanel/>
+      <ChamberPanel/>
+    </main>
+  </div>
 }

@@ -4,6 +4,7 @@ import ./chambers { Chamber }
 import ./lock
 import ./pads { Pad }
 import ./recipes { Recipe }
+import ./shapes
 import ./strokes { Color, Stroke }
 
 pub type Notebook {
@@ -35,6 +36,16 @@ pub fn Notebook.record_seed(edit self, seed: [Stroke]) {
   claim @is_open == old @is_open
 
   if not @seeds.any(kept => is_same_seed(kept, seed)) { @seeds.push(seed) }
+}
+
+// The chamber's sample, and then every other seed that has been tried.
+pub fn Notebook.shelf(self) -> List<List<Stroke>> {
+  claim not result.is_empty()
+  claim every seed in @seeds {
+    any kept in result { is_same_seed(kept, seed) }
+  }
+
+  [shapes.sample] + @seeds.filter(seed => not is_same_seed(shapes.sample, seed))
 }
 
 pub fn Notebook.sketch(edit self, color: Color, pattern: [Stroke]) {

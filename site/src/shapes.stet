@@ -10,6 +10,9 @@ pub table Shape | label: Str {
   star          | "Star"
 }
 
+// Each chamber comes with a crystal that has been grown from this seed.
+pub const sample: List<Stroke> = Shape.star.seed(:ice)
+
 // The closed shapes go clockwise, so whatever is above a pattern's line grows outward.
 pub fn Shape.seed(self, color: Color) -> List<Stroke> {
   match self {

@@ -1,0 +1,31 @@
+import test_tabs { css, open_tab }
+import ./player { grow_shape, text_of }
+
+with test_tabs
+
+test "the page opens on a sample, whose arms meet in the middle of the window" {
+  tab = open_tab("/")
+  glass = tab.bounding_box(css("#crystal"))
+  expect tab.color_at(css("#crystal"), glass.width / 2.0, glass.height / 2.0).a > 200
+  expect tab.color_at(css("#crystal"), 5.0, 5.0).a == 0
+  expect text_of(tab, "#caption") == "6 strokes grew into 750 visible lines."
+  expect tab.is_disabled("Grow")
+}
+
+test "each new seed goes on the shelf once, and is still there after a reload" {
+  tab = open_tab("/")
+  for shape in ["Line", "Star", "Ring", "Line"] { grow_shape(tab, shape) }
+  tab.reload()
+  expect tab.count(css(".shelf button")) == 3
+  tab.click("Crystal 1")
+  expect text_of(tab, "#caption") == "1 stroke grew into 125 visible lines."
+  expect tab.name_of(css(".shelf [aria-pressed=true]")) == "Crystal 1"
+}
+
+test "two tabs add to one shelf" {
+  (first, second) = (open_tab("/"), open_tab("/"))
+  grow_shape(first, "Line")
+  grow_shape(second, "Ring")
+  grow_shape(first, "Triangle")
+  expect first.count(css(".shelf button")) == 4 and second.count(css(".shelf button")) == 4
+}

@@ -1,0 +1,50 @@
+figure {
+  display: flex;
+  flex: 1;
+  flex-direction: column;
+  gap: 0;
+  margin: 0;
+  overflow: hidden;
+  border: 7px solid transparent;
+  border-radius: 2rem;
+  background:
+    radial-gradient(circle at 50% 45%, #0e2146, var(--night) 75%) padding-box,
+    linear-gradient(150deg, #7f9cc4, #22345a 25%, #182647 60%, #55709c) border-box;
+  box-shadow: 0 1rem 3rem #0008, inset 0 0 3rem #9be4ff22, inset 0 0 0 1px #000;
+}
+
+.glass {
+  position: relative;
+  flex: 1;
+  min-height: min(24rem, 88vw);
+}
+
+.glass :global(canvas) {
+  position: absolute;
+  inset: 0;
+}
+
+/* The crystal is uncovered from its middle, which gives away nothing about earlier generations. */
+.crystal { animation: freeze 0.9s ease-out }
+
+@keyframes freeze {
+  from { clip-path: circle(0%); filter: brightness(2.5) }
+  to { clip-path: circle(75%) }
+}
+
+@media (prefers-reduced-motion: reduce) {
+  .crystal { animation: none }
+}
+
+figcaption {
+  display: grid;
+  align-content: center;
+  min-height: 3.75rem;
+  margin: 0;
+  padding: 0.4rem 1rem;
+  border-top: 1px solid var(--edge);
+  background: #060c1ccc;
+  color: var(--foreground);
+  font-size: 0.875rem;
+  text-align: center;
+}
