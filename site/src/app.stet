@@ -1,3 +1,5 @@
+import widgets/toasts
+import widgets/tooltips
 import ./chamber_panel { ChamberPanel }
 import ./game
 import ./seed_panel { SeedPanel }
@@ -15,5 +17,7 @@ view Page() {
       <SeedPanel/>
       <ChamberPanel/>
     </main>
+    <toasts.ToastList/>
+    <tooltips.Tooltips/>
   </div>
 }

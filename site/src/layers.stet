@@ -2,7 +2,7 @@
 import ./crystals { Crystal }
 import ./grid { Edge, Point }
 import ./plane { Frame, Vector, position }
-import ./strokes { Color }
+import ./strokes { Color, Stroke }
 
 pub data Line { from: Vector, to: Vector }
 
@@ -49,4 +49,23 @@ pub fn crystal_layers(crystal: Crystal) -> List<Layer> {
 pub fn crystal_frame(crystal: Crystal) -> Frame {
   tight = Frame.around(crystal.keys().flat_map(edge => [edge.start, edge.end()]), 1.0)
   Frame { ..tight, size: tight.size * 1.08 }
+}
+
+// A line with an arrowhead just past its middle, whose barbs are `barb` steps long.
+pub fn arrow(line: Line, barb: F64) -> List<Line> {
+  span = line.to - line.from
+  back = span * (-barb / span.length())
+  side = Vector { x: -back.y, y: back.x } * 0.75
+  tip = line.from + span / 2.0 - back * 0.7
+  [line, Line { from: tip, to: tip + back + side }, Line { from: tip, to: tip + back - side }]
+}
+
+// The strokes of a seed or a pattern, with their arrows.
+pub fn sketch_layers(sketch: [Stroke], opacity: F64 = 1.0) -> List<Layer> {
+  Color.all.map(color => Layer {
+    lines: sketch
+      .filter(stroke => stroke.color == color)
+      .flat_map(stroke => arrow(Line.between(stroke.start, stroke.end()), 0.15)),
+    ink: Ink { color: tint(color), width: 0.07, opacity, glows: true },
+  })
 }

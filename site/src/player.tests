@@ -1,9 +1,49 @@
 // The things that a player does, for the page tests.
-import test_tabs { BrowserTab, css }
+import test_tabs { BrowserTab, TestColor, css }
+import ./pads { Pad }
 
 pub fn text_of(tab: BrowserTab, selector: Str) -> Text { tab.texts(css(selector)).join(" | ") }
 
 pub fn grow_shape(tab: BrowserTab, shape: Str) {
   tab.click(shape)
   tab.click("Grow")
+}
+
+pub fn canvas_of(pad: Pad) -> Text { css(".pad-{pad.name} canvas") }
+
+// Where a place on the grid is drawn on a pad. This doesn't use the page's own geometry.
+pub fn pixel_on(tab: BrowserTab, pad: Pad, q: F64, r: F64) -> (F64, F64) {
+  box = tab.bounding_box(canvas_of(pad))
+  (steps_across, middle) = if pad == :seed { (4.5, 0.0) } else { (7.5, 1.5) }
+  step = min(box.width / steps_across, box.height / 3.964)
+  (box.width / 2.0 + (q + r / 2.0 - middle) * step, box.height / 2.0 - r * 0.866 * step)
+}
+
+pub fn point_on(tab: BrowserTab, pad: Pad, q: F64, r: F64) {
+  (x, y) = pixel_on(tab, pad, q, r)
+  tab.point_at(canvas_of(pad), x, y)
+}
+
+pub fn drag_on(tab: BrowserTab, pad: Pad, points: [(Int, Int)]) {
+  for i, (q, r) in points {
+    point_on(tab, pad, F64(q), F64(r))
+    if i == 0 { tab.pointer_down() }
+  }
+
+  tab.pointer_up()
+}
+
+// Names a pixel that is solid ice, rose or gold.
+pub fn color_name(pixel: TestColor) -> Text {
+  for (name, r, g, b) in [("ice", 155, 228, 255), ("rose", 255, 111, 177), ("gold", 255, 212, 94)] {
+    is_close = (pixel.r - r).abs() + (pixel.g - g).abs() + (pixel.b - b).abs() < 40
+    if is_close and pixel.a > 200 { return name }
+  }
+
+  "nothing"
+}
+
+pub fn color_on(tab: BrowserTab, pad: Pad, q: F64, r: F64) -> Text {
+  (x, y) = pixel_on(tab, pad, q, r)
+  color_name(tab.color_at(canvas_of(pad), x, y))
 }

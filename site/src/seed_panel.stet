@@ -1,17 +1,35 @@
 // Where the player draws a seed, and sends it into the chamber.
 import icons { Icon }
+import ./game
+import ./pads { Pad }
 import ./shapes { Shape }
+import ./sketch_pad { IconButton, SketchPad, Toolbar }
 import ./strokes { Stroke }
+import ./tools { Tool }
 import ./viewer
 
 pub view SeedPanel() {
   var seed: List<Stroke> = []
+  var tool = Tool.pen(:ice)
+  live color = if @tool is :pen(chosen) { chosen } else { :ice }
 
   <section id="seed" class="panel" aria-label="Seed">
-    <header><h2>"Seed"</h2></header>
+    <header>
+      <h2>"Seed"</h2>
+      <small>"{@seed.size} of {Pad.seed.max_strokes} strokes"</small>
+    </header>
+    <SketchPad pad={:seed} label="The seed" sketch={@seed} tool={@tool} on.draw={@seed = value}/>
+    <Toolbar colors={game.chamber.colors} tool={edit @tool}>
+      <IconButton
+        label="Clear the seed"
+        icon={icons.trash_2}
+        disabled={@seed.is_empty()}
+        on.click={@seed = []}
+      />
+    </Toolbar>
     <div class="shapes" role="group" aria-label="Ready-made seeds">
       for shape in Shape.all {
-        <button class="small" on.click={@seed = shape.seed(:ice)}>{shape.label}</button>
+        <button class="small" on.click={@seed = shape.seed(@color)}>{shape.label}</button>
       }
     </div>
     <button class="primary" disabled={@seed.is_empty()} on.click={viewer.grow(@seed)}>

@@ -1,0 +1,52 @@
+import test_tabs { open_tab }
+import ./player { canvas_of, color_on, drag_on, pixel_on, point_on, text_of }
+
+with test_tabs
+
+test "a seed that is drawn by hand shows on the pad, and grows" {
+  tab = open_tab("/")
+  drag_on(tab, :seed, [(0, 0), (0, 2)])
+  expect text_of(tab, "#seed small") == "2 of 12 strokes"
+  expect color_on(tab, :seed, 0.0, 1.3) == "ice" and color_on(tab, :seed, 0.0, -1.3) == "nothing"
+  tab.click("Grow")
+  expect text_of(tab, "#caption") == "2 strokes grew into 250 visible lines."
+}
+
+test "a stroke is removed by a right click, the eraser or clearing" {
+  tab = open_tab("/")
+  tab.click("Star")
+  point_on(tab, :seed, 0.5, 0.0)
+  tab.right_click(canvas_of(:seed))
+  tab.click(test_tabs.css("#seed [aria-label=Eraser]"))
+  drag_on(tab, :seed, [(0, -1), (0, 1)])
+  expect text_of(tab, "#seed small") == "3 of 12 strokes"
+  tab.click("Clear the seed")
+  expect tab.is_disabled("Grow")
+}
+
+test "a thirteenth stroke is refused, and the player is told why" {
+  tab = open_tab("/")
+  drag_on(tab, :seed, [(2, 0), (0, 2), (-2, 2), (-2, 0), (0, -2), (2, -2), (2, 0), (0, 0)])
+  expect text_of(tab, "#seed small") == "12 of 12 strokes"
+  expect tab.is_visible("There’s only room for 12 strokes.")
+}
+
+test "a second finger is ignored, and a touch that is interrupted draws nothing" {
+  tab = open_tab("/")
+  pad = canvas_of(:seed)
+  (left, y) = pixel_on(tab, :seed, -2.0, 0.0)
+  (middle, _) = pixel_on(tab, :seed, 0.0, 0.0)
+  (right, _) = pixel_on(tab, :seed, 1.0, 0.0)
+  tab.finger_down(pad, left, y)
+  tab.finger_move(pad, middle, y)
+  tab.cancel_touch()
+  expect color_on(tab, :seed, -0.7, 0.0) == "nothing"
+
+  tab.finger_down(pad, middle, y)
+  tab.finger_down(pad, left, y, finger: 2)
+  tab.finger_move(pad, left, y + 40.0, finger: 2)
+  tab.finger_up(finger: 2)
+  tab.finger_move(pad, right, y)
+  tab.finger_up()
+  expect text_of(tab, "#seed small") == "1 of 12 strokes"
+}

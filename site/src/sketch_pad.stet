@@ -1,0 +1,127 @@
+// A patch of the grid to draw on, and its tools. The seed and the workbench each have one.
+import icons { Icon }
+import widgets/toasts
+import ./canvas { Canvas }
+import ./grid { Edge }
+import ./layers { Layer, sketch_layers }
+import ./pad_pictures
+import ./pads { Pad }
+import ./plane { Camera, Vector }
+import ./strokes { Color, Stroke }
+import ./tools { Gesture, Tool }
+
+pub view SketchPad(
+  pad: Pad,
+  sketch: [Stroke],
+  tool: Tool,
+  label: Str,
+  underlay: [Layer] = [],
+  on.draw: List<Stroke>,
+) {
+  var size = canvas.unmeasured
+  var gesture: Gesture? = none
+  var pointer_id = 0
+  var hovered: Edge? = none
+
+  live camera = Camera.fitting(pad_pictures.frame(pad), @size)
+  live preview: List<Stroke> = match (@hovered, tool) {
+    (some(edge), :pen(color)) if not sketch.any(stroke => stroke.edge() == edge) => {
+      [tools.tapped_stroke(pad, sketch, edge, color)]
+    }
+    else => []
+  }
+
+  live picture = pad_pictures.paper(pad)
+    + underlay
+    + sketch_layers(@preview, opacity: 0.35)
+    + sketch_layers(@gesture?.sketch else sketch)
+
+  // A gesture is dropped if the sketch changes under it, or else it would bring back the old one.
+  task drop_stale_gesture {
+    restart on sketch
+
+    @gesture = none
+  }
+
+  fn place_of(event: PointerEvent) -> Vector { @camera.place(Vector { x: event.x, y: event.y }) }
+
+  fn press(event: PointerEvent) {
+    if @gesture is not none and event.id != @pointer_id { return }
+    @pointer_id = event.id
+    @hovered = none
+    @gesture = Gesture(pad, if event.button == 0 { tool } else { :eraser }, sketch, place_of(event))
+  }
+
+  fn move(event: PointerEvent) {
+    place = place_of(event)
+    is_drawing = event.id == @pointer_id
+    if edit @gesture is some(gesture) {
+      if is_drawing { gesture.move_to(place) }
+    } else {
+      @hovered = tools.edge_near(pad, place)
+    }
+  }
+
+  fn lift(event: PointerEvent) {
+    if event.id == @pointer_id and @gesture.take() is some(ended) { finish(ended) }
+  }
+
+  fn finish(take ended: Gesture) {
+    ended.lift()
+    if ended.ran_out_of_room {
+      toasts.show("There’s only room for {pad.max_strokes} strokes.")
+    }
+
+    if ended.sketch != sketch { on.draw(ended.sketch) }
+  }
+
+  <div
+    class="pad pad-{pad.name}"
+    role="img"
+    aria-label="{label}, with {sketch.size.with_noun("stroke", "strokes")}"
+    on.pointerdown={press(event)}
+    on.pointermove={move(event)}
+    on.pointerup={lift(event)}
+    on.pointercancel={if event.id == @pointer_id { @gesture = none }}
+    on.pointerleave={@hovered = none}
+    on.contextmenu={event.prevent_default()}
+  >
+    <Canvas layers={@picture} camera={@camera} size={edit @size}/>
+  </div>
+}
+
+// The children are more buttons, which go at the far end of the row.
+pub view Toolbar(colors: [Color], edit tool: Tool, children: view()) {
+  <div class="toolbar">
+    for color in colors {
+      <button
+        class="icon ghost"
+        aria-label="{color.label} pen"
+        data-tip="{color.label} pen"
+        aria-pressed={@tool == :pen(color)}
+        on.click={@tool = :pen(color)}
+      >
+        <Swatch color={color}/>
+      </button>
+    }
+    <button
+      class="icon ghost"
+      aria-label="Eraser"
+      data-tip="Eraser, or right-click"
+      aria-pressed={@tool == :eraser}
+      on.click={@tool = :eraser}
+    >
+      <Icon name={icons.eraser}/>
+    </button>
+    <span class="gap"></span>
+    children()
+  </div>
+}
+
+pub view IconButton(label: Str, icon: icons.Drawing, ...button) {
+  <button class="icon ghost" aria-label={label} data-tip={label} ...><Icon name={icon}/></button>
+}
+
+pub view Swatch(color: Color) {
+  <span class="swatch" style.color={layers.tint(color)}></span>
+}
