@@ -12,9 +12,11 @@
 }
 
 body { background: radial-gradient(120% 90% at 50% 0, #1a2f5c, #0a132b 60%, #070d1f) fixed #070d1f }
-h1, h2 { font-weight: 400; letter-spacing: 0.01em }
+h1, h2 { font-family: var(--font-heading); font-weight: 400; letter-spacing: 0.01em }
 p { margin: 0 }
-canvas { display: block; width: 100%; height: 100% }
+
+/* A canvas fills its parent, and never has a say in the layout. */
+canvas { position: absolute; inset: 0; width: 100%; height: 100% }
 
 button:not(.primary, .plain, .ghost, .link, [role="tab"]) {
   border-color: var(--edge);
@@ -31,6 +33,7 @@ button:not(.primary, .plain, .ghost, .link, [role="tab"]) {
   min-height: 100dvh;
   margin: auto;
   padding: 0.9rem 1.25rem;
+  background: none;
 }
 
 .masthead,
@@ -41,6 +44,12 @@ main {
 }
 
 main { flex: 1 }
+
+/* The seed and the shelf share the first column, and the others are as tall as both. */
+@media (width >= 66rem) {
+  main { grid-auto-flow: column; grid-template-rows: auto minmax(5.5rem, 1fr) }
+  main > :nth-child(n + 3) { grid-row: span 2 }
+}
 
 .masthead {
   align-items: center;
@@ -54,14 +63,13 @@ main { flex: 1 }
 .panel {
   display: flex;
   flex-direction: column;
-  align-self: start;
   gap: 0.7rem;
   padding: 0.9rem;
   border: 1px solid var(--edge);
   border-radius: 1.1rem;
   background: #12204099;
 
-  > header { display: flex; align-items: baseline; justify-content: space-between }
+  > header { display: flex; align-items: baseline; justify-content: space-between; margin: 0 }
   h2 { font-size: 1.3rem }
   small { color: var(--mist) }
   .primary { min-height: 2.6rem; font-size: 1rem }

@@ -1,8 +1,10 @@
 import widgets/toasts
 import widgets/tooltips
-import ./chamber_panel { ChamberPanel }
+import ./chamber_window { ChamberWindow }
 import ./game
 import ./seed_panel { SeedPanel }
+import ./shelf { Shelf }
+import ./viewer
 
 view Page() {
   <div class="app dark">
@@ -15,7 +17,8 @@ view Page() {
     </header>
     <main>
       <SeedPanel/>
-      <ChamberPanel/>
+      <Shelf/>
+      <ChamberWindow key={viewer.showing_count}/>
     </main>
     <toasts.ToastList/>
     <tooltips.Tooltips/>

@@ -1,6 +1,5 @@
 figure {
   display: flex;
-  flex: 1;
   flex-direction: column;
   gap: 0;
   margin: 0;
@@ -17,11 +16,6 @@ figure {
   position: relative;
   flex: 1;
   min-height: min(24rem, 88vw);
-}
-
-.glass :global(canvas) {
-  position: absolute;
-  inset: 0;
 }
 
 /* The crystal is uncovered from its middle, which gives away nothing about earlier generations. */

@@ -7,7 +7,6 @@
   user-select: none;
 }
 
-.pad :global(canvas) { position: absolute }
 .pad-seed { aspect-ratio: 8 / 7 }
 .pad-bench { aspect-ratio: 15 / 8 }
 

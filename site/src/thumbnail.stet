@@ -12,11 +12,5 @@ pub view Thumbnail(recipe: Recipe, seed: [Stroke]) {
   live picture = layers.crystal_layers(@crystal)
   live camera = Camera.fitting(layers.crystal_frame(@crystal), @size)
 
-  <Canvas
-    class="thumbnail"
-    aria-hidden="true"
-    layers={@picture}
-    camera={@camera}
-    size={edit @size}
-  />
+  <Canvas aria-hidden="true" layers={@picture} camera={@camera} size={edit @size}/>
 }

@@ -1,18 +1,10 @@
-// The middle of the page, which has the chamber's window and the shelf of crystals below it.
-import ./chamber_window { ChamberWindow }
+// Every crystal that has come out of this chamber.
 import ./game
 import ./notebooks
 import ./thumbnail { Thumbnail }
 import ./viewer
 
-pub view ChamberPanel() {
-  <section class="chamber" aria-label="Chamber">
-    <ChamberWindow key={viewer.showing_count}/>
-    <Shelf/>
-  </section>
-}
-
-view Shelf() {
+pub view Shelf() {
   <div class="shelf" role="group" aria-label="Crystals so far">
     for i, seed in game.notebook.shelf() key i {
       <button
