@@ -2,14 +2,13 @@ import ./samples { fern, peak, straight }
 import ./strokes { Stroke }
 
 test "a recipe is rejected if its ice grows, but is always covered by rose" {
-  // Each pattern runs a whole line past both ends, and so over the middles of its neighbors.
-  rose_run = List.filled_by(7, i => Stroke(i - 2, 0, :east, :rose))
-  var speckled = copy rose_run
-  speckled[3].color = :ice
+  // The rose that sticks out at each end of this pattern lands on its neighbors' ice.
+  speckled = [Stroke(0, 0, :west, :rose), Stroke(0, 0, :east, :ice)]
+    + List.filled_by(3, i => Stroke(i + 1, 0, :east, :rose))
   recipe = Recipe { ice: speckled, rose: speckled }
 
   expect Pad.bench.allows(speckled)
-  expect recipe.grow(test_seed(:ice)).count(line => line.color == :ice) == 49
+  expect recipe.grow(test_seed(:ice)).count(line => line.color == :ice) == 25
   expect seal(recipe, [:ice, :rose]) is none
 }
 

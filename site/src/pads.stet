@@ -2,25 +2,25 @@
 import ./grid { Edge, Point }
 import ./strokes { Stroke }
 
-// A pad is a hexagon that reaches this many steps from a line along its middle.
+// A pad has this many rows above its middle one, and as many below.
 const reach = 2
 
-pub table Pad | middle_length: Int | max_strokes: Int {
-  seed        | 0                  | 12
-  bench       | 3                  | 12
+// A pad is a hexagon, whose middle row goes from `left` to `right`.
+pub table Pad | left: Int | right: Int | max_strokes: Int {
+  seed        | -2        | 2          | 12
+  bench       | -1        | 4          | 12
 }
 
 pub type Refusal = off_pad | full
 
 pub fn Pad.has(self, point: Point) -> Bool {
-  far = reach + @middle_length
-  -reach <= point.r <= reach and -reach <= point.q <= far and -reach <= point.q + point.r <= far
+  -reach <= point.r <= reach and @left <= point.q <= @right and @left <= point.q + point.r <= @right
 }
 
 pub fn Pad.points(self) -> List<Point> {
   var points = List<Point>()
   for r in -reach..=reach {
-    for q in -reach..=reach + @middle_length {
+    for q in @left..=@right {
       if @has(Point(q, r)) { points.push(Point(q, r)) }
     }
   }

@@ -14,7 +14,7 @@ pub fn canvas_of(pad: Pad) -> Text { css(".pad-{pad.name} canvas") }
 // Where a place on the grid is drawn on a pad. This doesn't use the page's own geometry.
 pub fn pixel_on(tab: BrowserTab, pad: Pad, q: F64, r: F64) -> (F64, F64) {
   box = tab.bounding_box(canvas_of(pad))
-  (steps_across, middle) = if pad == :seed { (4.5, 0.0) } else { (7.5, 1.5) }
+  (steps_across, middle) = if pad == :seed { (4.5, 0.0) } else { (5.5, 1.5) }
   step = min(box.width / steps_across, box.height / 3.964)
   (box.width / 2.0 + (q + r / 2.0 - middle) * step, box.height / 2.0 - r * 0.866 * step)
 }
