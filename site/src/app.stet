@@ -1,5 +1,6 @@
 import widgets/toasts
 import widgets/tooltips
+import ./bench_panel { BenchPanel }
 import ./chamber_window { ChamberWindow }
 import ./game
 import ./seed_panel { SeedPanel }
@@ -19,6 +20,7 @@ view Page() {
       <SeedPanel/>
       <Shelf/>
       <ChamberWindow key={viewer.showing_count}/>
+      <BenchPanel/>
     </main>
     <toasts.ToastList/>
     <tooltips.Tooltips/>

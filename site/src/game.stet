@@ -2,9 +2,13 @@
 import storage
 import ./chambers { Number }
 import ./notebooks { Notebook }
-import ./strokes { Stroke }
+import ./strokes { Color, Stroke }
 
-live saved = storage.slot("notebooks", Map<Number, Notebook>())
+// This goes up whenever another tab writes in a notebook.
+pub var outside_change_count = 0
+
+live saved =
+  storage.slot("notebooks", Map<Number, Notebook>(), on.outside_change: @outside_change_count += 1)
 
 pub var number: Number = 1
 pub live level = chambers.level(@number)
@@ -12,6 +16,12 @@ pub live chamber = chambers.generate(@number)
 pub live notebook = @saved.value.get(@number) else Notebook()
 
 pub fn record_seed(seed: [Stroke]) { write(it => it.record_seed(seed)) }
+pub fn sketch(color: Color, pattern: [Stroke]) { write(it => it.sketch(color, pattern)) }
+
+pub fn try_lock() {
+  current = @chamber
+  write(it => it.try_lock(current))
+}
 
 fn write(change: pure fn(edit Notebook)) {
   current = @number

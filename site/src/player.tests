@@ -47,3 +47,12 @@ pub fn color_on(tab: BrowserTab, pad: Pad, q: F64, r: F64) -> Text {
   (x, y) = pixel_on(tab, pad, q, r)
   color_name(tab.color_at(canvas_of(pad), x, y))
 }
+
+// Sketches the secret of the first chamber.
+pub fn draw_fern(tab: BrowserTab) {
+  drag_on(tab, :bench, [(0, 0), (3, 0)])
+  drag_on(tab, :bench, [(2, 0), (2, 1)])
+  drag_on(tab, :bench, [(2, 0), (3, -1)])
+}
+
+pub fn bench_label(tab: BrowserTab) -> Text { tab.name_of(css(".pad-bench")) }

@@ -1,0 +1,17 @@
+#bench { outline: none }
+.pattern { display: grid; gap: 0.6rem; margin: 0; padding: 0 }
+
+#preview {
+  position: relative;
+  flex: 1;
+  min-height: 7.5rem;
+  padding: 0.3rem 0.6rem;
+  border-radius: 0.75rem;
+  background: var(--night);
+  text-align: center;
+}
+
+#preview :global(canvas) { top: 1.5rem; height: calc(100% - 1.75rem) }
+
+#verdict:empty { margin-top: -0.7rem }
+#verdict p { display: flex; align-items: center; gap: 0.5rem; font-size: 0.875rem }

@@ -1,0 +1,106 @@
+// The workbench, where the player sketches a pattern for each color and tries the lock.
+import icons { Icon }
+import widgets/shortcuts { Command }
+import widgets/tabs
+import ./bench
+import ./game
+import ./pad_pictures
+import ./sketch_pad { IconButton, SketchPad, Swatch, Toolbar }
+import ./strokes { Color }
+import ./thumbnail { Thumbnail }
+import ./tools { Tool }
+import ./viewer
+
+type Shortcut = undo | redo
+
+const commands: List<Command<Shortcut>> = [
+  Command { id: Shortcut.undo, label: "Undo", keys: "mod+z" },
+  Command { id: Shortcut.redo, label: "Redo", keys: "mod+shift+z" },
+]
+
+pub view BenchPanel() {
+  var listener = shortcuts.Listener()
+
+  <section
+    id="bench"
+    class="panel"
+    aria-label="Workbench"
+    tabindex="-1"
+    on.keydown={match @listener.press(event, commands) else return {
+      :undo => bench.go_back()
+      :redo => bench.go_forward()
+    }}
+  >
+    <header>
+      <h2>"Workbench"</h2>
+      <small>"Every {bench.color.name} line becomes…"</small>
+    </header>
+    <tabs.Tabs
+      id="patterns"
+      aria-label="Patterns"
+      items={game.chamber.colors}
+      selected={bench.color}
+      on.select={bench.choose(value)}
+    >
+      view label(color) { <Swatch color={color}/>{color.label} }
+    </tabs.Tabs>
+    <tabs.Panel id="patterns" class="pattern"><PatternEditor/></tabs.Panel>
+    <div id="preview">
+      <Thumbnail recipe={game.notebook.draft} seed={viewer.seed}/>
+      <small>"The same seed, grown by your recipe"</small>
+    </div>
+    <div id="verdict" role="status">
+      if bench.mismatches is some(mismatches) { <Verdict mismatches={mismatches}/> }
+    </div>
+    <button class="primary" on.click={bench.try_lock()}>
+      <Icon name={icons.key_round}/>"Try the lock"
+    </button>
+  </section>
+}
+
+view PatternEditor() {
+  var tool = Tool.pen(:ice)
+
+  <SketchPad
+    key={bench.color}
+    pad={:bench}
+    label="The {bench.color.name} pattern"
+    sketch={bench.pattern}
+    tool={@tool}
+    underlay={[pad_pictures.parent_line(bench.color)]}
+    on.draw={bench.draw(value)}
+  />
+  <Toolbar colors={game.chamber.colors} tool={edit @tool}>
+    <IconButton
+      label="Undo"
+      icon={icons.undo_2}
+      disabled={not bench.history.can_undo()}
+      on.click={bench.go_back()}
+    />
+    <IconButton
+      label="Redo"
+      icon={icons.redo_2}
+      disabled={not bench.history.can_redo()}
+      on.click={bench.go_forward()}
+    />
+    <IconButton
+      label="Clear the pattern"
+      icon={icons.trash_2}
+      disabled={bench.pattern.is_empty()}
+      on.click={bench.draw([])}
+    />
+  </Toolbar>
+}
+
+view Verdict(mismatches: [Color]) {
+  for color in game.chamber.colors {
+    <p>
+      <Swatch color={color}/>
+      if mismatches.has(color) {
+        <span>"The {color.name} seed grows differently."</span>
+      } else {
+        <span class="success">"The {color.name} seed matches."</span>
+      }
+    </p>
+  }
+}

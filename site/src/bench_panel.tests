@@ -1,0 +1,62 @@
+import test_tabs { css, open_tab }
+import ./player { bench_label, color_on, drag_on, draw_fern, grow_shape, point_on, text_of }
+
+with test_tabs
+
+test "the lock refuses a wrong recipe, and its verdict goes when the sketch changes" {
+  tab = open_tab("/")
+  drag_on(tab, :bench, [(0, 0), (3, 0)])
+  tab.click("Try the lock")
+  expect tab.is_visible("The ice seed grows differently.")
+  drag_on(tab, :bench, [(2, 0), (2, 1)])
+  expect tab.count(css("#verdict p")) == 0
+}
+
+test "the right recipe outlasts a reload, and the lock accepts it" {
+  tab = open_tab("/")
+  draw_fern(tab)
+  tab.reload()
+  expect color_on(tab, :bench, 2.0, 0.3) == "ice" and color_on(tab, :bench, 1.0, 0.3) == "nothing"
+  tab.click("Try the lock")
+  expect text_of(tab, "#verdict") == "The ice seed matches."
+}
+
+test "the preview grows the player's recipe, and not the secret" {
+  tab = open_tab("/")
+  grow_shape(tab, "Line")
+  preview = css("#preview canvas")
+  box = tab.bounding_box(preview)
+  expect tab.color_at(preview, box.width / 2.0, box.height / 2.0).a == 0
+  drag_on(tab, :bench, [(0, 0), (3, 0)])
+  expect tab.color_at(preview, box.width * 0.1, box.height / 2.0).a > 200
+}
+
+test "a whole drag is undone and redone, by the buttons or the keys" {
+  tab = open_tab("/")
+  draw_fern(tab)
+  tab.click("Clear the pattern")
+  for _ in 0..3 { tab.click("Undo") }
+  expect bench_label(tab) == "The ice pattern, with 3 strokes"
+  tab.press("ctrl+shift+z")
+  expect bench_label(tab) == "The ice pattern, with 4 strokes"
+  tab.click("Redo")
+  expect bench_label(tab) == "The ice pattern, with 5 strokes"
+}
+
+test "undoing in the middle of a drag drops that drag" {
+  tab = open_tab("/")
+  drag_on(tab, :bench, [(0, 0), (3, 0)])
+  point_on(tab, :bench, 0.0, 1.0)
+  tab.pointer_down()
+  point_on(tab, :bench, 1.0, 1.0)
+  tab.press("ctrl+z")
+  tab.pointer_up()
+  expect bench_label(tab) == "The ice pattern, with 0 strokes"
+}
+
+test "Undo can't erase what another tab has drawn" {
+  (first, second) = (open_tab("/"), open_tab("/"))
+  drag_on(first, :bench, [(0, 0), (3, 0)])
+  drag_on(second, :bench, [(2, 0), (2, 1)])
+  expect bench_label(first) == "The ice pattern, with 4 strokes" and first.is_disabled("Undo")
+}
