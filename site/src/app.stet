@@ -19,7 +19,7 @@ view Page() {
     <main>
       <SeedPanel/>
       <Shelf/>
-      <ChamberWindow key={viewer.showing_count}/>
+      <ChamberWindow/>
       <BenchPanel/>
     </main>
     <toasts.ToastList/>

@@ -16,7 +16,13 @@ figure {
   position: relative;
   flex: 1;
   min-height: min(24rem, 88vw);
+  outline-offset: -2px;
+  touch-action: pan-y;
+  user-select: none;
 }
+
+/* A finger scrolls the page until there's something to pan. */
+.glass.zoomed { touch-action: none }
 
 /* The crystal is uncovered from its middle, which gives away nothing about earlier generations. */
 .crystal { animation: freeze 0.9s ease-out }

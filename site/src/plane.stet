@@ -49,3 +49,8 @@ pub fn Camera.fitting(frame: Frame, canvas_size: Vector) -> Camera {
 
 pub fn Camera.pixel(self, place: Vector) -> Vector { place * @scale + @offset }
 pub fn Camera.place(self, pixel: Vector) -> Vector { (pixel - @offset) / @scale }
+
+// Enlarges the picture, and brings what was at the pixel `focus` to the middle of the canvas.
+pub fn Camera.zoomed(self, factor: F64, focus: Vector, canvas_size: Vector) -> Camera {
+  Camera { scale: @scale * factor, offset: (@offset - focus) * factor + canvas_size / 2.0 }
+}

@@ -56,3 +56,16 @@ pub fn draw_fern(tab: BrowserTab) {
 }
 
 pub fn bench_label(tab: BrowserTab) -> Text { tab.name_of(css(".pad-bench")) }
+
+// Where a place on the grid is in the window, while that shows the whole of the first chamber's
+// line. Its crystal is 27 steps wide, and has a margin of one step and then 8%.
+pub fn pixel_of_fern(tab: BrowserTab, q: F64, r: F64) -> (F64, F64) {
+  box = tab.bounding_box(css("#crystal"))
+  step = box.width / (29.0 * 1.08)
+  (box.width / 2.0 + (q + r / 2.0 - 13.5) * step, box.height / 2.0 - r * 0.866 * step)
+}
+
+pub fn color_of_fern(tab: BrowserTab, q: F64, r: F64) -> Text {
+  (x, y) = pixel_of_fern(tab, q, r)
+  color_name(tab.color_at(css("#crystal"), x, y))
+}
