@@ -70,7 +70,7 @@ main { flex: 1 }
   background: #12204099;
 
   > header { display: flex; align-items: baseline; justify-content: space-between; margin: 0 }
-  h2 { font-size: 1.3rem }
+  h2 { margin: 0; font-size: 1.3rem }
   small { color: var(--mist) }
   .primary { min-height: 2.6rem; font-size: 1rem }
 }

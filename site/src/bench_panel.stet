@@ -67,7 +67,7 @@ view PatternEditor() {
     label="The {bench.color.name} pattern"
     sketch={bench.pattern}
     tool={@tool}
-    underlay={[pad_pictures.parent_line(bench.color)]}
+    underlay={[pad_pictures.parent_line(bench.color)] + viewer.tracing}
     on.draw={bench.draw(value)}
   />
   <Toolbar colors={game.chamber.colors} tool={edit @tool}>

@@ -28,6 +28,8 @@ pub view Canvas(layers: [Layer], camera: Camera, edit size: Vector, ...canvas) {
   <canvas on.mount={attach(element)} ...></canvas>
 }
 
+pub fn pixel_of(event: PointerEvent) -> Vector { Vector { x: event.x, y: event.y } }
+
 pub fn size_of(element: HTMLCanvasElement) -> Vector {
   Vector { x: F64(max(element.client_width, 1)), y: F64(max(element.client_height, 1)) }
 }
@@ -59,7 +61,7 @@ fn paint_layer(pen: CanvasRenderingContext2D, layer: Layer, camera: Camera) {
   pen.global_alpha = ink.opacity
   pen.line_width = width
   pen.line_cap = :round
-  if ink.is_dashed { pen.set_line_dash([width * 2.0, width * 4.0]) }
+  if ink.is_dashed { pen.set_line_dash([width * 2.0, width * 2.5]) }
   if ink.glows {
     pen.shadow_color = ink.color
     pen.shadow_blur = width * 3.0 * window.device_pixel_ratio

@@ -17,6 +17,7 @@ figure {
   flex: 1;
   min-height: min(24rem, 88vw);
   outline-offset: -2px;
+  cursor: crosshair;
   touch-action: pan-y;
   user-select: none;
 }
@@ -48,3 +49,7 @@ figcaption {
   font-size: 0.875rem;
   text-align: center;
 }
+
+.ruler { color: var(--mist) }
+.ruler.laid { color: #b6ff9e }
+.ruler span { margin-inline: 0.4rem }

@@ -1,24 +1,46 @@
 // The window in which a finished crystal is studied.
+import icons { Icon }
 import extra/gestures { Motion }
 import extra/zoomable/buttons
 import extra/zoomable/zoom { Extent, Zoom }
 import ./canvas { Canvas }
+import ./grid { Point }
 import ./layers
 import ./plane { Camera, Vector }
+import ./rulers
 import ./viewer
 import ./window_pictures { meshes, seed_shadow }
 
 const max_zoom = 16.0
+const snap_pixels = 16.0
 
 pub view ChamberWindow() {
   <figure id="window">
     <Glass key={viewer.showing_count}/>
     <figcaption>
       <p id="caption" role="status">
-        "{viewer.seed.size.with_noun("stroke", "strokes")} grew into {viewer.crystal.size.with_noun("visible line", "visible lines")}."
+        "{viewer.seed.size.with_noun("stroke", "strokes")} grew into "
+        "{viewer.crystal.size.with_noun("visible line", "visible lines")}."
       </p>
+      <RulerReading/>
     </figcaption>
   </figure>
+}
+
+view RulerReading() {
+  <p class="ruler" class.laid={viewer.ruler is not :away}>
+    <Icon name={icons.ruler}/>
+    <span id="reading" role="status">
+      match viewer.ruler {
+        :away => "Click two points to measure a motif and trace it on the workbench."
+        :pinned(_) => "Now click its other end."
+        :laid(span) => "{span.reading()}"
+      }
+    </span>
+    if viewer.ruler is not :away {
+      <button class="link" on.click={viewer.put_ruler_away()}>"Put away"</button>
+    }
+  </p>
 }
 
 view Glass() {
@@ -26,14 +48,40 @@ view Glass() {
   var closeup = Zoom()
   var pointers = gestures.Pointers()
 
+  // The pixel where the ruler would be pinned next.
+  var aim: Vector? = none
+
   live frame = layers.crystal_frame(viewer.crystal)
   live focus = Vector { x: @closeup.x * @size.x, y: @closeup.y * @size.y }
   live camera = Camera.fitting(@frame, @size).zoomed(@closeup.scale, @focus, @size)
   live backdrop = meshes(@camera, @size) + seed_shadow(viewer.seed)
   live picture = layers.crystal_layers(viewer.crystal)
+  live next_ruler: rulers.Ruler = if @aim is some(pixel) {
+    viewer.ruler.with_pin(point_at(pixel))
+  } else {
+    :away
+  }
+
+  fn point_at(pixel: Vector) -> Point {
+    rulers.snap(@camera.place(pixel), snap_pixels / @camera.scale)
+  }
 
   fn follow(motion: Motion) {
     @closeup.follow(motion, Extent(@size.x, @size.x), Extent(@size.y, @size.y), max_zoom)
+  }
+
+  // The keys move the crystal under a pin that stays in the middle.
+  fn press_key(event: KeyEvent) {
+    match event.key {
+      "Escape" => viewer.put_ruler_away()
+      "Enter" if event.target_is_self => viewer.pin_ruler(point_at(@aim else (@size / 2.0)))
+      else => {
+        follow(gestures.key(event, @size.x, @size.y) else return)
+        @aim = @size / 2.0
+      }
+    }
+
+    event.prevent_default()
   }
 
   <div
@@ -42,10 +90,7 @@ view Glass() {
     role="group"
     aria-label="The chamber’s window"
     tabindex="0"
-    on.keydown={
-      follow(gestures.key(event, @size.x, @size.y) else return)
-      event.prevent_default()
-    }
+    on.keydown={press_key(event)}
   >
     <Canvas layers={@backdrop} camera={@camera} size={edit @size}/>
     <Canvas
@@ -56,9 +101,19 @@ view Glass() {
       layers={@picture}
       camera={@camera}
       size={edit @size}
+    />
+    <Canvas
+      id="ruler"
+      layers={@next_ruler.picture(opacity: 0.5) + viewer.ruler.picture()}
+      camera={@camera}
+      size={edit @size}
       on.pointerdown={@pointers.press(event)}
-      on.pointermove={if @pointers.move(event) is some(motion) { follow(motion) }}
-      on.pointerup={@pointers.lift(event)}
+      on.pointermove={
+        @aim = canvas.pixel_of(event)
+        if @pointers.move(event) is some(motion) { follow(motion) }
+      }
+      on.pointerup={if @pointers.lift(event) { viewer.pin_ruler(point_at(canvas.pixel_of(event))) }}
+      on.pointerleave={@aim = none}
       on.pointercancel={@pointers.cancel(event)}
       on.wheel={
         event.prevent_default()

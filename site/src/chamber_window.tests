@@ -1,5 +1,5 @@
-import test_tabs { open_tab }
-import ./player { color_of_fern, grow_shape }
+import test_tabs { css, open_tab }
+import ./player { canvas_of, color_of_fern, grow_shape, pin_on_fern, pixel_on, text_of }
 
 with test_tabs
 
@@ -20,4 +20,43 @@ test "zooming doubles the crystal about its middle, until another is grown" {
   expect color_of_fern(tab, 22.5, 7.0) == "ice"
   tab.click("Grow")
   expect color_of_fern(tab, 22.5, 7.0) == "nothing"
+}
+
+test "a branch that is measured is laid along the workbench's line, until the ruler is put away" {
+  tab = open_tab("/")
+  grow_shape(tab, "Line")
+  pin_on_fern(tab, 18.6, 0.0)
+  expect text_of(tab, "#reading") == "Now click its other end."
+  pin_on_fern(tab, 18.0, 8.4)
+  expect text_of(tab, "#reading") == "9 steps northeast, the length of a first-generation line."
+
+  // This twig of the branch is inside one of the pad's triangles, where nothing else is drawn.
+  (x, y) = pixel_on(tab, :bench, 2.17, 0.667)
+  expect tab.color_at(canvas_of(:bench), x, y).a > 60
+  tab.click("Put away")
+  expect tab.color_at(canvas_of(:bench), x, y).a == 0
+}
+
+test "a drag pans without pinning the ruler, which still measures true when zoomed" {
+  tab = open_tab("/")
+  grow_shape(tab, "Line")
+  tab.click("Zoom in")
+  (x, y) = player.pixel_of_fern(tab, 13.5, 0.0)
+  tab.point_at(css("#ruler"), x, y)
+  tab.pointer_down()
+  tab.point_at(css("#ruler"), player.pixel_of_fern(tab, 16.5, 0.0).0, y)
+  tab.pointer_up()
+  expect text_of(tab, "#reading").starts_with("Click two points")
+  pin_on_fern(tab, 13.5, 0.0)
+  pin_on_fern(tab, 7.5, 0.0)
+  expect text_of(tab, "#reading") == "3 steps west, the length of the smallest motif."
+}
+
+test "the ruler works by keys, and is put away by a new crystal" {
+  tab = open_tab("/")
+  tab.press_in("The chamber’s window", "enter")
+  for key in ["+", "+", "right", "enter"] { tab.press(key) }
+  expect text_of(tab, "#reading").contains("steps east")
+  grow_shape(tab, "Line")
+  expect text_of(tab, "#reading").starts_with("Click two points")
 }

@@ -69,3 +69,10 @@ pub fn color_of_fern(tab: BrowserTab, q: F64, r: F64) -> Text {
   (x, y) = pixel_of_fern(tab, q, r)
   color_name(tab.color_at(css("#crystal"), x, y))
 }
+
+pub fn pin_on_fern(tab: BrowserTab, q: F64, r: F64) {
+  (x, y) = pixel_of_fern(tab, q, r)
+  tab.point_at(css("#ruler"), x, y)
+  tab.pointer_down()
+  tab.pointer_up()
+}

@@ -8,6 +8,10 @@ pub const generations = 3
 // Each generation is on a grid that is this many times finer than the last.
 pub const stretch = 3
 
+// How many steps long a line of each generation ends up, starting with the seed's.
+pub const line_lengths: List<Int> =
+  List.filled_by(generations + 1, generation => { stretch.pow(generations - generation) })
+
 // A pattern is drawn around a line that goes from the origin to this point.
 pub const pattern_end = Point { q: stretch, r: 0 }
 

@@ -43,7 +43,7 @@ pub view SketchPad(
     @gesture = none
   }
 
-  fn place_of(event: PointerEvent) -> Vector { @camera.place(Vector { x: event.x, y: event.y }) }
+  fn place_of(event: PointerEvent) -> Vector { @camera.place(canvas.pixel_of(event)) }
 
   fn press(event: PointerEvent) {
     if @gesture is not none and event.id != @pointer_id { return }

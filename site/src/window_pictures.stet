@@ -2,13 +2,8 @@
 import ./grid { Direction, Point }
 import ./layers { Ink, Layer, Line }
 import ./plane { Camera, Vector }
-import ./recipes { stretch }
+import ./recipes { line_lengths }
 import ./strokes { Stroke }
-
-// How many steps long a line of each generation ends up, starting with the seed's.
-pub const line_lengths: List<Int> = List.filled_by(recipes.generations + 1, generation => {
-  stretch.pow(recipes.generations - generation)
-})
 
 const finest_mesh_pixels = 16.0
 

@@ -1,0 +1,25 @@
+import ./grid { origin }
+import ./samples { NearStroke }
+
+fn reading(q: Int, r: Int) -> Text {
+  Span { from: Point(3, 3), to: Point(3 + q, 3 + r) }.reading()
+}
+
+expect reading(-1, 0) == "1 step west."
+expect reading(9, -9) == "9 steps southeast, the length of a first-generation line."
+expect reading(3, 3) == "About 5.2 steps, at a slant to the grid."
+
+expect snap(Vector { x: 7.9 }, 1.5) == Point(9, 0)
+expect snap(Vector { x: 7.9 }, 0.5) == Point(8, 0)
+expect Ruler.away.with_pin(origin).with_pin(origin) == :away
+
+test "measuring a motif puts its strokes where they are in the pattern" (
+  parent: NearStroke,
+  part: NearStroke,
+) {
+  line = parent.stroke()
+  span = Span { from: line.start.times(3), to: line.end().times(3) }
+  grown = recipes.child(line, part.stroke())
+  expect (span.onto_bench(position(grown.end())) - position(part.stroke().end())).length()
+    < 0.000001
+}
