@@ -18,7 +18,7 @@ p { margin: 0 }
 /* A canvas fills its parent, and never has a say in the layout. */
 canvas { position: absolute; inset: 0; width: 100%; height: 100% }
 
-button:not(.primary, .plain, .ghost, .link, [role="tab"]) {
+button:not(.primary, .plain, .ghost, .link, [role="tab"], [aria-pressed]) {
   border-color: var(--edge);
   background: #9be4ff12;
 

@@ -4,6 +4,7 @@ import widgets/shortcuts { Command }
 import widgets/tabs
 import ./bench
 import ./game
+import ./lock
 import ./pad_pictures
 import ./sketch_pad { IconButton, SketchPad, Swatch, Toolbar }
 import ./strokes { Color }
@@ -92,12 +93,24 @@ view PatternEditor() {
   </Toolbar>
 }
 
+fn show_mismatch(color: Color) {
+  viewer.grow(lock.test_seed(color))
+  viewer.look_through(:compare)
+}
+
 view Verdict(mismatches: [Color]) {
   for color in game.chamber.colors {
     <p>
       <Swatch color={color}/>
       if mismatches.has(color) {
         <span>"The {color.name} seed grows differently."</span>
+        <button
+          class="link"
+          aria-label="Show where the {color.name} seed differs"
+          on.click={show_mismatch(color)}
+        >
+          "Show where"
+        </button>
       } else {
         <span class="success">"The {color.name} seed matches."</span>
       }

@@ -1,4 +1,5 @@
 figure {
+  position: relative;
   display: flex;
   flex-direction: column;
   gap: 0;
@@ -11,6 +12,18 @@ figure {
     linear-gradient(150deg, #7f9cc4, #22345a 25%, #182647 60%, #55709c) border-box;
   box-shadow: 0 1rem 3rem #0008, inset 0 0 3rem #9be4ff22, inset 0 0 0 1px #000;
 }
+
+.lenses {
+  position: absolute;
+  z-index: 1;
+  top: 0.6rem;
+  left: 50%;
+  border: 1px solid var(--edge);
+  background: #060c1ccc;
+  translate: -50%;
+}
+
+.lenses button[aria-pressed="true"] { background: #9be4ff2e }
 
 .glass {
   position: relative;

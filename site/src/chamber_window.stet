@@ -6,6 +6,7 @@ import extra/zoomable/zoom { Extent, Zoom }
 import ./canvas { Canvas }
 import ./grid { Point }
 import ./layers
+import ./lenses { Lens }
 import ./plane { Camera, Vector }
 import ./rulers
 import ./viewer
@@ -16,12 +17,20 @@ const snap_pixels = 16.0
 
 pub view ChamberWindow() {
   <figure id="window">
+    <div class="lenses segmented" role="group" aria-label="Lens">
+      for lens in Lens.all {
+        <button
+          data-tip={lens.tip}
+          aria-pressed={viewer.lens == lens}
+          on.click={viewer.look_through(lens)}
+        >
+          {lens.label}
+        </button>
+      }
+    </div>
     <Glass key={viewer.showing_count}/>
     <figcaption>
-      <p id="caption" role="status">
-        "{viewer.seed.size.with_noun("stroke", "strokes")} grew into "
-        "{viewer.crystal.size.with_noun("visible line", "visible lines")}."
-      </p>
+      <p id="caption" role="status">{viewer.sight.caption}</p>
       <RulerReading/>
     </figcaption>
   </figure>
@@ -55,7 +64,6 @@ view Glass() {
   live focus = Vector { x: @closeup.x * @size.x, y: @closeup.y * @size.y }
   live camera = Camera.fitting(@frame, @size).zoomed(@closeup.scale, @focus, @size)
   live backdrop = meshes(@camera, @size) + seed_shadow(viewer.seed)
-  live picture = layers.crystal_layers(viewer.crystal)
   live next_ruler: rulers.Ruler = if @aim is some(pixel) {
     viewer.ruler.with_pin(point_at(pixel))
   } else {
@@ -98,7 +106,7 @@ view Glass() {
       class="crystal"
       role="img"
       aria-label="The finished crystal"
-      layers={@picture}
+      layers={viewer.sight.picture}
       camera={@camera}
       size={edit @size}
     />

@@ -60,3 +60,28 @@ test "the ruler works by keys, and is put away by a new crystal" {
   grow_shape(tab, "Line")
   expect text_of(tab, "#reading").starts_with("Click two points")
 }
+
+test "the motif lens lights up the copies of the player's pattern" {
+  tab = open_tab("/")
+  grow_shape(tab, "Line")
+  tab.click("Motifs")
+  expect text_of(tab, "#caption") == "Sketch the ice pattern, and its copies will light up here."
+  player.drag_on(tab, :bench, [(0, 0), (3, 0)])
+  expect text_of(tab, "#caption") == "Copies of your ice pattern make up 75 of 125 lines."
+  expect color_of_fern(tab, 18.0, 3.5) == "ice" and color_of_fern(tab, 2.0, 0.7) == "nothing"
+}
+
+test "a failed try leads to a comparison, which follows the sketch until it's right" {
+  tab = open_tab("/")
+  player.drag_on(tab, :bench, [(0, 0), (4, 0)])
+  tab.click("Try the lock")
+  tab.click("Show where the ice seed differs")
+
+  // This recipe grows a straight line of 27 + 9 + 3 + 1 steps, and the first 27 are right.
+  expect text_of(tab, "#caption")
+    == "Yours has 98 missing (bright), 0 miscolored (beads) and 13 extra (dashed)."
+  expect color_of_fern(tab, 18.0, 3.5) == "ice" and color_of_fern(tab, 0.5, 0.0) == "nothing"
+  tab.click("Clear the pattern")
+  player.draw_fern(tab)
+  expect text_of(tab, "#caption") == "Your recipe grows exactly this crystal."
+}

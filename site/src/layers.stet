@@ -13,9 +13,8 @@ pub fn Line.between(from: Point, to: Point) -> Line {
 pub fn Line.along(edge: Edge) -> Line { Line.between(edge.start, edge.end()) }
 
 // Lines have round ends, so one that is very short is a dot.
-pub fn Line.dot(point: Point) -> Line {
-  Line { from: position(point), to: position(point) + Vector { x: 0.001 } }
-}
+pub fn Line.dot_at(place: Vector) -> Line { Line { from: place, to: place + Vector { x: 0.001 } } }
+pub fn Line.dot(point: Point) -> Line { Line.dot_at(position(point)) }
 
 // A line is `width` steps wide, but never more than `max_pixels`.
 pub data Ink {

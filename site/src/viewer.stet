@@ -1,14 +1,24 @@
 // What the player is looking at through the chamber's window.
+import ./bench
 import ./crystals
 import ./game
 import ./grid { Point }
 import ./layers { Layer }
+import ./lenses { Lens }
 import ./rulers { Ruler }
 import ./shapes
 import ./strokes { Stroke }
 
 pub var seed: List<Stroke> = shapes.sample
 pub live crystal = crystals.finished(game.chamber.secret, @seed)
+
+pub var lens = Lens.crystal
+
+pub live sight = match @lens {
+  :crystal => lenses.plain(@crystal, @seed)
+  :motifs => lenses.motifs(@crystal, bench.color, bench.pattern)
+  :compare => lenses.comparison(@crystal, crystals.finished(game.notebook.draft, @seed))
+}
 
 pub var ruler = Ruler.away
 
@@ -24,6 +34,9 @@ pub var showing_count = 0
 pub fn grow(strokes: [Stroke]) {
   game.record_seed(strokes)
   show(strokes)
+
+  // On a phone, the window may be off the screen.
+  Window.scroll_into_view("window")
 }
 
 pub fn show(strokes: [Stroke]) {
@@ -32,5 +45,6 @@ pub fn show(strokes: [Stroke]) {
   @showing_count += 1
 }
 
+pub fn look_through(chosen: Lens) { @lens = chosen }
 pub fn pin_ruler(point: Point) { @ruler = @ruler.with_pin(point) }
 pub fn put_ruler_away() { @ruler = :away }

@@ -1,0 +1,70 @@
+// What each of the window's lenses shows of a crystal.
+import ./crystals { Crystal }
+import ./layers { Ink, Layer, Line, crystal_layers }
+import ./strokes { Color, Stroke }
+import ./studies
+
+pub table Lens | label: Str | tip: Str {
+  crystal      | "Crystal"  | "The crystal as it came out"
+  motifs       | "Motifs"   | "Light up each copy of your pattern"
+  compare      | "Compare"  | "Light up what your recipe gets wrong"
+}
+
+pub data Sight { picture: List<Layer>, caption: Text }
+
+pub fn plain(crystal: Crystal, seed: [Stroke]) -> Sight {
+  lines = crystal.size.with_noun("visible line", "visible lines")
+  Sight {
+    picture: crystal_layers(crystal),
+    caption: "{seed.size.with_noun("stroke", "strokes")} grew into {lines}.",
+  }
+}
+
+pub fn motifs(crystal: Crystal, color: Color, pattern: [Stroke]) -> Sight {
+  found = studies.motif_lines(crystal, pattern)
+  caption = if pattern.is_empty() {
+    "Sketch the {color.name} pattern, and its copies will light up here."
+  } else {
+    "Copies of your {color.name} pattern make up {found.size.with_commas()} of {crystal.size.with_commas()} lines."
+  }
+
+  Sight { picture: dimmed(crystal) + crystal_layers(found), caption }
+}
+
+pub fn comparison(wanted: Crystal, grown: Crystal) -> Sight {
+  if grown == wanted {
+    return Sight {
+      picture: crystal_layers(wanted),
+      caption: "Your recipe grows exactly this crystal.",
+    }
+  }
+
+  found = studies.difference(wanted, grown)
+  extra = Layer {
+    lines: found.extra.keys().map(Line.along),
+    ink: Ink { color: "white", width: 0.1, max_pixels: 1.5, is_dashed: true },
+  }
+
+  Sight {
+    picture: dimmed(found.matching)
+      + [extra]
+      + crystal_layers(found.missing)
+      + beads(found.miscolored),
+    caption: "Yours has {found.missing.size.with_commas()} missing (bright), "
+      + "{found.miscolored.size.with_commas()} miscolored (beads) and "
+      + "{found.extra.size.with_commas()} extra (dashed).",
+  }
+}
+
+fn dimmed(crystal: Crystal) -> List<Layer> {
+  crystal_layers(crystal)
+    .map(layer => Layer { ..layer, ink: Ink { color: layer.ink.color, opacity: 0.25 } })
+}
+
+// Each line is dim, and has a bright bead of its true color in the middle.
+fn beads(crystal: Crystal) -> List<Layer> {
+  dimmed(crystal) + crystal_layers(crystal).map(layer => Layer {
+    lines: layer.lines.map(line => Line.dot_at((line.from + line.to) / 2.0)),
+    ink: Ink { ..layer.ink, width: 0.5, max_pixels: 10.0 },
+  })
+}
