@@ -56,6 +56,7 @@ main { flex: 1 }
 
   h1 { color: var(--frost); font-size: 1.6rem; font-style: italic; white-space: nowrap }
   h2 { font-size: 1.35rem }
+  nav { display: flex; justify-content: end; gap: 0.5rem }
   hgroup { text-align: center }
   hgroup p { color: var(--mist) }
 }
@@ -75,6 +76,15 @@ main { flex: 1 }
   .primary { min-height: 2.6rem; font-size: 1rem }
 }
 
+dialog {
+  border: 1px solid var(--edge);
+  border-radius: 1.1rem;
+  background: #0f1b38;
+
+  > header { display: flex; align-items: center; justify-content: space-between }
+  h2 { margin: 0; font-size: 1.5rem }
+}
+
 .shapes {
   display: flex;
   gap: 0.3rem;
@@ -86,4 +96,5 @@ main { flex: 1 }
   .app { padding-inline: 0.75rem }
   .masthead, main { grid-template-columns: minmax(0, 36rem); justify-content: center }
   .masthead { gap: 0.4rem; text-align: center }
+  .masthead nav { justify-content: center }
 }

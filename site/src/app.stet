@@ -1,13 +1,17 @@
+import icons { Icon }
 import widgets/toasts
 import widgets/tooltips
 import ./bench_panel { BenchPanel }
 import ./chamber_window { ChamberWindow }
+import ./corridor { Corridor }
 import ./game
 import ./seed_panel { SeedPanel }
 import ./shelf { Shelf }
 import ./viewer
 
 view Page() {
+  var is_choosing = false
+
   <div class="app dark">
     <header class="masthead">
       <h1>"The Snowflake’s Recipe"</h1>
@@ -15,13 +19,17 @@ view Page() {
         <h2>"Chamber {game.number} · {game.level.name}"</h2>
         <p>{game.level.clue}</p>
       </hgroup>
+      <nav>
+        <button on.click={@is_choosing = true}><Icon name={icons.layout_grid}/>"Chambers"</button>
+      </nav>
     </header>
-    <main>
+    <main key={game.number}>
       <SeedPanel/>
       <Shelf/>
       <ChamberWindow/>
       <BenchPanel/>
     </main>
+    if @is_choosing { <Corridor on.close={@is_choosing = false}/> }
     <toasts.ToastList/>
     <tooltips.Tooltips/>
   </div>

@@ -26,6 +26,12 @@ task forget_after_outside_change {
   @history.clear()
 }
 
+pub fn reset() {
+  @color = :ice
+  @history.clear()
+  @last_tried = none
+}
+
 pub fn choose(chosen: Color) { @color = chosen }
 
 pub fn draw(strokes: [Stroke]) {

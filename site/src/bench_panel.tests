@@ -60,3 +60,27 @@ test "Undo can't erase what another tab has drawn" {
   drag_on(second, :bench, [(2, 0), (2, 1)])
   expect bench_label(first) == "The ice pattern, with 4 strokes" and first.is_disabled("Undo")
 }
+
+test "a recipe of two colors needs both of its patterns, and Undo turns to the one that it changes" {
+  tab = open_tab("/")
+  player.go_to_chamber(tab, 3)
+  drag_on(tab, :bench, [(0, 0), (3, 0)])
+  player.pick_pen(tab, :bench, "Rose")
+  drag_on(tab, :bench, [(2, 0), (1, 1)])
+  drag_on(tab, :bench, [(2, 0), (2, -1)])
+  tab.click("Try the lock")
+  expect text_of(tab, "#verdict span:last-of-type")
+    == "The ice seed grows differently. | The rose seed grows differently."
+
+  tab.click("Rose")
+  drag_on(tab, :bench, [(0, 0), (1, 0)])
+  player.pick_pen(tab, :bench, "Ice")
+  drag_on(tab, :bench, [(1, 0), (2, 0), (3, -1), (3, 0)])
+  expect color_on(tab, :bench, 0.2, 0.0) == "rose" and color_on(tab, :bench, 1.2, 0.0) == "ice"
+  tab.click("Clear the pattern")
+  tab.click("Ice")
+  tab.click("Undo")
+  expect bench_label(tab) == "The rose pattern, with 4 strokes"
+  tab.click("Try the lock")
+  expect text_of(tab, "#verdict p") == "The ice seed matches. | The rose seed matches."
+}

@@ -10,10 +10,19 @@ pub var outside_change_count = 0
 live saved =
   storage.slot("notebooks", Map<Number, Notebook>(), on.outside_change: @outside_change_count += 1)
 
-pub var number: Number = 1
+// A tab starts in the chamber that was entered last, and then goes its own way.
+live last_entered = storage.slot("chamber", Number(1))
+pub var number: Number = @last_entered.value
+
+pub live all_notebooks = @saved.value
 pub live level = chambers.level(@number)
 pub live chamber = chambers.generate(@number)
-pub live notebook = @saved.value.get(@number) else Notebook()
+pub live notebook = @all_notebooks.get(@number) else Notebook()
+
+pub fn move_to(chosen: Number) {
+  @number = chosen
+  @last_entered.set(chosen)
+}
 
 pub fn record_seed(seed: [Stroke]) { write(it => it.record_seed(seed)) }
 pub fn sketch(color: Color, pattern: [Stroke]) { write(it => it.sketch(color, pattern)) }

@@ -76,3 +76,13 @@ pub fn pin_on_fern(tab: BrowserTab, q: F64, r: F64) {
   tab.pointer_down()
   tab.pointer_up()
 }
+
+pub fn go_to_chamber(tab: BrowserTab, number: Int) {
+  tab.click("Chambers")
+  tab.type(css("#chamber-number"), "{number}")
+  tab.click("Go")
+}
+
+pub fn pick_pen(tab: BrowserTab, pad: Pad, color: Str) {
+  tab.click(css("#{pad.name} [aria-label='{color} pen']"))
+}

@@ -31,6 +31,11 @@ pub live tracing: List<Layer> = if @ruler is :laid(span) {
 // This goes up each time that a crystal is put in the window, which plays its entrance again.
 pub var showing_count = 0
 
+pub fn reset() {
+  show(shapes.sample)
+  @lens = :crystal
+}
+
 pub fn grow(strokes: [Stroke]) {
   game.record_seed(strokes)
   show(strokes)

@@ -1,0 +1,47 @@
+import test_tabs { css, open_tab }
+import ./player { bench_label, drag_on, go_to_chamber, grow_shape, pick_pen, text_of }
+
+with test_tabs
+
+test "each chamber keeps its own work, and nothing is carried into the next" {
+  tab = open_tab("/")
+  go_to_chamber(tab, 7)
+  tab.click("Gold")
+  drag_on(tab, :bench, [(0, 0), (2, 0)])
+  pick_pen(tab, :seed, "Gold")
+  grow_shape(tab, "Line")
+
+  tab.click("Chambers")
+  tab.click(css(".door", showing: "First Frost"))
+  expect bench_label(tab) == "The ice pattern, with 0 strokes"
+  expect tab.is_disabled("Undo") and tab.is_disabled("Grow")
+  expect text_of(tab, "#caption") == "6 strokes grew into 750 visible lines."
+  expect tab.count(css(".shelf button")) == 1
+
+  go_to_chamber(tab, 7)
+  tab.reload()
+  tab.click("Gold")
+  expect bench_label(tab) == "The gold pattern, with 2 strokes"
+  expect tab.count(css(".shelf button")) == 2
+}
+
+test "only a real chamber can be entered, and a deep one is listed once it's been worked on" {
+  tab = open_tab("/")
+  go_to_chamber(tab, 999)
+  grow_shape(tab, "Line")
+  tab.click("Chambers")
+  expect tab.texts(css(".door"))[8..] == ["9 · Whiteout Sealed", "999 · Deep Winter Sealed"]
+  for typed in ["0", "1000", "snow"] {
+    tab.type(css("#chamber-number"), typed)
+    expect tab.is_disabled("Go")
+  }
+}
+
+test "a damaged save starts the game afresh" {
+  tab = test_tabs.open_blank_tab()
+  tab.store(:local, "chamber", "-4")
+  tab.store(:local, "notebooks", `[[1,{"seeds":[[]],"is_open":true}]]`)
+  tab.visit("/")
+  expect text_of(tab, "hgroup h2") == "Chamber 1 · First Frost"
+  expect tab.count(css(".shelf button")) == 1
+}
