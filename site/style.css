@@ -85,6 +85,9 @@ dialog {
   h2 { margin: 0; font-size: 1.5rem }
 }
 
+/* In their usual corner, toasts would cover the lock’s button. */
+.toasts { --toasts-inset: auto auto 1rem 1rem }
+
 .shapes {
   display: flex;
   gap: 0.3rem;

@@ -1,6 +1,7 @@
 // The state of the workbench. The draft itself is in the notebook.
 import extra/undo { History }
 import ./game
+import ./hints
 import ./lock
 import ./recipes { Recipe }
 import ./strokes { Color, Stroke }
@@ -56,6 +57,22 @@ fn restore(draft: Recipe) {
     game.sketch(changed, draft.pattern(changed))
     @color = changed
   }
+}
+
+// Puts one stroke right, in the pattern that's showing if it can. Returns false if none needs it.
+pub fn take_hint() -> Bool {
+  (chamber, draft) = (game.chamber, game.notebook.draft)
+  if lock.wins(chamber.secret, draft, chamber.colors) { return false }
+  for candidate in [@color] + chamber.colors {
+    better =
+      hints.improved(draft.pattern(candidate), chamber.secret.pattern(candidate)) else continue
+    @color = candidate
+    draw(better)
+    game.count_hint()
+    return true
+  }
+
+  false
 }
 
 pub fn try_lock() {

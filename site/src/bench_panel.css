@@ -15,3 +15,6 @@
 
 #verdict:empty { margin-top: -0.7rem }
 #verdict p { display: flex; align-items: center; gap: 0.5rem; font-size: 0.875rem }
+
+footer { display: grid; grid-template-columns: auto 1fr; gap: 0.5rem }
+footer button { height: auto }

@@ -2,6 +2,7 @@
 import icons { Icon }
 import widgets/shortcuts { Command }
 import widgets/tabs
+import widgets/toasts
 import ./bench
 import ./game
 import ./lock
@@ -53,9 +54,14 @@ pub view BenchPanel() {
     <div id="verdict" role="status">
       if bench.mismatches is some(mismatches) { <Verdict mismatches={mismatches}/> }
     </div>
-    <button class="primary" on.click={bench.try_lock()}>
-      <Icon name={icons.key_round}/>"Try the lock"
-    </button>
+    <footer>
+      <button data-tip="Puts one stroke right" on.click={ask_for_hint()}>
+        <Icon name={icons.lightbulb}/>"Hint"
+      </button>
+      <button class="primary" on.click={bench.try_lock()}>
+        <Icon name={icons.key_round}/>"Try the lock"
+      </button>
+    </footer>
   </section>
 }
 
@@ -91,6 +97,10 @@ view PatternEditor() {
       on.click={bench.draw([])}
     />
   </Toolbar>
+}
+
+fn ask_for_hint() {
+  if not bench.take_hint() { toasts.show("You don’t need a hint. Try the lock!") }
 }
 
 fn show_mismatch(color: Color) {

@@ -84,3 +84,16 @@ test "a recipe of two colors needs both of its patterns, and Undo turns to the o
   tab.click("Try the lock")
   expect text_of(tab, "#verdict p") == "The ice seed matches. | The rose seed matches."
 }
+
+test "each hint adds a stroke, until none is needed" {
+  tab = open_tab("/")
+  player.go_to_chamber(tab, 3)
+  tab.click("Rose")
+  tab.click("Hint")
+  expect bench_label(tab) == "The rose pattern, with 1 stroke"
+  for _ in 0..8 { tab.click("Hint") }
+  expect bench_label(tab) == "The ice pattern, with 5 strokes"
+  expect not tab.is_visible("You don’t need a hint. Try the lock!")
+  tab.click("Hint")
+  expect tab.is_visible("You don’t need a hint. Try the lock!")
+}

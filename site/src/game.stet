@@ -27,6 +27,8 @@ pub fn move_to(chosen: Number) {
 pub fn record_seed(seed: [Stroke]) { write(it => it.record_seed(seed)) }
 pub fn sketch(color: Color, pattern: [Stroke]) { write(it => it.sketch(color, pattern)) }
 
+pub fn count_hint() { write(it => it.count_hint()) }
+
 pub fn try_lock() {
   current = @chamber
   write(it => it.try_lock(current))

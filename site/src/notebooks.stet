@@ -11,6 +11,7 @@ pub type Notebook {
   pub readonly seeds: List<List<Stroke>> = [],
   pub readonly draft: Recipe = Recipe {},
   pub readonly try_count: Size = 0,
+  pub readonly hint_count: Size = 0,
   pub readonly is_open: Bool = false,
 }
   claim every seed in @seeds { not seed.is_empty() and Pad.seed.allows(seed) }
@@ -54,6 +55,12 @@ pub fn Notebook.sketch(edit self, color: Color, pattern: [Stroke]) {
   claim identical(self, Notebook { ..old self, draft: @draft })
 
   @draft.set_pattern(color, pattern)
+}
+
+pub fn Notebook.count_hint(edit self) {
+  claim identical(self, Notebook { ..old self, hint_count: @hint_count })
+
+  if not @is_open { @hint_count += 1 }
 }
 
 pub fn Notebook.try_lock(edit self, chamber: Chamber) {
