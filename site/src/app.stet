@@ -2,6 +2,7 @@ import icons { Icon }
 import widgets/toasts
 import widgets/tooltips
 import ./bench_panel { BenchPanel }
+import ./blizzard { Blizzard }
 import ./chamber_window { ChamberWindow }
 import ./corridor { Corridor }
 import ./game
@@ -20,6 +21,9 @@ view Page() {
         <p>{game.level.clue}</p>
       </hgroup>
       <nav>
+        if game.notebook.is_open {
+          <button on.click={blizzard.start()}><Icon name={icons.lock_open}/>"Blizzard"</button>
+        }
         <button on.click={@is_choosing = true}><Icon name={icons.layout_grid}/>"Chambers"</button>
       </nav>
     </header>
@@ -30,6 +34,7 @@ view Page() {
       <BenchPanel/>
     </main>
     if @is_choosing { <Corridor on.close={@is_choosing = false}/> }
+    if blizzard.is_blowing { <Blizzard/> }
     <toasts.ToastList/>
     <tooltips.Tooltips/>
   </div>

@@ -4,6 +4,7 @@ import widgets/shortcuts { Command }
 import widgets/tabs
 import widgets/toasts
 import ./bench
+import ./blizzard
 import ./game
 import ./lock
 import ./pad_pictures
@@ -58,7 +59,7 @@ pub view BenchPanel() {
       <button data-tip="Puts one stroke right" on.click={ask_for_hint()}>
         <Icon name={icons.lightbulb}/>"Hint"
       </button>
-      <button class="primary" on.click={bench.try_lock()}>
+      <button class="primary" on.click={try_lock()}>
         <Icon name={icons.key_round}/>"Try the lock"
       </button>
     </footer>
@@ -97,6 +98,11 @@ view PatternEditor() {
       on.click={bench.draw([])}
     />
   </Toolbar>
+}
+
+fn try_lock() {
+  bench.try_lock()
+  if bench.mismatches is some([]) { blizzard.start() }
 }
 
 fn ask_for_hint() {

@@ -18,6 +18,7 @@ test "the right recipe outlasts a reload, and the lock accepts it" {
   tab.reload()
   expect color_on(tab, :bench, 2.0, 0.3) == "ice" and color_on(tab, :bench, 1.0, 0.3) == "nothing"
   tab.click("Try the lock")
+  tab.click("Stay here")
   expect text_of(tab, "#verdict") == "The ice seed matches."
 }
 
@@ -82,6 +83,7 @@ test "a recipe of two colors needs both of its patterns, and Undo turns to the o
   tab.click("Undo")
   expect bench_label(tab) == "The rose pattern, with 4 strokes"
   tab.click("Try the lock")
+  tab.click("Stay here")
   expect text_of(tab, "#verdict p") == "The ice seed matches. | The rose seed matches."
 }
 

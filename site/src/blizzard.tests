@@ -1,0 +1,58 @@
+import test_tabs { BrowserTab, css, open_tab, wait }
+import ./player { draw_fern, go_to_chamber, grow_shape, text_of }
+
+with test_tabs
+
+// How opaque the snow is at some places along a row.
+fn snow_along_row(tab: BrowserTab) -> List<Int> {
+  List.filled_by(40, i => tab.color_at(css("#snow"), F64(i) * 30.0, 200.0).a)
+}
+
+test "only the right recipe opens the chamber, and its blizzard has every seed" {
+  tab = open_tab("/")
+  tab.set_frame_rate(4)
+  for shape in ["Line", "Ring", "Triangle"] { grow_shape(tab, shape) }
+  tab.click("Hint")
+  tab.click("Try the lock")
+  expect not tab.is_visible("Chamber 1 is open") and not tab.is_visible("Blizzard")
+
+  draw_fern(tab)
+  tab.click("Try the lock")
+  expect tab.is_visible("Chamber 1 is open")
+  expect text_of(tab, "#score") == "3 seeds grown · 2 tries at the lock · 1 hint"
+  expect tab.name_of(css("#snow")) == "A blizzard grown from 4 seeds"
+  wait(5s)
+  earlier = snow_along_row(tab)
+  wait(1s)
+  expect earlier.any(opacity => opacity > 0) and snow_along_row(tab) != earlier
+}
+
+test "an open chamber leads to the next, and stays open" {
+  tab = open_tab("/")
+  draw_fern(tab)
+  tab.click("Try the lock")
+  tab.click("Next chamber")
+  expect text_of(tab, "hgroup h2") == "Chamber 2 · Frozen Coast" and not tab.is_visible("Blizzard")
+
+  tab.reload()
+  tab.click("Chambers")
+  expect tab.texts(css(".door"))[..2] == ["1 · First Frost Open", "2 · Frozen Coast Sealed"]
+  tab.click(css(".door", showing: "First Frost"))
+  tab.click("Clear the pattern")
+  tab.click("Blizzard")
+  expect tab.is_visible("Chamber 1 is open")
+}
+
+test "the last chamber has no next, and its snow holds still for someone who asks" {
+  tab = open_tab("/")
+  tab.set_frame_rate(4)
+  tab.set_reduced_motion(true)
+  go_to_chamber(tab, 999)
+  while not tab.is_visible("You don’t need a hint. Try the lock!") { tab.click("Hint") }
+  tab.click("Try the lock")
+  expect tab.is_visible("Chamber 999 is open") and not tab.is_visible("Next chamber")
+  wait(1s)
+  earlier = snow_along_row(tab)
+  wait(1s)
+  expect earlier.any(opacity => opacity > 0) and snow_along_row(tab) == earlier
+}

@@ -1,0 +1,63 @@
+// Paints the blizzard.
+import browser
+import ./canvas
+import ./crystals
+import ./layers
+import ./plane { Camera, Vector }
+import ./recipes { Recipe }
+import ./snowfall { Pose }
+import ./strokes { Stroke }
+
+const sprite_size = Vector { x: 200.0, y: 200.0 }
+
+// Someone who has asked for less motion gets a still picture of this moment.
+const still_seconds = 10.0
+
+pub fn prefers_stillness() -> Bool { Window.matches_media("(prefers-reduced-motion: reduce)") }
+
+pub view Snow(recipe: Recipe, seeds: [List<Stroke>]) {
+  <canvas
+    id="snow"
+    role="img"
+    aria-label="A blizzard grown from {seeds.size.with_noun("seed", "seeds")}"
+    on.mount={await blow(element, recipe, snowfall.kinds(seeds))}
+  ></canvas>
+}
+
+fn blow(element: HTMLCanvasElement, take recipe: Recipe, take kinds: List<List<Stroke>>) {
+  flakes = snowfall.scatter(kinds.size)
+  var sprites = List<HTMLCanvasElement>()
+  start = await Window.next_frame()
+  loop {
+    now = await Window.next_frame()
+    seconds = if prefers_stillness() { still_seconds } else { (now - start) / 1000.0 }
+
+    // One crystal is grown in each frame, so that a long shelf doesn't stall the page.
+    if kinds.get(sprites.size) is some(seed) { sprites.push(sprite(recipe, seed)) }
+
+    sky = canvas.size_of(element)
+    pen = canvas.cleared(element, sky) else return
+    for flake in flakes {
+      stamp(pen, sprites.get(flake.kind) else continue, flake.pose(seconds, sky))
+    }
+  }
+}
+
+fn sprite(recipe: Recipe, seed: [Stroke]) -> HTMLCanvasElement {
+  element = document.create_element("canvas")
+  pen = canvas.cleared(element, sprite_size) else return element
+  crystal = crystals.finished(recipe, seed)
+  camera = Camera.fitting(layers.crystal_frame(crystal), sprite_size)
+  canvas.paint(pen, layers.crystal_layers(crystal), camera)
+  element
+}
+
+fn stamp(pen: CanvasRenderingContext2D, picture: HTMLCanvasElement, pose: Pose) {
+  pen.save()
+  pen.global_alpha = pose.opacity
+  pen.image_smoothing_quality = :medium
+  pen.translate(pose.center.x, pose.center.y)
+  pen.rotate(pose.angle)
+  pen.draw_image(picture, -pose.width / 2.0, -pose.width / 2.0, pose.width, pose.width)
+  pen.restore()
+}
