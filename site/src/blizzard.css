@@ -15,6 +15,14 @@
   background: radial-gradient(circle at 50% 42%, #17306a, #0a1533 55%, var(--night));
 }
 
+.replay {
+  position: relative;
+  flex: 1;
+  width: min(100%, 80dvh);
+  margin: 0 0 1rem;
+  background: radial-gradient(closest-side, #0b193df5 55%, #0b193d00);
+}
+
 .plaque {
   position: relative;
   display: grid;

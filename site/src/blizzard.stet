@@ -4,6 +4,7 @@ import widgets/dialog { Dialog }
 import ./chambers { Number }
 import ./corridor
 import ./game
+import ./replay { Replay }
 import ./snow { Snow }
 
 pub var is_blowing = false
@@ -18,6 +19,7 @@ fn leave_for(number: Number) {
 pub view Blizzard() {
   <Dialog class="blizzard" aria-label="The chamber is open" on.close={@is_blowing = false}>
     <Snow recipe={game.chamber.secret} seeds={game.notebook.shelf()}/>
+    <Replay class="replay" recipe={game.chamber.secret} seeds={game.notebook.shelf()}/>
     <div class="plaque">
       <h2>"Chamber {game.number} is open"</h2>
       <p id="score">

@@ -56,3 +56,15 @@ test "the last chamber has no next, and its snow holds still for someone who ask
   wait(1s)
   expect earlier.any(opacity => opacity > 0) and snow_along_row(tab) == earlier
 }
+
+test "the seeds take turns to grow in the open" {
+  tab = open_tab("/")
+  tab.set_frame_rate(2)
+  grow_shape(tab, "Line")
+  draw_fern(tab)
+  tab.click("Try the lock")
+  for turn in [1, 2, 1] {
+    expect tab.name_of(css(".replay")) == "Seed {turn} of 2, growing"
+    wait(9s)
+  }
+}

@@ -12,6 +12,11 @@ pub fn Line.between(from: Point, to: Point) -> Line {
 
 pub fn Line.along(edge: Edge) -> Line { Line.between(edge.start, edge.end()) }
 
+// A stroke of an earlier generation, whose steps are each `length` of the finished crystal's.
+pub fn Line.of_stroke(stroke: Stroke, length: Int) -> Line {
+  Line.between(stroke.start.times(length), stroke.end().times(length))
+}
+
 // Lines have round ends, so one that is very short is a dot.
 pub fn Line.dot_at(place: Vector) -> Line { Line { from: place, to: place + Vector { x: 0.001 } } }
 pub fn Line.dot(point: Point) -> Line { Line.dot_at(position(point)) }

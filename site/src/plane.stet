@@ -8,6 +8,7 @@ pub data Vector { x: F64 = 0.0, y: F64 = 0.0 }
 pub Vector is vector
 
 pub fn Vector.length(self) -> F64 { @x.hypot(@y) }
+pub fn Vector.dot(self, other: Vector) -> F64 { @x * other.x + @y * other.y }
 pub fn Vector.toward(self, goal: Vector, share: F64) -> Vector { self + (goal - self) * share }
 
 pub fn position(point: Point) -> Vector {

@@ -49,12 +49,9 @@ table remark(steps: Int) -> Str {
 pub fn Span.onto_bench(self, place: Vector) -> Vector {
   along = position(@to.minus(@from))
   offset = place - position(@from)
-  turned = Vector {
-    x: offset.x * along.x + offset.y * along.y,
-    y: offset.y * along.x - offset.x * along.y,
-  }
+  turned = Vector { x: offset.dot(along), y: offset.y * along.x - offset.x * along.y }
 
-  turned * (F64(stretch) / F64(@to.minus(@from).length_squared()))
+  turned * (F64(stretch) / along.dot(along))
 }
 
 // A faint copy of a crystal's picture, to go under the pattern on the workbench.

@@ -33,10 +33,7 @@ fn mesh(camera: Camera, size: Vector, spacing: Int) -> List<Line> {
 
 // A shadow of the seed, at the size of its crystal.
 pub fn seed_shadow(seed: [Stroke]) -> List<Layer> {
-  length = line_lengths[0]
-  arrows = seed.flat_map(stroke => {
-    layers.arrow(Line.between(stroke.start.times(length), stroke.end().times(length)), 2.7)
-  })
+  arrows = seed.flat_map(stroke => layers.arrow(Line.of_stroke(stroke, line_lengths[0]), 2.7))
 
   [
     Layer {
