@@ -25,6 +25,20 @@ figure {
 
 .lenses button[aria-pressed="true"] { background: #9be4ff2e }
 
+#source {
+  position: absolute;
+  top: 0.6rem;
+  left: 0.6rem;
+  width: min(3.75rem, 14%);
+  aspect-ratio: 1;
+  border: 1px solid var(--edge);
+  border-radius: 1rem;
+  background: #060c1ccc;
+  pointer-events: none;
+}
+
+#source small { position: absolute; inset: 105% -0.5rem auto; color: var(--mist); text-align: center }
+
 .glass {
   position: relative;
   flex: 1;

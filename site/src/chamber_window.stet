@@ -9,6 +9,7 @@ import ./layers
 import ./lenses { Lens }
 import ./plane { Camera, Vector }
 import ./rulers
+import ./thumbnail { SketchThumbnail }
 import ./viewer
 import ./window_pictures { meshes, seed_shadow }
 
@@ -29,6 +30,7 @@ pub view ChamberWindow() {
       }
     </div>
     <Glass key={viewer.showing_count}/>
+    <div id="source"><SketchThumbnail sketch={viewer.seed}/><small>"Its seed"</small></div>
     <figcaption>
       <p id="caption" role="status">{viewer.sight.caption}</p>
       <RulerReading/>

@@ -27,3 +27,13 @@ button {
 
 button:hover,
 button[aria-pressed="true"] { border-color: var(--frost) }
+
+.inset {
+  position: absolute;
+  top: 0;
+  left: 0;
+  width: 32%;
+  height: 32%;
+  border-radius: 0.7rem 0;
+  background: #16264b;
+}

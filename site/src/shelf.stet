@@ -1,7 +1,7 @@
 // Every crystal that has come out of this chamber.
 import ./game
 import ./notebooks
-import ./thumbnail { Thumbnail }
+import ./thumbnail { SketchThumbnail, Thumbnail }
 import ./viewer
 
 pub view Shelf() {
@@ -14,6 +14,7 @@ pub view Shelf() {
         on.click={viewer.show(seed)}
       >
         <Thumbnail recipe={game.chamber.secret} seed={seed}/>
+        <span class="inset"><SketchThumbnail sketch={seed}/></span>
       </button>
     }
   </div>

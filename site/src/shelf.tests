@@ -29,3 +29,19 @@ test "two tabs add to one shelf" {
   grow_shape(first, "Triangle")
   expect first.count(css(".shelf button")) == 4 and second.count(css(".shelf button")) == 4
 }
+
+test "a crystal from the shelf is shown with the seed that it came from" {
+  tab = open_tab("/")
+  player.go_to_chamber(tab, 3)
+  for color in ["Rose", "Ice"] {
+    player.pick_pen(tab, :seed, color)
+    grow_shape(tab, "Line")
+  }
+
+  source = css("#source canvas")
+  box = tab.bounding_box(source)
+  for (crystal, color) in [("Crystal 1", "rose"), ("Crystal 2", "ice")] {
+    tab.click(crystal)
+    expect player.color_name(tab.color_at(source, box.width / 2.0, box.height / 2.0)) == color
+  }
+}

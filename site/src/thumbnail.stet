@@ -1,7 +1,7 @@
 import ./canvas { Canvas }
 import ./crystals
 import ./layers
-import ./plane { Camera }
+import ./plane { Camera, Frame }
 import ./recipes { Recipe }
 import ./strokes { Stroke }
 
@@ -13,4 +13,18 @@ pub view Thumbnail(recipe: Recipe, seed: [Stroke]) {
   live camera = Camera.fitting(layers.crystal_frame(@crystal), @size)
 
   <Canvas aria-hidden="true" layers={@picture} camera={@camera} size={edit @size}/>
+}
+
+// A small picture of a seed or a pattern, with its arrows.
+pub view SketchThumbnail(sketch: [Stroke]) {
+  var size = canvas.unmeasured
+  live frame = Frame.around(sketch.flat_map(stroke => [stroke.start, stroke.end()]), 0.3)
+  live camera = Camera.fitting(@frame, @size)
+
+  <Canvas
+    aria-hidden="true"
+    layers={layers.sketch_layers(sketch)}
+    camera={@camera}
+    size={edit @size}
+  />
 }
