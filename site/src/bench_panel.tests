@@ -99,3 +99,14 @@ test "each hint adds a stroke, until none is needed" {
   tab.click("Hint")
   expect tab.is_visible("You don’t need a hint. Try the lock!")
 }
+
+test "the first chamber can be solved with the keyboard" {
+  tab = open_tab("/")
+  tab.focus(css(".pad-bench"))
+  for key in "down down up enter enter enter down left space down right right enter".words() {
+    tab.press(key)
+  }
+
+  tab.press_in("Try the lock", "enter")
+  expect tab.is_visible("Chamber 1 is open")
+}

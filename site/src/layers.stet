@@ -33,6 +33,9 @@ pub data Ink {
 
 pub data Layer { lines: List<Line>, ink: Ink }
 
+// The ruler and the cursor are green, which no crystal is.
+pub const marker_color = "#b6ff9e"
+
 pub table tint(color: Color) -> Literal {
   :ice  => "#9be4ff"
   :rose => "#ff6fb1"

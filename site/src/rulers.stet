@@ -1,10 +1,8 @@
 // The ruler, which measures part of a crystal and copies it to the workbench to be traced.
 import ./grid { Direction, Point }
-import ./layers { Ink, Layer, Line }
+import ./layers { Ink, Layer, Line, marker_color }
 import ./plane { Vector, position }
 import ./recipes { line_lengths, stretch }
-
-const green = "#b6ff9e"
 
 pub data Span { from: Point, to: Point } where from != to
 
@@ -75,11 +73,11 @@ pub fn Ruler.picture(self, opacity: F64 = 1.0) -> List<Layer> {
   [
     Layer {
       lines,
-      ink: Ink { color: green, width: 2.0, max_pixels: 1.5, opacity, is_dashed: true },
+      ink: Ink { color: marker_color, width: 2.0, max_pixels: 1.5, opacity, is_dashed: true },
     },
     Layer {
       lines: pins.map(Line.dot),
-      ink: Ink { color: green, width: 9.0, max_pixels: 11.0, opacity },
+      ink: Ink { color: marker_color, width: 9.0, max_pixels: 11.0, opacity },
     },
   ]
 }

@@ -2,6 +2,7 @@
 import icons { Icon }
 import widgets/toasts
 import ./canvas { Canvas }
+import ./cursors { Cursor }
 import ./grid { Edge }
 import ./layers { Layer, sketch_layers }
 import ./pad_pictures
@@ -22,6 +23,7 @@ pub view SketchPad(
   var gesture: Gesture? = none
   var pointer_id = 0
   var hovered: Edge? = none
+  var cursor: Cursor? = none
 
   live camera = Camera.fitting(pad_pictures.frame(pad), @size)
   live preview: List<Stroke> = match (@hovered, tool) {
@@ -35,6 +37,7 @@ pub view SketchPad(
     + underlay
     + sketch_layers(@preview, opacity: 0.35)
     + sketch_layers(@gesture?.sketch else sketch)
+    + (@cursor?.picture() else [])
 
   // A gesture is dropped if the sketch changes under it, or else it would bring back the old one.
   task drop_stale_gesture {
@@ -49,6 +52,7 @@ pub view SketchPad(
     if @gesture is not none and event.id != @pointer_id { return }
     @pointer_id = event.id
     @hovered = none
+    @cursor = none
     @gesture = Gesture(pad, if event.button == 0 { tool } else { :eraser }, sketch, place_of(event))
   }
 
@@ -66,6 +70,25 @@ pub view SketchPad(
     if event.id == @pointer_id and @gesture.take() is some(ended) { finish(ended) }
   }
 
+  fn press_key(event: KeyEvent) {
+    if event.alt or event.ctrl or event.meta { return }
+    var moved = @cursor else Cursor {}
+    match event.key {
+      "ArrowLeft" => moved.turn_left()
+      "ArrowRight" => moved.turn_right()
+      "ArrowUp" => moved.step(pad, moved.heading)
+      "ArrowDown" => moved.step(pad, moved.heading.opposite())
+      "Enter" | " " => {
+        finish(moved.drag(pad, tool, sketch))
+        moved.step(pad, moved.heading)
+      }
+      else => return
+    }
+
+    @cursor = moved
+    event.prevent_default()
+  }
+
   fn finish(take ended: Gesture) {
     ended.lift()
     if ended.ran_out_of_room {
@@ -77,8 +100,10 @@ pub view SketchPad(
 
   <div
     class="pad pad-{pad.name}"
-    role="img"
+    role="application"
+    tabindex="0"
     aria-label="{label}, with {sketch.size.with_noun("stroke", "strokes")}"
+    on.keydown={press_key(event)}
     on.pointerdown={press(event)}
     on.pointermove={move(event)}
     on.pointerup={lift(event)}
