@@ -88,6 +88,8 @@ dialog {
 /* In their usual corner, toasts would cover the lock’s button. */
 .toasts { --toasts-inset: auto auto 1rem 1rem }
 
+.nudge { color: var(--frost); font-size: 0.8rem; text-align: center }
+
 .shapes {
   display: flex;
   gap: 0.3rem;

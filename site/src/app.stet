@@ -6,12 +6,14 @@ import ./blizzard { Blizzard }
 import ./chamber_window { ChamberWindow }
 import ./corridor { Corridor }
 import ./game
+import ./help { Help }
 import ./seed_panel { SeedPanel }
 import ./shelf { Shelf }
 import ./viewer
 
 view Page() {
   var is_choosing = false
+  var shows_help = false
 
   <div class="app dark">
     <header class="masthead">
@@ -25,6 +27,7 @@ view Page() {
           <button on.click={blizzard.start()}><Icon name={icons.lock_open}/>"Blizzard"</button>
         }
         <button on.click={@is_choosing = true}><Icon name={icons.layout_grid}/>"Chambers"</button>
+        <button on.click={@shows_help = true}><Icon name={icons.book_open}/>"How to play"</button>
       </nav>
     </header>
     <main key={game.number}>
@@ -34,6 +37,7 @@ view Page() {
       <BenchPanel/>
     </main>
     if @is_choosing { <Corridor on.close={@is_choosing = false}/> }
+    if @shows_help { <Help on.close={@shows_help = false}/> }
     if blizzard.is_blowing { <Blizzard/> }
     <toasts.ToastList/>
     <tooltips.Tooltips/>

@@ -11,6 +11,7 @@
   text-align: center;
 }
 
+#preview p { position: absolute; inset: 1.5rem 1.5rem 0; align-content: center; color: var(--frost) }
 #preview :global(canvas) { top: 1.5rem; height: calc(100% - 1.75rem) }
 
 #verdict:empty { margin-top: -0.7rem }

@@ -8,6 +8,7 @@ import ./blizzard
 import ./game
 import ./lock
 import ./pad_pictures
+import ./recipes { Recipe }
 import ./sketch_pad { IconButton, SketchPad, Swatch, Toolbar }
 import ./strokes { Color }
 import ./thumbnail { Thumbnail }
@@ -51,6 +52,9 @@ pub view BenchPanel() {
     <div id="preview">
       <Thumbnail recipe={game.notebook.draft} seed={viewer.seed}/>
       <small>"The same seed, grown by your recipe"</small>
+      if game.notebook.draft == (Recipe {}) {
+        <p>"Drag from dot to dot to sketch what replaces the faint arrow above."</p>
+      }
     </div>
     <div id="verdict" role="status">
       if bench.mismatches is some(mismatches) { <Verdict mismatches={mismatches}/> }

@@ -47,7 +47,7 @@ pub fn generate(number: Number) -> Chamber {
 pub const levels: List<Level> = [
   Level {
     name: "First Frost",
-    clue: "One color. Its pattern has five strokes.",
+    clue: "Every line is replaced by one secret pattern, three times over. Can you find it?",
     style: Style { habits: [:fern] },
     roll: 1,
   },

@@ -35,5 +35,8 @@ pub view SeedPanel() {
     <button class="primary" disabled={@seed.is_empty()} on.click={viewer.grow(@seed)}>
       <Icon name={icons.snowflake}/>"Grow"
     </button>
+    if game.number == 1 and game.notebook.seeds.is_empty() {
+      <p class="nudge">"Start here: draw one stroke, and grow it."</p>
+    }
   </section>
 }

@@ -1,0 +1,35 @@
+import test_tabs { css, open_tab }
+import ./player { go_to_chamber, grow_shape }
+
+with test_tabs
+
+test "a newcomer is told what to do, until they've done it" {
+  tab = open_tab("/")
+  expect tab.is_visible(css(".nudge")) and tab.is_visible(css("#preview p"))
+  grow_shape(tab, "Line")
+  tab.click("Hint")
+  expect not tab.is_visible(css(".nudge")) and not tab.is_visible(css("#preview p"))
+}
+
+test "the help opens and closes" {
+  tab = open_tab("/")
+  tab.click("How to play")
+  expect tab.is_visible("Once: the pattern")
+  tab.click("Close")
+  expect not tab.is_visible("Once: the pattern")
+}
+
+test "the page fits a phone and a small laptop" {
+  tab = open_tab("/")
+  go_to_chamber(tab, 8)
+  tab.click("Try the lock")
+  for width in [340, 390, 1060] {
+    tab.resize(width, 700)
+    expect not tab.overflows_horizontally(css("html, .panel"))
+  }
+}
+
+test "clicking at random never breaks the page" {
+  set_time_limit(120s)
+  open_tab("/").run_random_steps(80)
+}
