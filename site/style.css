@@ -88,18 +88,11 @@ dialog {
 /* In their usual corner, toasts would cover the lock’s button. */
 .toasts { --toasts-inset: auto auto 1rem 1rem }
 
-.nudge { color: var(--frost); font-size: 0.8rem; text-align: center }
-
-.shapes {
-  display: flex;
-  gap: 0.3rem;
-
-  button { flex: auto; padding-inline: 0.3rem }
-}
-
 @media (width < 66rem) {
   .app { padding-inline: 0.75rem }
   .masthead, main { grid-template-columns: minmax(0, 36rem); justify-content: center }
   .masthead { gap: 0.4rem; text-align: center }
+  .masthead h2 { font-size: 1.1rem }
+  main { gap: 0.6rem }
   .masthead nav { justify-content: center }
 }

@@ -13,36 +13,26 @@ figure {
   box-shadow: 0 1rem 3rem #0008, inset 0 0 3rem #9be4ff22, inset 0 0 0 1px #000;
 }
 
-.lenses {
-  position: absolute;
-  z-index: 1;
-  top: 0.6rem;
-  left: 50%;
-  border: 1px solid var(--edge);
+header {
+  display: flex;
+  align-items: center;
+  gap: 0.6rem;
+  margin: 0;
+  padding: 0.4rem 1rem;
+  border-bottom: 1px solid var(--edge);
   background: #060c1ccc;
-  translate: -50%;
 }
 
+header small { flex: 1; color: var(--mist) }
+#source { position: relative; flex: none; width: 3rem; height: 2.6rem }
+
+.lenses { flex: none; border: 1px solid var(--edge); background: none }
 .lenses button[aria-pressed="true"] { background: #9be4ff2e }
-
-#source {
-  position: absolute;
-  top: 0.6rem;
-  left: 0.6rem;
-  width: min(3.75rem, 14%);
-  aspect-ratio: 1;
-  border: 1px solid var(--edge);
-  border-radius: 1rem;
-  background: #060c1ccc;
-  pointer-events: none;
-}
-
-#source small { position: absolute; inset: 105% -0.5rem auto; color: var(--mist); text-align: center }
 
 .glass {
   position: relative;
   flex: 1;
-  min-height: min(24rem, 88vw);
+  min-height: min(22rem, 80vw);
   outline-offset: -2px;
   cursor: crosshair;
   touch-action: pan-y;

@@ -18,19 +18,12 @@ const snap_pixels = 16.0
 
 pub view ChamberWindow() {
   <figure id="window">
-    <div class="lenses segmented" role="group" aria-label="Lens">
-      for lens in Lens.all {
-        <button
-          data-tip={lens.tip}
-          aria-pressed={viewer.lens == lens}
-          on.click={viewer.look_through(lens)}
-        >
-          {lens.label}
-        </button>
-      }
-    </div>
+    <header>
+      <div id="source"><SketchThumbnail sketch={viewer.seed}/></div>
+      <small>"Its seed"</small>
+      <LensButtons/>
+    </header>
     <Glass key={viewer.showing_count}/>
-    <div id="source"><SketchThumbnail sketch={viewer.seed}/><small>"Its seed"</small></div>
     <figcaption>
       <p id="caption" role="status">{viewer.sight.caption}</p>
       <RulerReading/>
@@ -38,12 +31,26 @@ pub view ChamberWindow() {
   </figure>
 }
 
+view LensButtons() {
+  <div class="lenses segmented" role="group" aria-label="Lens">
+    for lens in Lens.all {
+      <button
+        data-tip={lens.tip}
+        aria-pressed={viewer.lens == lens}
+        on.click={viewer.look_through(lens)}
+      >
+        {lens.label}
+      </button>
+    }
+  </div>
+}
+
 view RulerReading() {
   <p class="ruler" class.laid={viewer.ruler is not :away}>
     <Icon name={icons.ruler}/>
     <span id="reading" role="status">
       match viewer.ruler {
-        :away => "Click two points to measure a motif and trace it on the workbench."
+        :away => "Click two points to measure and trace a motif."
         :pinned(_) => "Now click its other end."
         :laid(span) => "{span.reading()}"
       }

@@ -24,4 +24,4 @@
 
 form { display: flex; flex-direction: row; align-items: center; gap: 0.6rem }
 label { margin: 0; font-weight: 400 }
-input { flex: none; width: 4.5rem }
+input { flex: none; width: 4.5rem; background: var(--night) }

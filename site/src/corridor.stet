@@ -19,9 +19,9 @@ pub fn enter(number: Number) {
 pub view Corridor(on.close) {
   var typed: Number? = none
 
-  // These are the named chambers, and any deeper ones that the player has worked on.
+  // These are the named chambers, the first deep one, and any others that the player has worked on.
   live numbers = List.filled_by(last_number, i => Number(i + 1)).filter(number => {
-    number <= chambers.levels.size or game.all_notebooks.has(number)
+    number <= chambers.levels.size + 1 or game.all_notebooks.has(number)
   })
 
   fn choose(number: Number) {

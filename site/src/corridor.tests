@@ -30,7 +30,8 @@ test "only a real chamber can be entered, and a deep one is listed once it's bee
   go_to_chamber(tab, 999)
   grow_shape(tab, "Line")
   tab.click("Chambers")
-  expect tab.texts(css(".door"))[8..] == ["9 · Whiteout Sealed", "999 · Deep Winter Sealed"]
+  expect tab.texts(css(".door"))[8..]
+    == ["9 · Whiteout Sealed", "10 · Deep Winter Sealed", "999 · Deep Winter Sealed"]
   for typed in ["0", "1000", "snow"] {
     tab.type(css("#chamber-number"), typed)
     expect tab.is_disabled("Go")

@@ -73,6 +73,6 @@ pub fn sketch_layers(sketch: [Stroke], opacity: F64 = 1.0) -> List<Layer> {
     lines: sketch
       .filter(stroke => stroke.color == color)
       .flat_map(stroke => arrow(Line.between(stroke.start, stroke.end()), 0.15)),
-    ink: Ink { color: tint(color), width: 0.07, opacity, glows: true },
+    ink: Ink { color: tint(color), width: 0.08, opacity, glows: true },
   })
 }

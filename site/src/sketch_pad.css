@@ -10,7 +10,7 @@
 .pad-seed { aspect-ratio: 8 / 7 }
 .pad-bench { aspect-ratio: 11 / 8 }
 
-.toolbar { display: flex; gap: 0.15rem }
+.toolbar { display: flex; flex-wrap: wrap; gap: 0.15rem }
 .toolbar [aria-pressed="true"] { background: #9be4ff22; box-shadow: inset 0 0 0 1px var(--frost) }
 .gap { flex: 1 }
 

@@ -1,0 +1,12 @@
+.nudge { color: var(--frost); font-size: 0.8rem; text-align: center }
+
+.shapes { display: flex; flex-wrap: wrap; gap: 0.3rem }
+.shapes button { flex: auto; padding-inline: 0.3rem }
+
+/* The controls move beside the pad, which leaves room for the crystal on a phone's first screen. */
+@media (width < 66rem) {
+  #seed { display: grid; grid-template-columns: 5fr 4fr; align-items: center; gap: 0.5rem }
+  #seed :global(.pad) { grid-row: span 3 }
+  header, .nudge { grid-column: span 2 }
+  .shapes button { flex-basis: 40% }
+}
