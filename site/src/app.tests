@@ -33,3 +33,12 @@ test "clicking at random never breaks the page" {
   set_time_limit(120s)
   open_tab("/").run_random_steps(80)
 }
+
+test "the game can still be played when nothing can be saved" {
+  tab = open_tab("/")
+  tab.set_storage_full(true)
+  grow_shape(tab, "Line")
+  player.draw_fern(tab)
+  tab.press_in("Try the lock", "enter")
+  expect tab.is_visible("Chamber 1 is open")
+}
