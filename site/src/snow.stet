@@ -37,6 +37,7 @@ fn blow(element: HTMLCanvasElement, take recipe: Recipe, take kinds: List<List<S
 
     sky = canvas.size_of(element)
     pen = canvas.cleared(element, sky) else return
+    pen.global_composite_operation = :lighter
     for flake in flakes {
       stamp(pen, sprites.get(flake.kind) else continue, flake.pose(seconds, sky))
     }
@@ -49,6 +50,11 @@ fn sprite(recipe: Recipe, seed: [Stroke]) -> HTMLCanvasElement {
   crystal = crystals.finished(recipe, seed)
   camera = Camera.fitting(layers.crystal_frame(crystal), sprite_size)
   canvas.paint(pen, layers.crystal_layers(crystal), camera)
+
+  // Without a coat of frost, the colors of a small flake would blur into gray.
+  pen.global_composite_operation = :source_atop
+  pen.fill_style = "rgb(225 245 255 / 0.4)"
+  pen.fill_rect(0, 0, sprite_size.x, sprite_size.y)
   element
 }
 

@@ -5,7 +5,7 @@ import ./plane { Vector }
 import ./shapes
 import ./strokes { Stroke }
 
-const usual_count = 170
+const usual_count = 340
 const burst_seconds = 2.5
 
 // Every seed falls as it grew. One of just a stroke or two also falls as a six-armed flake.
@@ -29,7 +29,7 @@ pub fn scatter(kind_count: Int) -> List<Flake> {
   for i in 0..count {
     // Most flakes are far away.
     rank = F64(i) / F64(count)
-    flakes.push(random_flake(edit rng, i % kind_count, rank * rank * rank))
+    flakes.push(random_flake(edit rng, i % kind_count, rank.pow(4.0)))
   }
 
   flakes
@@ -45,9 +45,9 @@ pub data Pose { center: Vector, width: F64, angle: F64, opacity: F64 }
 // A flake grows as it bursts from the middle of the sky. It then drifts with the wind, and comes
 // back on the far side when it leaves.
 pub fn Flake.pose(self, seconds: F64, sky: Vector) -> Pose {
-  width = min(sky.x, sky.y) * (0.03 + 0.16 * @nearness)
+  width = min(sky.x, sky.y) * (0.028 + 0.15 * @nearness)
   gust = 1.6 * (seconds * 0.5).sin() + 0.3 * (seconds + @delay * tau).sin()
-  drift = Vector { x: seconds * 0.6 + gust, y: seconds } * (25.0 + width * 0.6)
+  drift = Vector { x: seconds * 0.6 + gust, y: seconds } * (40.0 + width * 0.8)
   adrift = Vector {
     x: wrapped(@start.x, drift.x, sky.x, width),
     y: wrapped(@start.y, drift.y, sky.y, width),
@@ -59,7 +59,7 @@ pub fn Flake.pose(self, seconds: F64, sky: Vector) -> Pose {
     center: (sky / 2.0).toward(adrift, grown),
     width: width * grown,
     angle: @delay * tau + (@spin - 0.5) * seconds * 1.2,
-    opacity: 0.45 + 0.55 * @nearness,
+    opacity: 0.7 + 0.3 * @nearness,
   }
 }
 

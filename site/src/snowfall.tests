@@ -9,5 +9,5 @@ test "the flakes start from nothing, in the middle" {
 test "the blizzard never blows itself out" {
   seconds = each(6.0, 60.0, 86400.0)
   centers = scatter(3).map(flake => flake.pose(seconds, sky).center)
-  expect centers.count(center => 0.0 < center.x < sky.x and 0.0 < center.y < sky.y) > 120
+  expect centers.count(center => 0.0 < center.x < sky.x and 0.0 < center.y < sky.y) > 240
 }
