@@ -24,6 +24,11 @@ pub type Chamber { pub readonly colors: List<Color>, pub readonly secret: Recipe
 
 // This is the only way to make a chamber. It's none if the puzzle would be unfair.
 pub fn seal(take secret: Recipe, take colors: List<Color>) -> Chamber? {
+  claim (result is none) == any seed_color in colors {
+    not Pad.bench.allows(secret.pattern(seed_color))
+      or any color in colors { not shows(finished(secret, test_seed(seed_color)), color) }
+  }
+
   claim if result is some(chamber) { chamber.secret == secret and chamber.colors == colors }
 
   for seed_color in colors {

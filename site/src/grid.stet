@@ -25,6 +25,8 @@ pub fn Point.length_squared(self) -> Int { @q * @q + @q * @r + @r * @r }
 
 // Turns the point about the origin.
 pub fn Point.turned(self, turn: Direction) -> Point {
+  claim result.length_squared() == @length_squared()
+
   match turn {
     :east => self
     :northeast => Point(-@r, @q + @r)

@@ -52,6 +52,10 @@ pub fn Notebook.shelf(self) -> List<List<Stroke>> {
 pub fn Notebook.sketch(edit self, color: Color, pattern: [Stroke]) {
   require Pad.bench.allows(pattern)
   claim @draft.pattern(color) == pattern
+  claim every other: Color {
+    other == color or @draft.pattern(other) == (old @draft).pattern(other)
+  }
+
   claim identical(self, Notebook { ..old self, draft: @draft })
 
   @draft.set_pattern(color, pattern)

@@ -27,6 +27,8 @@ pub fn scatter(kind_count: Int) -> List<Flake> {
   count = max(usual_count, kind_count)
   var rng = random.new(count), flakes = List<Flake>()
   for i in 0..count {
+    invariant flakes.size == i
+
     // Most flakes are far away.
     rank = F64(i) / F64(count)
     flakes.push(random_flake(edit rng, i % kind_count, rank.pow(4.0)))

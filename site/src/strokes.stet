@@ -13,6 +13,8 @@ Color is Json
 
 pub fn Color.covers(self, other: Color) -> Bool { Int(self) > Int(other) }
 
+claim Color.gold.covers(:rose) and Color.gold.covers(:ice) and Color.rose.covers(:ice)
+
 // A line one step long. It has an arrow, since the pattern that replaces it may be lopsided.
 pub data Stroke { start: Point, direction: Direction, color: Color }
 Stroke is Json
