@@ -9,7 +9,8 @@ import ./game
 import ./lock
 import ./pad_pictures
 import ./recipes { Recipe }
-import ./sketch_pad { IconButton, SketchPad, Swatch, Toolbar }
+import ./controls { IconButton, Swatch, Toolbar }
+import ./sketch_pad { SketchPad }
 import ./strokes { Color }
 import ./thumbnail { Thumbnail }
 import ./tools { Tool }

@@ -5,7 +5,7 @@ import ./bench
 import ./chambers { Number, last_number }
 import ./game
 import ./shapes
-import ./sketch_pad { IconButton }
+import ./controls { IconButton }
 import ./thumbnail { Thumbnail }
 import ./viewer
 

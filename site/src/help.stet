@@ -3,7 +3,7 @@ import icons
 import widgets/dialog { Dialog }
 import ./recipes { Recipe }
 import ./shapes { Shape }
-import ./sketch_pad { IconButton }
+import ./controls { IconButton }
 import ./strokes { Stroke }
 import ./thumbnail { SketchThumbnail, Thumbnail }
 

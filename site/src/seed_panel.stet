@@ -3,7 +3,8 @@ import icons { Icon }
 import ./game
 import ./pads { Pad }
 import ./shapes { Shape }
-import ./sketch_pad { IconButton, SketchPad, Toolbar }
+import ./controls { IconButton, Toolbar }
+import ./sketch_pad { SketchPad }
 import ./strokes { Stroke }
 import ./tools { Tool }
 import ./viewer

@@ -1,5 +1,4 @@
-// A patch of the grid to draw on, and its tools. The seed and the workbench each have one.
-import icons { Icon }
+// A patch of the grid to draw on. The seed and the workbench each have one.
 import widgets/toasts
 import ./canvas { Canvas }
 import ./cursors { Cursor }
@@ -8,7 +7,7 @@ import ./layers { Layer, sketch_layers }
 import ./pad_pictures
 import ./pads { Pad }
 import ./plane { Camera, Vector }
-import ./strokes { Color, Stroke }
+import ./strokes { Stroke }
 import ./tools { Gesture, Tool }
 
 pub view SketchPad(
@@ -113,40 +112,4 @@ pub view SketchPad(
   >
     <Canvas layers={@picture} camera={@camera} size={edit @size}/>
   </div>
-}
-
-// The children are more buttons, which go at the far end of the row.
-pub view Toolbar(colors: [Color], edit tool: Tool, children: view()) {
-  <div class="toolbar">
-    for color in colors {
-      <button
-        class="icon ghost"
-        aria-label="{color.label} pen"
-        data-tip="{color.label} pen"
-        aria-pressed={@tool == :pen(color)}
-        on.click={@tool = :pen(color)}
-      >
-        <Swatch color={color}/>
-      </button>
-    }
-    <button
-      class="icon ghost"
-      aria-label="Eraser"
-      data-tip="Eraser, or right-click"
-      aria-pressed={@tool == :eraser}
-      on.click={@tool = :eraser}
-    >
-      <Icon name={icons.eraser}/>
-    </button>
-    <span class="gap"></span>
-    children()
-  </div>
-}
-
-pub view IconButton(label: Str, icon: icons.Drawing, ...button) {
-  <button class="icon ghost" aria-label={label} data-tip={label} ...><Icon name={icon}/></button>
-}
-
-pub view Swatch(color: Color) {
-  <span class="swatch" style.color={layers.tint(color)}></span>
 }
