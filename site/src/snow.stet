@@ -8,7 +8,8 @@ import ./recipes { Recipe }
 import ./snowfall { Pose }
 import ./strokes { Stroke }
 
-const sprite_size = Vector { x: 200.0, y: 200.0 }
+// This is in the screen's own pixels, so a long shelf costs no more memory on a sharp screen.
+const sprite_pixels = 280.0
 
 // Someone who has asked for less motion gets a still picture of this moment.
 const still_seconds = 10.0
@@ -46,6 +47,7 @@ fn blow(element: HTMLCanvasElement, take recipe: Recipe, take kinds: List<List<S
 
 fn sprite(recipe: Recipe, seed: [Stroke]) -> HTMLCanvasElement {
   element = document.create_element("canvas")
+  sprite_size = Vector { x: sprite_pixels, y: sprite_pixels } / window.device_pixel_ratio
   pen = canvas.cleared(element, sprite_size) else return element
   crystal = crystals.finished(recipe, seed)
   camera = Camera.fitting(layers.crystal_frame(crystal), sprite_size)
