@@ -110,3 +110,15 @@ test "the first chamber can be solved with the keyboard" {
   tab.press_in("Try the lock", "enter")
   expect tab.is_visible("Chamber 1 is open")
 }
+
+test "a click draws an arrow to the right, and another turns it around" {
+  tab = open_tab("/")
+  for barbs in [["ice", "nothing"], ["nothing", "ice"]] {
+    point_on(tab, :bench, 0.5, 1.0)
+    tab.pointer_down()
+    tab.pointer_up()
+
+    // An arrow's barbs trail behind its middle, so this looks just to each side of that.
+    expect [color_on(tab, :bench, 0.39, 1.13), color_on(tab, :bench, 0.48, 1.13)] == barbs
+  }
+}

@@ -60,11 +60,34 @@ test "the last chamber has no next, and its snow holds still for someone who ask
 test "the seeds take turns to grow in the open" {
   tab = open_tab("/")
   tab.set_frame_rate(2)
-  grow_shape(tab, "Line")
+  grow_shape(tab, "Ring")
   draw_fern(tab)
   tab.click("Try the lock")
   for turn in [1, 2, 1] {
     expect tab.name_of(css(".replay")) == "Seed {turn} of 2, growing"
+    expect player.is_solid_in_middle(tab, ".replay canvas") == (turn == 1)
     wait(9s)
   }
+}
+
+// Opens the first chamber in a browser of its own, having tried one shape.
+fn still_blizzard(shape: Str) -> BrowserTab {
+  tab = open_tab("/", browser: shape)
+  tab.set_frame_rate(4)
+  tab.set_reduced_motion(true)
+  grow_shape(tab, shape)
+  draw_fern(tab)
+  tab.click("Try the lock")
+  wait(1s)
+  tab
+}
+
+test "the flakes come from the seeds that were tried, whatever is now on the workbench" {
+  (ring, triangle) = (still_blizzard("Ring"), still_blizzard("Triangle"))
+  first_snow = snow_along_row(ring)
+  expect snow_along_row(triangle) != first_snow
+
+  for button in ["Stay here", "Clear the pattern", "Blizzard"] { ring.click(button) }
+  wait(1s)
+  expect snow_along_row(ring) == first_snow
 }

@@ -25,6 +25,16 @@ test "each chamber keeps its own work, and nothing is carried into the next" {
   expect tab.count(css(".shelf button")) == 2
 }
 
+test "a verdict and a lens stay behind in their chamber" {
+  tab = open_tab("/")
+  tab.click("Try the lock")
+  tab.click("Compare")
+  expect tab.count(css("#verdict p")) == 1
+  go_to_chamber(tab, 2)
+  expect tab.count(css("#verdict p")) == 0
+  expect text_of(tab, ".lenses [aria-pressed=true]") == "Crystal"
+}
+
 test "only a real chamber can be entered, and a deep one is listed once it's been worked on" {
   tab = open_tab("/")
   go_to_chamber(tab, 999)

@@ -86,3 +86,9 @@ pub fn go_to_chamber(tab: BrowserTab, number: Int) {
 pub fn pick_pen(tab: BrowserTab, pad: Pad, color: Str) {
   tab.click(css("#{pad.name} [aria-label='{color} pen']"))
 }
+
+// A star's crystal is solid in the middle, and a ring's is hollow.
+pub fn is_solid_in_middle(tab: BrowserTab, selector: Str) -> Bool {
+  box = tab.bounding_box(css(selector))
+  tab.color_at(css(selector), box.width / 2.0, box.height / 2.0).a > 50
+}

@@ -45,3 +45,10 @@ test "a crystal from the shelf is shown with the seed that it came from" {
     expect player.color_name(tab.color_at(source, box.width / 2.0, box.height / 2.0)) == color
   }
 }
+
+test "each tile of the shelf shows its own crystal" {
+  tab = open_tab("/")
+  grow_shape(tab, "Ring")
+  expect player.is_solid_in_middle(tab, "[aria-label='Sample crystal'] > canvas")
+  expect not player.is_solid_in_middle(tab, "[aria-label='Crystal 1'] > canvas")
+}
