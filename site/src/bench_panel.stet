@@ -5,11 +5,11 @@ import widgets/tabs
 import widgets/toasts
 import ./bench
 import ./blizzard
+import ./controls { IconButton, Swatch, Toolbar }
 import ./game
 import ./lock
 import ./pad_pictures
 import ./recipes { Recipe }
-import ./controls { IconButton, Swatch, Toolbar }
 import ./sketch_pad { SketchPad }
 import ./strokes { Color }
 import ./thumbnail { Thumbnail }

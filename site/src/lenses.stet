@@ -25,7 +25,8 @@ pub fn motifs(crystal: Crystal, color: Color, pattern: [Stroke]) -> Sight {
   caption = if pattern.is_empty() {
     "Sketch the {color.name} pattern, and its copies will light up here."
   } else {
-    "Copies of your {color.name} pattern make up {found.size.with_commas()} of {crystal.size.with_commas()} lines."
+    share = "{found.size.with_commas()} of {crystal.size.with_commas()}"
+    "Copies of your {color.name} pattern make up {share} lines."
   }
 
   Sight { picture: dimmed(crystal) + crystal_layers(found), caption }

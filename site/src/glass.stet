@@ -1,0 +1,98 @@
+// The glass of the chamber's window, where a crystal is zoomed, panned and measured.
+import extra/gestures { Motion }
+import extra/zoomable/buttons
+import extra/zoomable/zoom { Extent, Zoom }
+import ./canvas { Canvas, pixel_of }
+import ./grid { Point }
+import ./layers
+import ./plane { Camera, Vector }
+import ./rulers
+import ./viewer
+import ./window_pictures { meshes, seed_shadow }
+
+const max_zoom = 16.0
+const snap_pixels = 16.0
+
+pub view Glass() {
+  var size = canvas.unmeasured
+  var closeup = Zoom()
+  var pointers = gestures.Pointers()
+
+  // The pixel where the ruler would be pinned next.
+  var aim: Vector? = none
+
+  live frame = layers.crystal_frame(viewer.crystal)
+  live focus = Vector { x: @closeup.x * @size.x, y: @closeup.y * @size.y }
+  live camera = Camera.fitting(@frame, @size).zoomed(@closeup.scale, @focus, @size)
+  live backdrop = meshes(@camera, @size) + seed_shadow(viewer.seed)
+  live next_ruler: rulers.Ruler = if @aim is some(pixel) {
+    viewer.ruler.with_pin(point_at(pixel))
+  } else {
+    :away
+  }
+
+  fn point_at(pixel: Vector) -> Point {
+    rulers.snap(@camera.place(pixel), snap_pixels / @camera.scale)
+  }
+
+  fn follow(motion: Motion) {
+    @closeup.follow(motion, Extent(@size.x, @size.x), Extent(@size.y, @size.y), max_zoom)
+  }
+
+  // The keys move the crystal under a pin that stays in the middle.
+  fn press_key(event: KeyEvent) {
+    match event.key {
+      "Escape" => viewer.put_ruler_away()
+      "Enter" if event.target_is_self => viewer.pin_ruler(point_at(@aim else (@size / 2.0)))
+      else => {
+        follow(gestures.key(event, @size.x, @size.y) else return)
+        @aim = @size / 2.0
+      }
+    }
+
+    event.prevent_default()
+  }
+
+  <div
+    class="glass"
+    class.zoomed={@closeup.scale > 1.0}
+    role="group"
+    aria-label="The chamber’s window"
+    tabindex="0"
+    on.keydown={press_key(event)}
+  >
+    <Canvas layers={@backdrop} camera={@camera} size={edit @size}/>
+    <Canvas
+      id="crystal"
+      class="crystal"
+      role="img"
+      aria-label="The finished crystal"
+      layers={viewer.sight.picture}
+      camera={@camera}
+      size={edit @size}
+    />
+    <Canvas
+      id="ruler"
+      layers={@next_ruler.picture(opacity: 0.5) + viewer.ruler.picture()}
+      camera={@camera}
+      size={edit @size}
+      on.pointerdown={@pointers.press(event)}
+      on.pointermove={
+        @aim = pixel_of(event)
+        if @pointers.move(event) is some(motion) { follow(motion) }
+      }
+      on.pointerup={if @pointers.lift(event) { viewer.pin_ruler(point_at(pixel_of(event))) }}
+      on.pointerleave={@aim = none}
+      on.pointercancel={@pointers.cancel(event)}
+      on.wheel={
+        event.prevent_default()
+        follow(gestures.wheel(event, always_zooms: true))
+      }
+    />
+    <buttons.Buttons
+      can_zoom_in={@closeup.scale < max_zoom}
+      can_zoom_out={@closeup.scale > 1.0}
+      on.zoom={follow(Motion { x: @size.x / 2.0, y: @size.y / 2.0, scale: value })}
+    />
+  </div>
+}
