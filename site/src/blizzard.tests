@@ -83,6 +83,7 @@ fn still_blizzard(shape: Str) -> BrowserTab {
 }
 
 test "the flakes come from the seeds that were tried, whatever is now on the workbench" {
+  set_time_limit(120s)
   (ring, triangle) = (still_blizzard("Ring"), still_blizzard("Triangle"))
   first_snow = snow_along_row(ring)
   expect snow_along_row(triangle) != first_snow

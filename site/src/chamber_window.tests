@@ -37,6 +37,20 @@ test "a branch that is measured is laid along the workbench's line, until the ru
   expect tab.color_at(canvas_of(:bench), x, y).a == 0
 }
 
+test "a drag measures while the whole crystal is showing" {
+  tab = open_tab("/")
+  grow_shape(tab, "Line")
+  (left, y) = player.pixel_of_fern(tab, 0.0, 0.0)
+  tab.point_at(css("#ruler"), left, y)
+  tab.pointer_down()
+  for q in [9.0, 27.0] {
+    tab.point_at(css("#ruler"), player.pixel_of_fern(tab, q, 0.0).0, y)
+  }
+
+  tab.pointer_up()
+  expect text_of(tab, "#reading") == "27 steps east, the length of a seed’s stroke."
+}
+
 test "a drag pans without pinning the ruler, which still measures true when zoomed" {
   tab = open_tab("/")
   grow_shape(tab, "Line")

@@ -21,6 +21,9 @@ pub view Glass() {
   // The pixel where the ruler would be pinned next.
   var aim: Vector? = none
 
+  // Where the press began, if dragging it will pull the ruler out.
+  var drag_start: Point? = none
+
   live frame = layers.crystal_frame(viewer.crystal)
   live focus = Vector { x: @closeup.x * @size.x, y: @closeup.y * @size.y }
   live camera = Camera.fitting(@frame, @size).zoomed(@closeup.scale, @focus, @size)
@@ -37,6 +40,29 @@ pub view Glass() {
 
   fn follow(motion: Motion) {
     @closeup.follow(motion, Extent(@size.x, @size.x), Extent(@size.y, @size.y), max_zoom)
+  }
+
+  // With nothing to pan, a drag measures. A finger's doesn't, since it may be scrolling the page.
+  fn press(event: PointerEvent) {
+    @pointers.press(event)
+    can_measure = @closeup.scale == 1.0 and event.button == 0 and not event.touch
+    @drag_start = if can_measure { point_at(pixel_of(event)) } else { none }
+  }
+
+  fn move(event: PointerEvent) {
+    @aim = pixel_of(event)
+    motion = @pointers.move(event) else return
+    if @drag_start is some(start) {
+      viewer.put_ruler_away()
+      viewer.pin_ruler(start)
+    } else {
+      follow(motion)
+    }
+  }
+
+  fn lift(event: PointerEvent) {
+    is_tap = @pointers.lift(event)
+    if @drag_start.take() is not none or is_tap { viewer.pin_ruler(point_at(pixel_of(event))) }
   }
 
   // The keys move the crystal under a pin that stays in the middle.
@@ -76,14 +102,14 @@ pub view Glass() {
       layers={@next_ruler.picture(opacity: 0.5) + viewer.ruler.picture()}
       camera={@camera}
       size={edit @size}
-      on.pointerdown={@pointers.press(event)}
-      on.pointermove={
-        @aim = pixel_of(event)
-        if @pointers.move(event) is some(motion) { follow(motion) }
-      }
-      on.pointerup={if @pointers.lift(event) { viewer.pin_ruler(point_at(pixel_of(event))) }}
+      on.pointerdown={press(event)}
+      on.pointermove={move(event)}
+      on.pointerup={lift(event)}
       on.pointerleave={@aim = none}
-      on.pointercancel={@pointers.cancel(event)}
+      on.pointercancel={
+        @pointers.cancel(event)
+        @drag_start = none
+      }
       on.wheel={
         event.prevent_default()
         follow(gestures.wheel(event, always_zooms: true))
