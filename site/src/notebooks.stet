@@ -25,6 +25,8 @@ pub fn Notebook.new() -> Notebook { Notebook {} }
 
 // The order in which a seed's strokes were drawn makes no difference to it.
 pub fn is_same_seed(a: [Stroke], b: [Stroke]) -> Bool {
+  claim result == every stroke: Stroke { a.has(stroke) == b.has(stroke) }
+
   a.all(stroke => b.has(stroke)) and b.all(stroke => a.has(stroke))
 }
 
