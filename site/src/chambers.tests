@@ -1,3 +1,5 @@
+import codec
+import sha256
 import ./samples { fern, peak, straight }
 import ./strokes { Stroke }
 
@@ -32,19 +34,52 @@ test "every number has a chamber, which uses only its own colors" {
   }
 }
 
-fn spelled(number: Number, color: Color) -> Text {
-  generate(number).secret
-    .pattern(color)
-    .map(part => "{part.start.q},{part.start.r} {part.direction.name} {part.color.name}")
-    .join("; ")
+// A line for each of a chamber's patterns.
+fn spelled(number: Number) -> List<Text> {
+  chamber = generate(number)
+  chamber.colors.map(color => {
+    chamber.secret.pattern(color)
+      .map(part => "{part.start.q},{part.start.r} {part.direction.name} {part.color.name}")
+      .join("; ")
+  })
 }
 
 // Saved work is filed by number, so a change to the generator would swap a half-solved puzzle.
 test "the chambers keep their secrets from one version to the next" {
   expect generate(1).secret == Recipe { ice: fern() }
   expect generate(2).secret == Recipe { ice: peak(:ice) }
-  expect spelled(3, :rose) == "0,0 east rose; 1,0 east ice; 2,0 southeast ice; 3,-1 northeast ice"
-  expect spelled(9, :ice)
+  expect spelled(3)[1] == "0,0 east rose; 1,0 east ice; 2,0 southeast ice; 3,-1 northeast ice"
+  expect spelled(9)[0]
     == "0,0 east ice; 1,0 east gold; 2,0 east ice; 1,1 southeast gold; 1,1 east gold"
-  expect spelled(500, :ice).starts_with("0,0 southeast rose; 1,-1 east ice; 2,-1 northeast gold")
+  expect spelled(500)[0].starts_with("0,0 southeast rose; 1,-1 east ice; 2,-1 northeast gold")
+}
+
+fn fingerprint(first: Number, last: Number) -> Text {
+  var text = ""
+  for number in first..=last { text.add("{number}: {spelled(number).join(" | ")}\n") }
+
+  codec.hex(sha256.sha256(text)[..8])
+}
+
+// These pin every stroke of all 999 secrets. If one fails, mend the generator and not the row.
+test fingerprint {
+  1, 1     => "608ad74741608ca9"
+  2, 2     => "4a42f91510d79bae"
+  3, 3     => "e267c1f8cfe5b6fb"
+  4, 4     => "62e2d07db75685b9"
+  5, 5     => "9d108c2dc81a9b2c"
+  6, 6     => "5b41eca46ff24c60"
+  7, 7     => "b5457997377b3824"
+  8, 8     => "43aea6b58bacb9ec"
+  9, 9     => "ad083a0802fd931d"
+  10, 99   => "854f14ce98d3ef51"
+  100, 199 => "9ed02eb7fd3aacc1"
+  200, 299 => "df235b3bf2154df4"
+  300, 399 => "4b4f505cf277a913"
+  400, 499 => "18cff01ede4ef8b6"
+  500, 599 => "418635ea1f1a7817"
+  600, 699 => "3810c0c3961b5c58"
+  700, 799 => "d1914a6df7881a87"
+  800, 899 => "242959caf12bfa70"
+  900, 999 => "70851a0d9cff3345"
 }
