@@ -13,24 +13,45 @@ pub type Number = Int where 1 <= it <= last_number
 // `roll` starts the random numbers. Each of those below was chosen for its handsome crystals.
 pub data Level { name: Text, clue: Text, style: Style, roll: Int }
 
-// The colors that are in use, and the secret recipe.
+// The colors that the player has pens and patterns for, and the secret recipe.
 pub type Chamber { pub readonly colors: List<Color>, pub readonly secret: Recipe }
+  // The sample, the pens and the workbench all start with ice.
+  claim @colors.has(:ice)
   // Overlaps never hide a color completely. One stroke of any color grows to show them all.
   claim every seed_color in @colors {
     every color in @colors { shows(finished(@secret, test_seed(seed_color)), color) }
   }
-  // The secret can be drawn on the workbench, so every chamber can be opened.
+  // The whole secret can be drawn on the workbench with those pens, so the chamber can be opened.
   claim every color in @colors { Pad.bench.allows(@secret.pattern(color)) }
+  claim uses_only(@secret, @colors)
+
+fn uses_only(recipe: Recipe, colors: [Color]) -> Bool {
+  claim result == every color: Color {
+    every part in recipe.pattern(color) { colors.has(color) and colors.has(part.color) }
+  }
+
+  Color.all.all(color => {
+    recipe.pattern(color).all(part => colors.has(color) and colors.has(part.color))
+  })
+}
+
+// No chamber opens for a player who has left any of its patterns blank.
+pub proof fn every_pattern_is_needed(chamber: Chamber, guess: Recipe, color: Color) {
+  require chamber.colors.has(color) and guess.pattern(color).is_empty()
+  claim not lock.wins(chamber.secret, guess, chamber.colors)
+}
 
 // This is the only way to make a chamber. It's none if the puzzle would be unfair.
 pub fn seal(take secret: Recipe, take colors: List<Color>) -> Chamber? {
-  claim (result is none) == any seed_color in colors {
-    not Pad.bench.allows(secret.pattern(seed_color))
-      or any color in colors { not shows(finished(secret, test_seed(seed_color)), color) }
-  }
+  claim (result is not none)
+    == (colors.has(:ice) and uses_only(secret, colors) and every seed_color in colors {
+      Pad.bench.allows(secret.pattern(seed_color))
+        and every color in colors { shows(finished(secret, test_seed(seed_color)), color) }
+    })
 
   claim if result is some(chamber) { chamber.secret == secret and chamber.colors == colors }
 
+  if not colors.has(:ice) or not uses_only(secret, colors) { return none }
   for seed_color in colors {
     if not Pad.bench.allows(secret.pattern(seed_color)) { return none }
     crystal = finished(secret, test_seed(seed_color))
@@ -42,6 +63,8 @@ pub fn seal(take secret: Recipe, take colors: List<Color>) -> Chamber? {
 
 // A number always gives the same chamber, so friends can work on one together.
 pub fn generate(number: Number) -> Chamber {
+  claim result.colors == level(number).style.colors()
+
   style = level(number).style
   var rng = random.new(level(number).roll)
   loop {

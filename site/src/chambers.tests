@@ -23,6 +23,18 @@ test "a recipe that can't be drawn on the workbench is rejected" {
   expect seal(Recipe { ice: straight(:ice) + [Stroke(9, 0, :east, :ice)] }, [:ice]) is none
 }
 
+test "a chamber with no colors is rejected, and so is one with no ice for its sample" {
+  expect seal(Recipe {}, []) is none
+  expect seal(Recipe { rose: peak(:rose) }, [:rose]) is none
+}
+
+test "a recipe that needs a pen or a pattern that the player hasn't got is rejected" {
+  mixed = peak(:ice)[..2] + peak(:gold)[2..]
+  expect seal(Recipe { ice: mixed, gold: mixed }, [:ice]) is none
+  expect seal(Recipe { ice: mixed }, [:ice]) is none
+  expect seal(Recipe { ice: peak(:ice), gold: peak(:ice) }, [:ice]) is none
+}
+
 test "every number has a chamber, which uses only its own colors" {
   set_time_limit(120s)
   for number in 1..=last_number {
