@@ -21,7 +21,12 @@ pub type Notebook {
 
 pub Notebook is Json
 
-pub fn Notebook.new() -> Notebook { Notebook {} }
+pub fn Notebook.new() -> Notebook {
+  claim not result.is_open and result.seeds.is_empty() and result.draft == (Recipe {})
+  claim result.try_count == 0 and result.hint_count == 0
+
+  Notebook {}
+}
 
 // The order in which a seed's strokes were drawn makes no difference to it.
 pub fn is_same_seed(a: [Stroke], b: [Stroke]) -> Bool {
@@ -36,17 +41,26 @@ pub fn Notebook.record_seed(edit self, seed: [Stroke]) {
   // The blizzard needs every seed, so none is ever dropped to make room.
   claim any kept in @seeds { is_same_seed(kept, seed) }
   claim (old @seeds).is_prefix_of(@seeds)
-  claim @is_open == old @is_open
+
+  // Only this seed is added, and only if it's new. The rest of the notebook is left alone.
+  spec is_new = every kept in old @seeds { not is_same_seed(kept, seed) }
+  claim @seeds.size == (old @seeds).size + if is_new { 1 } else { 0 }
+  claim if is_new { @seeds.last() == seed }
+  claim identical(self, Notebook { ..old self, seeds: @seeds })
 
   if not @seeds.any(kept => is_same_seed(kept, seed)) { @seeds.push(seed) }
 }
 
 // The chamber's sample, and then every other seed that has been tried.
 pub fn Notebook.shelf(self) -> List<List<Stroke>> {
-  claim not result.is_empty()
+  claim result.first() == shapes.sample
   claim every seed in @seeds {
     any kept in result { is_same_seed(kept, seed) }
   }
+
+  // Nothing is there that wasn't tried, and the sample is there only once.
+  claim every kept in result[1..] { @seeds.has(kept) and not is_same_seed(shapes.sample, kept) }
+  claim result.size == 1 + @seeds.count(seed => not is_same_seed(shapes.sample, seed))
 
   [shapes.sample] + @seeds.filter(seed => not is_same_seed(shapes.sample, seed))
 }
@@ -64,6 +78,7 @@ pub fn Notebook.sketch(edit self, color: Color, pattern: [Stroke]) {
 }
 
 pub fn Notebook.count_hint(edit self) {
+  claim @hint_count == old @hint_count + if @is_open { 0 } else { 1 }
   claim identical(self, Notebook { ..old self, hint_count: @hint_count })
 
   if not @is_open { @hint_count += 1 }
@@ -72,7 +87,8 @@ pub fn Notebook.count_hint(edit self) {
 pub fn Notebook.try_lock(edit self, chamber: Chamber) {
   // Only a winning recipe opens a chamber, and it then stays open.
   claim @is_open == (old @is_open or lock.wins(chamber.secret, @draft, chamber.colors))
-  claim @seeds == old @seeds and @draft == old @draft
+  claim @try_count == old @try_count + if old @is_open { 0 } else { 1 }
+  claim identical(self, Notebook { ..old self, try_count: @try_count, is_open: @is_open })
 
   if @is_open { return }
   @try_count += 1
