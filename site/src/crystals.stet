@@ -26,7 +26,11 @@ pub fn flatten(lines: [Stroke]) -> Crystal {
   crystal
 }
 
-pub fn finished(recipe: Recipe, seed: [Stroke]) -> Crystal { flatten(recipe.grow(seed)) }
+pub fn finished(recipe: Recipe, seed: [Stroke]) -> Crystal {
+  claim result == flatten(recipe.grow(seed))
+
+  flatten(recipe.grow(seed))
+}
 
 pub fn shows(crystal: Crystal, color: Color) -> Bool {
   claim result == any _, top in crystal { top == color }

@@ -4,10 +4,19 @@ import ./recipes { Recipe }
 import ./strokes { Color, Stroke }
 
 // The seed that the lock tries for a color, which is a single stroke.
-pub fn test_seed(color: Color) -> List<Stroke> { [Stroke(0, 0, :east, color)] }
+pub fn test_seed(color: Color) -> List<Stroke> {
+  claim result.size == 1 and result[0].color == color
+
+  [Stroke(0, 0, :east, color)]
+}
 
 // The colors whose seeds come out differently under the two recipes.
 pub fn mismatches(secret: Recipe, guess: Recipe, colors: [Color]) -> List<Color> {
+  claim every color in result { colors.has(color) }
+  claim every color in colors {
+    result.has(color) == (finished(guess, test_seed(color)) != finished(secret, test_seed(color)))
+  }
+
   colors.filter(color => finished(guess, test_seed(color)) != finished(secret, test_seed(color)))
 }
 

@@ -15,6 +15,10 @@ pub fn Color.covers(self, other: Color) -> Bool { Int(self) > Int(other) }
 
 claim Color.gold.covers(:rose) and Color.gold.covers(:ice) and Color.rose.covers(:ice)
 
+claim every a: Color {
+  every b: Color { not (a.covers(b) and b.covers(a)) }
+}
+
 // A line one step long. It has an arrow, since the pattern that replaces it may be lopsided.
 pub data Stroke { start: Point, direction: Direction, color: Color }
 Stroke is Json
@@ -24,7 +28,13 @@ pub fn Stroke.new(q: Int, r: Int, direction: Direction, color: Color) -> Stroke 
 }
 
 pub fn Stroke.end(self) -> Point { @start.neighbor(@direction) }
-pub fn Stroke.edge(self) -> Edge { Edge(@start, @direction) }
+
+pub fn Stroke.edge(self) -> Edge {
+  claim (result.start, result.end()) == (@start, @end())
+    or (result.start, result.end()) == (@end(), @start)
+
+  Edge(@start, @direction)
+}
 
 pub fn Stroke.reversed(self) -> Stroke {
   claim result.edge() == @edge() and result.end() == @start
