@@ -1,22 +1,6 @@
-import ./crystals { Crystal }
-import ./grid
-import ./plane { nearest_point }
+import ./crystals
+import ./pictures { as_crystal }
 import ./samples { AnyRecipe, Few, peak, strokes_of }
-
-// Reads a picture back, letting each layer paint over those before it.
-fn as_crystal(sheets: [Layer]) -> Crystal {
-  var crystal = Map<grid.Edge, Color>()
-  for sheet in sheets {
-    color = Color.all.first_where(it => layers.tint(it) == sheet.ink.color) else panic("no color")
-    for line in sheet.lines {
-      (start, end) = (nearest_point(line.from), nearest_point(line.to))
-      way = grid.Direction.all.first_where(it => start.neighbor(it) == end) else panic("no edge")
-      crystal[grid.Edge(start, way)] = color
-    }
-  }
-
-  crystal
-}
 
 test "the replay ends on the same crystal that the window draws" (sample: AnyRecipe, few: Few) {
   crystal = crystals.finished(sample.recipe(), strokes_of(few))

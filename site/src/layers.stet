@@ -42,15 +42,50 @@ pub table tint(color: Color) -> Literal {
   :gold => "#ffd45e"
 }
 
-pub fn crystal_layers(crystal: Crystal) -> List<Layer> {
-  Color.all.map(color => {
-    var lines = List<Line>()
-    for edge, top in crystal {
-      if top == color { lines.push(Line.along(edge)) }
-    }
+spec fn has_line(lines: [Line], wanted: Line) -> Bool {
+  any line in lines { identical(line, wanted) }
+}
 
-    Layer { lines, ink: Ink { color: tint(color), glows: true } }
+// Whether a picture has this line at full strength, in this color.
+pub spec fn is_lit(picture: [Layer], line: Line, color: Str) -> Bool {
+  any layer in picture {
+    layer.ink.opacity == 1.0 and layer.ink.color == color and has_line(layer.lines, line)
+  }
+}
+
+// Whether the lines at full strength are just those of the crystal, each in its own color.
+pub spec fn depicts(picture: [Layer], crystal: Crystal) -> Bool {
+  has_them_all = every edge, color in crystal { is_lit(picture, Line.along(edge), tint(color)) }
+  has_them_all and every layer in picture {
+    layer.ink.opacity < 0.5 or every line in layer.lines {
+      any edge, color in crystal {
+        identical(line, Line.along(edge)) and layer.ink.color == tint(color)
+      }
+    }
+  }
+}
+
+pub fn crystal_layers(crystal: Crystal) -> List<Layer> {
+  claim depicts(result, crystal)
+
+  Color.all.map(color => Layer {
+    lines: lines_of(crystal, color),
+    ink: Ink { color: tint(color), glows: true },
   })
+}
+
+fn lines_of(crystal: Crystal, color: Color) -> List<Line> {
+  claim every edge, top in crystal { top != color or has_line(result, Line.along(edge)) }
+  claim every line in result {
+    any edge, top in crystal { top == color and identical(line, Line.along(edge)) }
+  }
+
+  var lines = List<Line>()
+  for edge, top in crystal {
+    if top == color { lines.push(Line.along(edge)) }
+  }
+
+  lines
 }
 
 pub fn crystal_frame(crystal: Crystal) -> Frame {

@@ -1,6 +1,6 @@
 // What each of the window's lenses shows of a crystal.
 import ./crystals { Crystal }
-import ./layers { Ink, Layer, Line, crystal_layers }
+import ./layers { Ink, Layer, Line, crystal_layers, is_lit, tint }
 import ./strokes { Color, Stroke }
 import ./studies
 
@@ -13,6 +13,8 @@ pub table Lens | label: Str | tip: Str {
 pub data Sight { picture: List<Layer>, caption: Text }
 
 pub fn plain(crystal: Crystal, seed: [Stroke]) -> Sight {
+  claim layers.depicts(result.picture, crystal)
+
   lines = crystal.size.with_noun("visible line", "visible lines")
   Sight {
     picture: crystal_layers(crystal),
@@ -21,6 +23,8 @@ pub fn plain(crystal: Crystal, seed: [Stroke]) -> Sight {
 }
 
 pub fn motifs(crystal: Crystal, color: Color, pattern: [Stroke]) -> Sight {
+  claim layers.depicts(result.picture, studies.motif_lines(crystal, pattern))
+
   found = studies.motif_lines(crystal, pattern)
   caption = if pattern.is_empty() {
     "Sketch the {color.name} pattern, and its copies will light up here."
@@ -33,6 +37,23 @@ pub fn motifs(crystal: Crystal, color: Color, pattern: [Stroke]) -> Sight {
 }
 
 pub fn comparison(wanted: Crystal, grown: Crystal) -> Sight {
+  // Every fault is marked, whatever its color.
+  claim every edge, color in wanted {
+    grown.has(edge) or is_lit(result.picture, Line.along(edge), tint(color))
+  }
+
+  claim every edge, color in wanted {
+    if grown.get(edge) is some(other) and other != color {
+      is_lit(result.picture, bead_on(Line.along(edge)), tint(color))
+    }
+  }
+
+  claim every edge, _ in grown {
+    wanted.has(edge) or is_lit(result.picture, Line.along(edge), "white")
+  }
+
+  claim if grown == wanted { layers.depicts(result.picture, wanted) }
+
   if grown == wanted {
     return Sight {
       picture: crystal_layers(wanted),
@@ -41,14 +62,9 @@ pub fn comparison(wanted: Crystal, grown: Crystal) -> Sight {
   }
 
   found = studies.difference(wanted, grown)
-  extra = Layer {
-    lines: found.extra.keys().map(Line.along),
-    ink: Ink { color: "white", width: 0.1, max_pixels: 1.5, is_dashed: true },
-  }
-
   Sight {
     picture: dimmed(found.matching)
-      + [extra]
+      + dashes(found.extra)
       + crystal_layers(found.missing)
       + beads(found.miscolored),
     caption: "Yours has {found.missing.size.with_commas()} missing (bright), "
@@ -62,10 +78,21 @@ fn dimmed(crystal: Crystal) -> List<Layer> {
     .map(layer => Layer { ..layer, ink: Ink { color: layer.ink.color, opacity: 0.25 } })
 }
 
+fn dashes(crystal: Crystal) -> List<Layer> {
+  claim every edge, _ in crystal { is_lit(result, Line.along(edge), "white") }
+
+  ink = Ink { color: "white", width: 0.1, max_pixels: 1.5, is_dashed: true }
+  [Layer { lines: crystal.keys().map(Line.along), ink }]
+}
+
 // Each line is dim, and has a bright bead of its true color in the middle.
 fn beads(crystal: Crystal) -> List<Layer> {
+  claim every edge, color in crystal { is_lit(result, bead_on(Line.along(edge)), tint(color)) }
+
   dimmed(crystal) + crystal_layers(crystal).map(layer => Layer {
-    lines: layer.lines.map(line => Line.dot_at((line.from + line.to) / 2.0)),
+    lines: layer.lines.map(bead_on),
     ink: Ink { ..layer.ink, width: 0.5, max_pixels: 10.0 },
   })
 }
+
+fn bead_on(line: Line) -> Line { Line.dot_at((line.from + line.to) / 2.0) }

@@ -14,6 +14,16 @@ pub fn difference(wanted: Crystal, grown: Crystal) -> Difference {
       == (wanted.get(edge) != grown.get(edge))
   }
 
+  // Each line is of the right kind, and has the chamber's color unless it's extra.
+  claim every edge: Edge {
+    (true_color, own_color) = (wanted.get(edge), grown.get(edge))
+    is_miscolored = own_color is not none and own_color != true_color
+    result.matching.get(edge) == (if own_color == true_color { true_color } else { none })
+      and result.miscolored.get(edge) == (if is_miscolored { true_color } else { none })
+      and result.missing.get(edge) == (if own_color is none { true_color } else { none })
+      and result.extra.get(edge) == (if true_color is none { own_color } else { none })
+  }
+
   Difference {
     matching: wanted.filter((edge, color) => grown.get(edge) == color),
     miscolored: wanted.filter((edge, color) => grown.has(edge) and grown.get(edge) != color),
@@ -25,6 +35,8 @@ pub fn difference(wanted: Crystal, grown: Crystal) -> Difference {
 // The lines of a crystal that belong to an exact copy of `pattern`. A copy counts only where the
 // last generation could have put it, which is on a line of the grid before.
 pub fn motif_lines(crystal: Crystal, pattern: [Stroke]) -> Crystal {
+  claim every edge, color in result { crystal.get(edge) == color }
+
   var found = Map<Edge, Color>()
   for turn in Direction.all {
     turned = pattern.map(part => part.placed(grid.origin, turn))
