@@ -1,5 +1,13 @@
-import test_tabs { css, open_tab }
-import ./player { canvas_of, color_of_fern, grow_shape, pin_on_fern, pixel_on, text_of }
+import test_tabs { BrowserTab, css, open_tab }
+import ./chambers
+import ./crystals { Crystal, finished }
+import ./recipes { Recipe }
+import ./samples { straight }
+import ./strokes { Color, Stroke }
+import ./studies
+import ./player {
+  bright_lines, canvas_of, color_of_fern, grow_shape, pin_on_fern, pixel_on, text_of,
+}
 
 with test_tabs
 
@@ -98,4 +106,60 @@ test "a failed try leads to a comparison, which follows the sketch until it's ri
   tab.click("Clear the pattern")
   player.draw_fern(tab)
   expect text_of(tab, "#caption") == "Your recipe grows exactly this crystal."
+}
+
+// Grows one stroke in a chamber, and returns the crystal that should now be in the window.
+fn grow_line(tab: BrowserTab, number: chambers.Number, color: Color) -> Crystal {
+  player.go_to_chamber(tab, number)
+  player.pick_pen(tab, :seed, color.label)
+  grow_shape(tab, "Line")
+  finished(chambers.generate(number).secret, [Stroke(0, 0, :east, color)])
+}
+
+// The page works out its secrets in JavaScript, so this also ties them to the ones that are pinned.
+test "the window shows every line of a crystal of three colors" {
+  set_time_limit(120s)
+  tab = open_tab("/")
+  for (number, color) in [(7, Color.ice), (999, :gold)] {
+    crystal = grow_line(tab, number, color)
+    expect Set.of(crystal.values()).size == 3
+    expect bright_lines(tab, "#crystal", crystal) == crystal
+  }
+}
+
+test "the motif lens looks for whichever pattern is on the workbench" {
+  set_time_limit(120s)
+  tab = open_tab("/")
+  crystal = grow_line(tab, 7, :ice)
+  secret = chambers.generate(7).secret
+  for _ in secret.ice + secret.rose + secret.gold { tab.click("Hint") }
+
+  tab.click("Motifs")
+  found = Color.all.map(color => studies.motif_lines(crystal, secret.pattern(color)))
+  expect Set.of(found.map(lines => lines.size)).size == 3
+  for i, color in Color.all {
+    tab.click(color.label)
+    expect text_of(tab, "#caption")
+      == "Copies of your {color.name} pattern make up {found[i].size} of {crystal.size} lines."
+    expect bright_lines(tab, "#crystal", crystal) == found[i]
+  }
+}
+
+test "Show where compares the seed of its own color, and lights up faults of every color" {
+  set_time_limit(120s)
+  tab = open_tab("/")
+  player.go_to_chamber(tab, 8)
+  tab.click("Gold")
+  player.pick_pen(tab, :bench, "Gold")
+  player.drag_on(tab, :bench, [(0, 0), (3, 0)])
+  tab.click("Try the lock")
+  tab.click("Show where the gold seed differs")
+
+  seed = [Stroke(0, 0, :east, :gold)]
+  wanted = finished(chambers.generate(8).secret, seed)
+  grown = finished(Recipe { gold: straight(:gold) }, seed)
+  expect Set.of(wanted.filter((edge, _) => grown.has(edge)).values()).size == 3
+  expect bright_lines(tab, "#crystal", wanted)
+    == wanted.filter((edge, color) => grown.get(edge) != color)
+  expect tab.name_of(css(".shelf [aria-pressed=true]")) == "Crystal 1"
 }

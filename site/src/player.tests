@@ -1,6 +1,10 @@
 // The things that a player does, for the page tests.
 import test_tabs { BrowserTab, TestColor, css }
+import ./crystals { Crystal }
+import ./grid { Edge }
 import ./pads { Pad }
+import ./plane { Vector }
+import ./strokes { Color }
 
 pub fn text_of(tab: BrowserTab, selector: Str) -> Text { tab.texts(css(selector)).join(" | ") }
 
@@ -33,11 +37,15 @@ pub fn drag_on(tab: BrowserTab, pad: Pad, points: [(Int, Int)]) {
   tab.pointer_up()
 }
 
+fn gap(pixel: TestColor, color: Color) -> Int {
+  (r, g, b) = [(155, 228, 255), (255, 111, 177), (255, 212, 94)][Int(color)]
+  (pixel.r - r).abs() + (pixel.g - g).abs() + (pixel.b - b).abs()
+}
+
 // Names a pixel that is solid ice, rose or gold.
 pub fn color_name(pixel: TestColor) -> Text {
-  for (name, r, g, b) in [("ice", 155, 228, 255), ("rose", 255, 111, 177), ("gold", 255, 212, 94)] {
-    is_close = (pixel.r - r).abs() + (pixel.g - g).abs() + (pixel.b - b).abs() < 40
-    if is_close and pixel.a > 200 { return name }
+  for color in Color.all {
+    if gap(pixel, color) < 40 and pixel.a > 200 { return color.name }
   }
 
   "nothing"
@@ -91,4 +99,42 @@ pub fn pick_pen(tab: BrowserTab, pad: Pad, color: Str) {
 pub fn is_solid_in_middle(tab: BrowserTab, selector: Str) -> Bool {
   box = tab.bounding_box(css(selector))
   tab.color_at(css(selector), box.width / 2.0, box.height / 2.0).a > 50
+}
+
+// The place that is `share` of the way along an edge. This doesn't use the page's own geometry.
+pub fn along(edge: Edge, share: F64) -> Vector {
+  step = edge.direction.step()
+  (q, r) = (F64(edge.start.q) + F64(step.q) * share, F64(edge.start.r) + F64(step.r) * share)
+  Vector { x: q + r / 2.0, y: -r * 0.866 }
+}
+
+// How a canvas shows the whole of a crystal, with a margin of one step and then 8%.
+pub data Fit { middle: Vector, step: F64, size: Vector }
+
+pub fn Fit.new(crystal: Crystal, size: Vector) -> Fit {
+  ends = crystal.keys().flat_map(edge => [along(edge, 0.0), along(edge, 1.0)])
+  (xs, ys) = (ends.map(end => end.x).sorted(), ends.map(end => end.y).sorted())
+  low = Vector { x: xs[0], y: ys[0] }
+  span = Vector { x: xs[xs.size - 1], y: ys[ys.size - 1] } - low
+  step = min(size.x / (span.x + 2.0), size.y / (span.y + 2.0)) / 1.08
+  Fit { middle: low + span / 2.0, step, size }
+}
+
+pub fn Fit.pixel(self, place: Vector) -> Vector { @size / 2.0 + (place - @middle) * @step }
+
+// Reads the middle of each of a crystal's lines from a canvas, and keeps the colors that are bright.
+pub fn bright_lines(tab: BrowserTab, selector: Str, crystal: Crystal) -> Crystal {
+  box = tab.bounding_box(css(selector))
+  fit = Fit(crystal, Vector { x: box.width, y: box.height })
+  var seen = Map<Edge, Color>()
+  for edge, _ in crystal {
+    middle = fit.pixel(along(edge, 0.5))
+    pixel = tab.color_at(css(selector), middle.x, middle.y)
+    if pixel.a <= 200 { continue }
+
+    // The glow of its neighbors tints a line, so this takes the closest color.
+    seen[edge] = Color.all.min_by(color => gap(pixel, color)) else panic("there are colors")
+  }
+
+  seen
 }

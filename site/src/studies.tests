@@ -1,6 +1,6 @@
 import ./crystals { finished, flatten }
 import ./recipes { Recipe }
-import ./samples { Few, fern, peak, straight, strokes_of }
+import ./samples { AnyRecipe, Few, fern, peak, straight, strokes_of }
 
 test "a difference sorts the lines into four kinds" {
   found = difference(flatten(peak(:ice)), flatten(straight(:ice)[..2] + straight(:rose)[2..]))
@@ -21,4 +21,31 @@ test "the true pattern accounts for the whole of a crystal of one color" (few: F
   pattern = strokes_of(few).map(part => Stroke { ..part, color: :ice })
   crystal = finished(Recipe { ice: pattern }, strokes_of(seed))
   expect motif_lines(crystal, pattern) == crystal
+}
+
+// This tries the pattern on every line of the coarser grid that is near enough to matter.
+fn motifs_by_trial(crystal: Crystal, pattern: [Stroke]) -> Crystal {
+  var found = List<Stroke>()
+  for q in -6..=6 {
+    for r in -6..=6 {
+      for direction in Direction.all {
+        lines = pattern.map(part => recipes.child(Stroke(q, r, direction, :ice), part))
+        if lines.all(line => crystal.get(line.edge()) == line.color) { found.extend(lines) }
+      }
+    }
+  }
+
+  flatten(found)
+}
+
+test "the search for motifs agrees with trying every place" (sample: AnyRecipe, seed: Few) {
+  recipe = sample.recipe()
+  crystal = flatten(recipe.next_generation(strokes_of(seed)))
+  for color in Color.all {
+    // A part of a pattern also turns up by chance, both on the coarser grid and off it.
+    for size in 0..=recipe.pattern(color).size {
+      pattern = recipe.pattern(color)[..size]
+      expect motif_lines(crystal, pattern) == motifs_by_trial(crystal, pattern)
+    }
+  }
 }
