@@ -122,7 +122,8 @@ pub fn Fit.new(crystal: Crystal, size: Vector) -> Fit {
 
 pub fn Fit.pixel(self, place: Vector) -> Vector { @size / 2.0 + (place - @middle) * @step }
 
-// Reads the middle of each of a crystal's lines from a canvas, and keeps the colors that are bright.
+// Reads the middle of each of a crystal's lines from a canvas, and keeps the colors that are
+// bright.
 pub fn bright_lines(tab: BrowserTab, selector: Str, crystal: Crystal) -> Crystal {
   box = tab.bounding_box(css(selector))
   fit = Fit(crystal, Vector { x: box.width, y: box.height })

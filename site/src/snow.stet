@@ -26,10 +26,19 @@ pub view Snow(recipe: Recipe, seeds: [List<Stroke>]) {
 }
 
 fn blow(element: HTMLCanvasElement, take recipe: Recipe, take kinds: List<List<Stroke>>) {
+  // However long the shelf is, each frame makes one more picture until every kind has its own.
+  claim before sprite(grower, seed) { grower == recipe and kinds.get(sprite.calls.size) == seed }
+  claim before canvas.size_of(_) {
+    sprite.calls.size == min(Window.next_frame.calls.size - 1, kinds.size)
+  }
+
   flakes = snowfall.scatter(kinds.size)
   var sprites = List<HTMLCanvasElement>()
   start = await Window.next_frame()
   loop {
+    invariant sprites.size == sprite.calls.size
+    invariant sprites.size == min(Window.next_frame.calls.size - 1, kinds.size)
+
     now = await Window.next_frame()
     seconds = if prefers_stillness() { still_seconds } else { (now - start) / 1000.0 }
 

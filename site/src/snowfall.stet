@@ -11,6 +11,9 @@ const burst_seconds = 2.5
 // Every seed falls as it grew. One of just a stroke or two also falls as a six-armed flake.
 pub fn kinds(seeds: [List<Stroke>]) -> List<List<Stroke>> {
   claim seeds.is_prefix_of(result)
+  claim every kind in result[seeds.size..] {
+    any seed in seeds { seed.size <= 2 and kind == shapes.sixfold(seed) }
+  }
 
   seeds + seeds.filter(seed => seed.size <= 2).map(seed => shapes.sixfold(seed))
 }

@@ -1,0 +1,81 @@
+import json
+import test_tabs { BrowserTab, css, wait }
+import ./chambers { Number }
+import ./notebooks { Notebook }
+import ./pads { Pad }
+import ./player { Fit, along }
+import ./shapes { Shape }
+import ./strokes { Color }
+
+with test_tabs
+
+// Shows the blizzard of a chamber that was opened earlier, after these seeds had been tried.
+fn blizzard_of(number: Number, seeds: [List<Stroke>]) -> BrowserTab {
+  chamber = chambers.generate(number)
+  var notebook = Notebook(), saved = Map<Number, Notebook>()
+  for seed in seeds { notebook.record_seed(seed) }
+  for color in chamber.colors { notebook.sketch(color, chamber.secret.pattern(color)) }
+  notebook.try_lock(chamber)
+  saved[number] = notebook
+
+  tab = test_tabs.open_blank_tab()
+  tab.store(:local, "chamber", "{number}")
+  tab.store(:local, "notebooks", json.encode(saved))
+  tab.visit("/")
+  tab.set_frame_rate(4)
+  tab.set_reduced_motion(true)
+  tab.click("Blizzard")
+  tab
+}
+
+// Whether the nearest flake of this kind has snow on lines from all over the seed's crystal.
+fn is_falling(tab: BrowserTab, number: Number, kinds: [List<Stroke>], kind: Int) -> Bool {
+  box = tab.bounding_box(css("#snow"))
+  sky = Vector { x: box.width, y: box.height }
+  poses = snowfall.scatter(kinds.size)
+    .filter(flake => flake.kind == kind)
+    .map(flake => flake.pose(still_seconds, sky))
+  pose = poses.last_where(it => {
+    it.width < it.center.x < sky.x - it.width and it.width < it.center.y < sky.y - it.width
+  }) else panic("no flake of this kind is clear of the sky's edges")
+
+  crystal = crystals.finished(chambers.generate(number).secret, kinds[kind])
+  fit = Fit(crystal, Vector { x: pose.width, y: pose.width })
+  (edges, cos, sin) = (crystal.keys(), pose.angle.cos(), pose.angle.sin())
+  for i in 0..12 {
+    arm = fit.pixel(along(edges[(edges.size - 1) * i / 11], 0.5)) - fit.size / 2.0
+    pixel = pose.center + Vector { x: arm.x * cos - arm.y * sin, y: arm.x * sin + arm.y * cos }
+
+    // A far flake's lines are much thinner than a pixel, so they're faint.
+    if tab.color_at(css("#snow"), pixel.x, pixel.y).a < 10 { return false }
+  }
+
+  true
+}
+
+test "the crystal of every seed that was tried is in the sky" {
+  set_time_limit(120s)
+  seeds = Color.all.flat_map(color => [Shape.line, :triangle, :ring].map(it => it.seed(color)))
+  tab = blizzard_of(7, seeds)
+  wait(4s)
+
+  lines = Color.all.map(color => Shape.line.seed(color))
+  kinds = [shapes.sample] + seeds + lines.map(line => shapes.sixfold(line))
+  for kind in 0..kinds.size { expect is_falling(tab, 7, kinds, kind) }
+
+  // One crystal isn't taken for another.
+  expect not is_falling(tab, 7, kinds.reversed(), 1)
+}
+
+test "the last seeds of a long shelf fall too" {
+  set_time_limit(120s)
+  seeds = Pad.seed.edges()
+    .map(edge => [Stroke { start: edge.start, direction: edge.direction, color: :ice }].list())
+  tab = blizzard_of(1, seeds)
+  wait(22s)
+
+  kinds = [shapes.sample] + seeds + seeds.map(seed => shapes.sixfold(seed))
+  for kind in [seeds.size - 1, seeds.size, kinds.size - 1] {
+    expect is_falling(tab, 1, kinds, kind)
+  }
+}
