@@ -17,7 +17,9 @@ const still_seconds = 10.0
 pub fn prefers_stillness() -> Bool { Window.matches_media("(prefers-reduced-motion: reduce)") }
 
 pub view Snow(recipe: Recipe, seeds: [List<Stroke>]) {
+  // The snow starts again if another tab adds a seed.
   <canvas
+    key={seeds.size}
     id="snow"
     role="img"
     aria-label="A blizzard grown from {seeds.size.with_noun("seed", "seeds")}"

@@ -79,3 +79,16 @@ test "the last seeds of a long shelf fall too" {
     expect is_falling(tab, 1, kinds, kind)
   }
 }
+
+test "a seed that another tab grows joins a blizzard that is already blowing" {
+  set_time_limit(120s)
+  tab = blizzard_of(1, [])
+  wait(1s)
+  kinds = [shapes.sample, Shape.ring.seed(:ice)]
+  expect not is_falling(tab, 1, kinds, 1)
+
+  player.grow_shape(test_tabs.open_tab("/"), "Ring")
+  wait(2s)
+  expect tab.name_of(css("#snow")) == "A blizzard grown from 2 seeds"
+  expect is_falling(tab, 1, kinds, 1)
+}
