@@ -11,9 +11,6 @@ import ./strokes { Stroke }
 // This is in the screen's own pixels, so a long shelf costs no more memory on a sharp screen.
 const sprite_pixels = 280.0
 
-// Someone who has asked for less motion gets a still picture of this moment.
-const still_seconds = 10.0
-
 pub fn prefers_stillness() -> Bool { Window.matches_media("(prefers-reduced-motion: reduce)") }
 
 pub view Snow(recipe: Recipe, seeds: [List<Stroke>]) {
@@ -42,7 +39,7 @@ fn blow(element: HTMLCanvasElement, take recipe: Recipe, take kinds: List<List<S
     invariant sprites.size == min(Window.next_frame.calls.size - 1, kinds.size)
 
     now = await Window.next_frame()
-    seconds = if prefers_stillness() { still_seconds } else { (now - start) / 1000.0 }
+    (seconds, is_still) = ((now - start) / 1000.0, prefers_stillness())
 
     // One crystal is grown in each frame, so that a long shelf doesn't stall the page.
     if kinds.get(sprites.size) is some(seed) { sprites.push(sprite(recipe, seed)) }
@@ -51,7 +48,8 @@ fn blow(element: HTMLCanvasElement, take recipe: Recipe, take kinds: List<List<S
     pen = canvas.cleared(element, sky) else return
     pen.global_composite_operation = :lighter
     for flake in flakes {
-      stamp(pen, sprites.get(flake.kind) else continue, flake.pose(seconds, sky))
+      pose = if is_still { flake.still_pose(sky) } else { flake.pose(seconds, sky) }
+      stamp(pen, sprites.get(flake.kind) else continue, pose)
     }
   }
 }

@@ -34,7 +34,7 @@ fn is_falling(tab: BrowserTab, number: Number, kinds: [List<Stroke>], kind: Int)
   sky = Vector { x: box.width, y: box.height }
   poses = snowfall.scatter(kinds.size)
     .filter(flake => flake.kind == kind)
-    .map(flake => flake.pose(still_seconds, sky))
+    .map(flake => flake.still_pose(sky))
   pose = poses.last_where(it => {
     it.width < it.center.x < sky.x - it.width and it.width < it.center.y < sky.y - it.width
   }) else panic("no flake of this kind is clear of the sky's edges")

@@ -7,6 +7,7 @@ import ./strokes { Stroke }
 
 const usual_count = 340
 const burst_seconds = 2.5
+const still_seconds = 10.0
 
 // Every seed falls as it grew. One of just a stroke or two also falls as a six-armed flake.
 pub fn kinds(seeds: [List<Stroke>]) -> List<List<Stroke>> {
@@ -66,6 +67,13 @@ pub fn Flake.pose(self, seconds: F64, sky: Vector) -> Pose {
     angle: @delay * tau + (@spin - 0.5) * seconds * 1.2,
     opacity: 0.7 + 0.3 * @nearness,
   }
+}
+
+// This is for someone who has asked for less motion. It leaves out the wind, since a flake that had
+// been blown past the edge would never come back.
+pub fn Flake.still_pose(self, sky: Vector) -> Pose {
+  center = Vector { x: @start.x * sky.x, y: @start.y * sky.y }
+  Pose { ..@pose(still_seconds, sky), center }
 }
 
 // A position on a loop that overhangs each end of `length` by `margin`.
