@@ -17,6 +17,8 @@ pub fn flatten(lines: [Stroke]) -> Crystal {
     any line in lines { line.edge() == edge and line.color == color }
   }
 
+  claim every line in lines { line.edge() returns _ }
+
   var crystal = Map<Edge, Color>()
   for line in lines {
     edit top = crystal.get_or_insert(line.edge(), line.color)
@@ -27,7 +29,9 @@ pub fn flatten(lines: [Stroke]) -> Crystal {
 }
 
 pub fn finished(recipe: Recipe, seed: [Stroke]) -> Crystal {
-  claim result == flatten(recipe.grow(seed))
+  claim identical(result, flatten(recipe.grow(seed)))
+  claim recipe.grow(seed) returns _
+  claim flatten(recipe.grow(seed)) returns _
 
   flatten(recipe.grow(seed))
 }

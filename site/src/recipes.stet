@@ -61,6 +61,7 @@ pub fn Recipe.replacement(self, parent: Stroke) -> List<Stroke> {
   spec pattern = @pattern(parent.color)
   claim result.size == pattern.size
   claim every i in 0..result.size { result[i] == child(parent, pattern[i]) }
+  claim every part in pattern { child(parent, part) returns _ }
 
   @pattern(parent.color).map(part => child(parent, part))
 }
@@ -70,6 +71,7 @@ pub fn Recipe.next_generation(self, parents: [Stroke]) -> List<Stroke> {
   // Every line is replaced exactly once, and nothing else is added.
   claim result == parents.flat_map(parent => @replacement(parent))
   claim result.size == parents.sum(parent => @pattern(parent.color).size)
+  claim every parent in parents { @replacement(parent) returns _ }
 
   var children = List<Stroke>()
   for parent in parents { children.append(@replacement(parent)) }
@@ -79,6 +81,9 @@ pub fn Recipe.next_generation(self, parents: [Stroke]) -> List<Stroke> {
 
 pub fn Recipe.grow(self, seed: [Stroke]) -> List<Stroke> {
   claim result == @next_generation(@next_generation(@next_generation(seed)))
+  claim @next_generation(seed) returns _
+  claim @next_generation(@next_generation(seed)) returns _
+  claim @next_generation(@next_generation(@next_generation(seed))) returns _
 
   var lines: List<Stroke> = seed
   for _ in 0..generations { lines = @next_generation(lines) }
