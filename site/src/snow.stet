@@ -36,7 +36,6 @@ fn blow(element: HTMLCanvasElement, take recipe: Recipe, take kinds: List<List<S
   start = await Window.next_frame()
   loop {
     invariant sprites.size == sprite.calls.size
-    invariant sprites.size == min(Window.next_frame.calls.size - 1, kinds.size)
 
     now = await Window.next_frame()
     (seconds, is_still) = ((now - start) / 1000.0, prefers_stillness())

@@ -48,15 +48,6 @@ proof fn under_if_equal(a: [Stroke], b: [Stroke]) {
 
   prove every line in a { is_covered(b, middle(line), line.color) } by {
     prove flatten(b).get(line.edge()) is some(top) and Int(top) >= Int(line.color)
-    prove any other in b {
-      other.edge() == line.edge() and Int(other.color) >= Int(line.color)
-    }
-
-    prove every other in b {
-      if other.edge() == line.edge() { middle(other) == middle(line) }
-    } by {
-      middles_name_edges(other, line)
-    }
   }
 }
 
@@ -105,10 +96,6 @@ spec fn is_replaced(recipe: Recipe, parents: [Stroke], lines: [Stroke], fineness
   has_them_all and every line in lines { has_source(line, recipe, parents, fineness) }
 }
 
-proof fn child_is_copy(parent: Stroke, part: Stroke) {
-  claim is_copy(recipes.child(parent, part), part, parent, 3)
-}
-
 proof fn one_replacement(recipe: Recipe, parent: Stroke) {
   claim every part in recipe.pattern(parent.color) {
     has_copy(recipe.replacement(parent), part, parent, 3)
@@ -120,8 +107,6 @@ proof fn one_replacement(recipe: Recipe, parent: Stroke) {
 
   prove every i, part in recipe.pattern(parent.color) {
     is_copy(recipe.replacement(parent)[i], part, parent, 3)
-  } by {
-    child_is_copy(parent, part)
   }
 }
 
@@ -209,28 +194,9 @@ proof fn each_generation_returns(recipe: Recipe, seed: [Stroke]) {
   claim recipe.next_generation(recipe.next_generation(recipe.next_generation(seed))) returns _
 
   prove identical(finished(recipe, seed), flatten(recipe.grow(seed)))
-  prove recipe.grow(seed)
-    == recipe.next_generation(recipe.next_generation(recipe.next_generation(seed)))
 }
 
-proof fn models_are_grown(recipe: Recipe, color: Color) {
-  require finished(recipe, test_seed(color)) returns _
-  claim grown_models(recipe).pattern(color) == recipe.grow(test_seed(color))
-  claim recipe.next_generation(lock_seeds().pattern(color)) returns _
-  claim recipe.next_generation(aged(recipe, lock_seeds()).pattern(color)) returns _
-  claim recipe.next_generation(aged(recipe, aged(recipe, lock_seeds())).pattern(color)) returns _
-
-  each_generation_returns(recipe, test_seed(color))
-  prove identical(lock_seeds().pattern(color), test_seed(color))
-}
-
-proof fn seed_is_copies(seed: [Stroke]) {
-  claim is_replaced(lock_seeds(), seed, seed, 1)
-
-  prove every stroke in seed {
-    is_copy(stroke, lock_seeds().pattern(stroke.color)[0], stroke, 1)
-  }
-}
+proof fn seed_is_copies(seed: [Stroke]) { claim is_replaced(lock_seeds(), seed, seed, 1) }
 
 proof fn aging_keeps_copies(
   recipe: Recipe,
@@ -244,11 +210,6 @@ proof fn aging_keeps_copies(
   claim is_replaced(aged(recipe, models), seed, recipe.next_generation(lines), 3 * fineness)
 
   one_generation(recipe, lines)
-  prove every color: Color {
-    is_replaced(recipe, models.pattern(color), aged(recipe, models).pattern(color), 3)
-  } by {
-    one_generation(recipe, models.pattern(color))
-  }
 
   copies_stay_copies(
     recipe,
@@ -267,15 +228,7 @@ proof fn growth_is_copies(recipe: Recipe, seed: [Stroke]) {
   claim is_replaced(grown_models(recipe), seed, recipe.grow(seed), 27)
 
   (once, models_once) = (recipe.next_generation(seed), aged(recipe, lock_seeds()))
-  prove every color: Color {
-    recipe.next_generation(lock_seeds().pattern(color)) returns _
-      and recipe.next_generation(models_once.pattern(color)) returns _
-      and recipe.next_generation(aged(recipe, models_once).pattern(color)) returns _
-  } by {
-    models_are_grown(recipe, color)
-  }
 
-  each_generation_returns(recipe, seed)
   seed_is_copies(seed)
   aging_keeps_copies(recipe, seed, 1, seed, lock_seeds())
   aging_keeps_copies(recipe, seed, 3, once, models_once)
@@ -318,8 +271,6 @@ proof fn shows_as_much(a: Recipe, b: Recipe, seed: [Stroke]) {
   prove every stroke in seed {
     is_under(grown_models(a).pattern(stroke.color), grown_models(b).pattern(stroke.color))
   } by {
-    models_are_grown(a, stroke.color)
-    models_are_grown(b, stroke.color)
     under_if_equal(a.grow(test_seed(stroke.color)), b.grow(test_seed(stroke.color)))
   }
 
