@@ -36,8 +36,28 @@ pub fn Pad.edges(self) -> List<Edge> {
 
 pub fn Pad.fits(self, stroke: Stroke) -> Bool { @has(stroke.start) and @has(stroke.end()) }
 
-// A sketch has a few strokes, which are all on the pad, and no two of which share an edge.
+// This is in half steps.
+spec fn middle(stroke: Stroke) -> (Int, Int) {
+  step = stroke.direction.step()
+  (2 * stroke.start.q + step.q, 2 * stroke.start.r + step.r)
+}
+
+proof fn middles_name_edges(a: Stroke, b: Stroke) {
+  claim (a.edge() == b.edge()) == (middle(a) == middle(b))
+}
+
+// A sketch has at most 12 strokes, which are all on the pad, and no two of which share an edge.
+pub spec fn Pad.is_drawable(self, sketch: [Stroke]) -> Bool {
+  sketch.size <= 12 and every i, stroke in sketch {
+    @has(stroke.start)
+      and @has(stroke.end())
+      and every j in 0..i { middle(sketch[j]) != middle(stroke) }
+  }
+}
+
 pub fn Pad.allows(self, sketch: [Stroke]) -> Bool {
+  claim result == @is_drawable(sketch)
+
   sketch.size <= @max_strokes and sketch.all(stroke => @fits(stroke)) and not @has_overlap(sketch)
 }
 
@@ -55,17 +75,30 @@ fn Pad.has_overlap(self, sketch: [Stroke]) -> Bool {
 }
 
 pub fn erased(sketch: [Stroke], edge: Edge) -> List<Stroke> {
+  claim every pad: Pad {
+    if pad.is_drawable(sketch) { pad.is_drawable(result) }
+  }
+
   sketch.filter(stroke => stroke.edge() != edge)
 }
 
 // The sketch with `stroke` in place of whatever was on its edge.
 pub fn Pad.drawn(self, sketch: [Stroke], stroke: Stroke) -> List<Stroke> {
   claim succeeds == (@fits(stroke) and erased(sketch, stroke.edge()).size < @max_strokes)
-  claim if succeeds and @allows(sketch) { @allows(result) }
+  claim if succeeds and @is_drawable(sketch) { @is_drawable(result) }
+  claim if succeeds {
+    result.has(stroke)
+      and every other in sketch { other.edge() == stroke.edge() or result.has(other) }
+  }
 
   if not @fits(stroke) { fail Refusal.off_pad }
   var strokes = erased(sketch, stroke.edge())
   if strokes.size >= @max_strokes { fail Refusal.full }
+  prove every kept in strokes { kept.edge() != stroke.edge() }
+  prove every kept in strokes { middle(kept) != middle(stroke) } by {
+    middles_name_edges(kept, stroke)
+  }
+
   strokes.push(stroke)
   strokes
 }

@@ -49,8 +49,11 @@ pub type Gesture {
   pub readonly sketch: List<Stroke>,
   pub readonly ran_out_of_room: Bool = false,
 }
+  claim @pad.is_drawable(@sketch)
 
 pub fn Gesture.new(pad: Pad, tool: Tool, sketch: [Stroke], place: Vector) -> Gesture {
+  require pad.allows(sketch)
+
   tip = pad.points().min_by(point => distance(point, place)) else panic("a pad has points")
   Gesture { pad, tool, sketch, tip, pressed_at: place, last_place: place }
 }
@@ -90,6 +93,8 @@ fn Gesture.erase_toward(edit self, place: Vector) {
   sweep = place - @last_place
   stops = (sweep.length() / eraser_stride).ceil().to_int_clamped(1, 100)
   for stop in 0..=stops {
+    invariant @pad.is_drawable(@sketch)
+
     if edge_near(@pad, @last_place + sweep * (F64(stop) / F64(stops))) is some(edge) {
       @sketch = erased(@sketch, edge)
     }
