@@ -1,4 +1,4 @@
-import test_tabs { css, open_tab }
+import test_tabs { css, open_tab, role }
 import ./player { bench_label, color_on, drag_on, draw_fern, grow_shape, point_on, text_of }
 
 with test_tabs
@@ -121,4 +121,44 @@ test "a click draws an arrow to the right, and another turns it around" {
     // An arrow's barbs trail behind its middle, so this looks just to each side of that.
     expect [color_on(tab, :bench, 0.39, 1.13), color_on(tab, :bench, 0.48, 1.13)] == barbs
   }
+}
+
+test "the pens and the patterns are just those of the chamber's colors" {
+  tab = open_tab("/")
+  for (number, count) in [(2, 1), (3, 2), (7, 3)] {
+    player.go_to_chamber(tab, number)
+    colors = ["Ice", "Rose", "Gold"]
+    expect tab.texts(role(:tab)).join(" ") == colors[..count].join(" ")
+    for i, color in colors {
+      for pad in ["seed", "bench"] {
+        expect tab.is_visible(css("#{pad} [aria-label='{color} pen']")) == (i < count)
+      }
+    }
+  }
+}
+
+test "a hint can be undone, and every hint counts in the score" {
+  tab = open_tab("/")
+  player.go_to_chamber(tab, 3)
+  for button in ["Hint", "Hint", "Undo"] { tab.click(button) }
+  expect bench_label(tab) == "The ice pattern, with 1 stroke"
+  for _ in 0..8 { tab.click("Hint") }
+  tab.click("Try the lock")
+  expect text_of(tab, "#score") == "0 seeds grown · 1 try at the lock · 10 hints"
+}
+
+test "one wrong arrow keeps the chamber shut, even though the ice seed matches" {
+  tab = open_tab("/")
+  player.go_to_chamber(tab, 7)
+  for _ in 0..16 { tab.click("Hint") }
+  tab.click("Rose")
+  drag_on(tab, :bench, [(1, 0), (0, 0)])
+  tab.click("Try the lock")
+  expect text_of(tab, "#verdict span:last-of-type")
+    == "The ice seed matches. | The rose seed grows differently. | The gold seed grows differently."
+  expect not tab.is_visible("Chamber 7 is open") and not tab.is_visible("Blizzard")
+
+  tab.click("Undo")
+  tab.click("Try the lock")
+  expect tab.is_visible("Chamber 7 is open")
 }

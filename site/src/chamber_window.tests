@@ -30,6 +30,13 @@ test "zooming doubles the crystal about its middle, until another is grown" {
   expect color_of_fern(tab, 22.5, 7.0) == "nothing"
 }
 
+test "the wheel zooms" {
+  tab = open_tab("/")
+  expect not tab.is_visible(css(".glass.zoomed"))
+  tab.scroll_by(css("#ruler"), 0.0, -200.0)
+  expect tab.is_visible(css(".glass.zoomed"))
+}
+
 test "a branch that is measured is laid along the workbench's line, until the ruler is put away" {
   tab = open_tab("/")
   grow_shape(tab, "Line")

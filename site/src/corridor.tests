@@ -56,3 +56,23 @@ test "a damaged save starts the game afresh" {
   expect text_of(tab, "hgroup h2") == "Chamber 1 · First Frost"
   expect tab.count(css(".shelf button")) == 1
 }
+
+test "two tabs in different chambers each write in their own notebook" {
+  (first, second) = (open_tab("/"), open_tab("/"))
+  go_to_chamber(second, 2)
+  grow_shape(first, "Line")
+  second.click("Hint")
+  grow_shape(first, "Ring")
+  expect first.count(css(".shelf button")) == 3 and second.count(css(".shelf button")) == 1
+  expect bench_label(first) == "The ice pattern, with 0 strokes"
+  expect bench_label(second) == "The ice pattern, with 1 stroke"
+}
+
+test "choosing the chamber that you're already in disturbs nothing" {
+  tab = open_tab("/")
+  grow_shape(tab, "Line")
+  tab.click("Hint")
+  go_to_chamber(tab, 1)
+  expect text_of(tab, "#caption") == "1 stroke grew into 125 visible lines."
+  expect tab.is_enabled("Undo")
+}

@@ -52,3 +52,12 @@ test "each tile of the shelf shows its own crystal" {
   expect player.is_solid_in_middle(tab, "[aria-label='Sample crystal'] > canvas")
   expect not player.is_solid_in_middle(tab, "[aria-label='Crystal 1'] > canvas")
 }
+
+test "a seed of all 12 strokes goes on the shelf whole" {
+  tab = open_tab("/")
+  player.drag_on(tab, :seed, [(2, 0), (0, 2), (-2, 2), (-2, 0), (0, -2), (2, -2), (2, 0)])
+  tab.click("Grow")
+  tab.reload()
+  tab.click("Crystal 1")
+  expect text_of(tab, "#caption") == "12 strokes grew into 1,500 visible lines."
+}

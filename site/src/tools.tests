@@ -27,6 +27,31 @@ test "a tap draws a stroke, turns it around, recolors it or erases it" {
   expect after(:eraser, [stroke], tap).is_empty()
 }
 
+test "a tapped arrow points outward in a seed, and to the right in a pattern" {
+  for edge in Pad.seed.edges() {
+    stroke = tapped_stroke(:seed, [], edge, :ice)
+    expect stroke.edge() == edge and stroke.end().length_squared() >= stroke.start.length_squared()
+  }
+
+  for edge in Pad.bench.edges() {
+    stroke = tapped_stroke(:bench, [], edge, :ice)
+    expect stroke.edge() == edge and position(stroke.end()).x > position(stroke.start).x
+  }
+}
+
+// A chamber's secret is proved to fit on the workbench, and this shows that a hand can put it
+// there.
+test "any stroke that fits on a pad can be drawn with one drag" {
+  (pad, color) = (each(Pad.seed, :bench), each(Color.ice, :rose, :gold))
+  for start in pad.points() {
+    for direction in Direction.all {
+      stroke = Stroke { start, direction, color }
+      drawn = after(:pen(color), [], [position(start), position(stroke.end())], pad: pad)
+      expect drawn == [stroke].filter(it => pad.fits(it))
+    }
+  }
+}
+
 test "the eraser takes the strokes that it follows, and not those that branch off" {
   expect after(:eraser, fern(), through([(0, 0), (3, 0)])) == fern()[3..]
 }
