@@ -1,5 +1,8 @@
 import test_tabs { BrowserTab, css, open_tab, wait }
+import ./chambers
+import ./crystals
 import ./player { draw_fern, go_to_chamber, grow_shape, text_of }
+import ./shapes
 
 with test_tabs
 
@@ -60,14 +63,28 @@ test "the last chamber has no next, and its snow holds still for someone who ask
 test "the seeds take turns to grow in the open" {
   tab = open_tab("/")
   tab.set_frame_rate(2)
-  grow_shape(tab, "Ring")
+  for shape in ["Ring", "Triangle"] { grow_shape(tab, shape) }
   draw_fern(tab)
   tab.click("Try the lock")
-  for turn in [1, 2, 1] {
-    expect tab.name_of(css(".replay")) == "Seed {turn} of 2, growing"
+  for turn in [1, 2, 3, 1] {
+    expect tab.name_of(css(".replay")) == "Seed {turn} of 3, growing"
     expect player.is_solid_in_middle(tab, ".replay canvas") == (turn == 1)
     wait(9s)
   }
+}
+
+test "a still replay shows the chamber's finished sample, whatever is now on the workbench" {
+  set_time_limit(120s)
+  tab = open_tab("/")
+  tab.set_frame_rate(2)
+  tab.set_reduced_motion(true)
+  tab.resize(1280, 800, pixel_ratio: 2.0)
+  go_to_chamber(tab, 3)
+  for _ in 0..9 { tab.click("Hint") }
+  for button in ["Try the lock", "Stay here", "Clear the pattern", "Blizzard"] { tab.click(button) }
+
+  sample = crystals.finished(chambers.generate(3).secret, shapes.sample)
+  expect player.bright_lines(tab, ".replay canvas", sample) == sample
 }
 
 // Opens the first chamber in a browser of its own, having tried one shape.

@@ -1,6 +1,7 @@
 import test_tabs { BrowserTab, css, open_tab }
 import ./chambers
 import ./crystals { Crystal, finished }
+import ./plane
 import ./recipes { Recipe }
 import ./samples { straight }
 import ./strokes { Color, Stroke }
@@ -110,6 +111,14 @@ test "a failed try leads to a comparison, which follows the sketch until it's ri
   expect text_of(tab, "#caption")
     == "Yours has 98 missing (bright), 0 miscolored (beads) and 13 extra (dashed)."
   expect color_of_fern(tab, 18.0, 3.5) == "ice" and color_of_fern(tab, 0.5, 0.0) == "nothing"
+
+  // The first extra line is white, with gaps.
+  pixels = List.filled_by(8, i => {
+    (x, y) = player.pixel_of_fern(tab, 27.3 + F64(i) * 0.08, 0.0)
+    tab.color_at(css("#crystal"), x, y)
+  })
+
+  expect pixels.any(it => it.r > 240 and it.a > 150) and pixels.any(it => it.a < 50)
   tab.click("Clear the pattern")
   player.draw_fern(tab)
   expect text_of(tab, "#caption") == "Your recipe grows exactly this crystal."
@@ -154,19 +163,45 @@ test "the motif lens looks for whichever pattern is on the workbench" {
 
 test "Show where compares the seed of its own color, and lights up faults of every color" {
   set_time_limit(120s)
+  own = each(Color.rose, :gold)
   tab = open_tab("/")
   player.go_to_chamber(tab, 8)
-  tab.click("Gold")
-  player.pick_pen(tab, :bench, "Gold")
+  tab.click(own.label)
+  player.pick_pen(tab, :bench, own.label)
   player.drag_on(tab, :bench, [(0, 0), (3, 0)])
   tab.click("Try the lock")
-  tab.click("Show where the gold seed differs")
+  tab.click("Show where the {own.name} seed differs")
 
-  seed = [Stroke(0, 0, :east, :gold)]
+  seed = [Stroke(0, 0, :east, own)]
   wanted = finished(chambers.generate(8).secret, seed)
-  grown = finished(Recipe { gold: straight(:gold) }, seed)
+  grown = finished(Recipe { rose: straight(:rose), gold: straight(:gold) }, seed)
   expect Set.of(wanted.filter((edge, _) => grown.has(edge)).values()).size == 3
   expect bright_lines(tab, "#crystal", wanted)
     == wanted.filter((edge, color) => grown.get(edge) != color)
   expect tab.name_of(css(".shelf [aria-pressed=true]")) == "Crystal 1"
+}
+
+test "a smallest motif is traced on the workbench in all of its true colors" {
+  tab = open_tab("/")
+  crystal = grow_line(tab, 8, :ice)
+  secret = chambers.generate(8).secret
+  motif = secret.next_generation(secret.ice).first_where(line => {
+    line.color == :ice and secret.replacement(line).all(it => crystal.get(it.edge()) == it.color)
+  }) else panic("every ice motif is partly covered")
+
+  box = tab.bounding_box(css("#ruler"))
+  fit = player.Fit(crystal, plane.Vector { x: box.width, y: box.height })
+  for end in [motif.start, motif.end()] {
+    pixel = fit.pixel(plane.position(end.times(3)))
+    tab.point_at(css("#ruler"), pixel.x, pixel.y)
+    tab.pointer_down()
+    tab.pointer_up()
+  }
+
+  for part in secret.ice {
+    middle = part.start.plus(part.end())
+    (x, y) = pixel_on(tab, :bench, F64(middle.q) / 2.0, F64(middle.r) / 2.0)
+    pixel = tab.color_at(canvas_of(:bench), x, y)
+    expect pixel.a > 100 and player.hue_of(pixel) == part.color
+  }
 }

@@ -37,18 +37,21 @@ pub fn drag_on(tab: BrowserTab, pad: Pad, points: [(Int, Int)]) {
   tab.pointer_up()
 }
 
-fn gap(pixel: TestColor, color: Color) -> Int {
-  (r, g, b) = [(155, 228, 255), (255, 111, 177), (255, 212, 94)][Int(color)]
-  (pixel.r - r).abs() + (pixel.g - g).abs() + (pixel.b - b).abs()
-}
-
 // Names a pixel that is solid ice, rose or gold.
 pub fn color_name(pixel: TestColor) -> Text {
-  for color in Color.all {
-    if gap(pixel, color) < 40 and pixel.a > 200 { return color.name }
+  for (name, r, g, b) in [("ice", 155, 228, 255), ("rose", 255, 111, 177), ("gold", 255, 212, 94)] {
+    is_close = (pixel.r - r).abs() + (pixel.g - g).abs() + (pixel.b - b).abs() < 40
+    if is_close and pixel.a > 200 { return name }
   }
 
   "nothing"
+}
+
+// This still works on a line that is faint, or is tinted by the glow of its neighbors.
+pub fn hue_of(pixel: TestColor) -> Color? {
+  if pixel.b > pixel.r { return :ice }
+  if pixel.r > pixel.b > pixel.g { return :rose }
+  if pixel.r > pixel.g > pixel.b { :gold } else { none }
 }
 
 pub fn color_on(tab: BrowserTab, pad: Pad, q: F64, r: F64) -> Text {
@@ -131,10 +134,7 @@ pub fn bright_lines(tab: BrowserTab, selector: Str, crystal: Crystal) -> Crystal
   for edge, _ in crystal {
     middle = fit.pixel(along(edge, 0.5))
     pixel = tab.color_at(css(selector), middle.x, middle.y)
-    if pixel.a <= 200 { continue }
-
-    // The glow of its neighbors tints a line, so this takes the closest color.
-    seen[edge] = Color.all.min_by(color => gap(pixel, color)) else panic("there are colors")
+    if pixel.a > 200 { seen[edge] = hue_of(pixel) else continue }
   }
 
   seen

@@ -1,5 +1,7 @@
+import ./crystals { flatten }
 import ./grid { origin }
-import ./samples { NearStroke }
+import ./pictures { as_crystal }
+import ./samples { Few, NearStroke, strokes_of }
 
 fn reading(q: Int, r: Int) -> Text {
   Span { from: Point(3, 3), to: Point(3 + q, 3 + r) }.reading()
@@ -22,4 +24,11 @@ test "measuring a motif puts its strokes where they are in the pattern" (
   grown = recipes.child(line, part.stroke())
   expect (span.onto_bench(position(grown.end())) - position(part.stroke().end())).length()
     < 0.000001
+}
+
+test "a tracing keeps each line in its own color" (parent: NearStroke, few: Few) {
+  (line, pattern) = (parent.stroke(), strokes_of(few))
+  span = Span { from: line.start.times(3), to: line.end().times(3) }
+  motif = flatten(pattern.map(part => recipes.child(line, part)))
+  expect as_crystal(span.tracing(layers.crystal_layers(motif))) == flatten(pattern)
 }

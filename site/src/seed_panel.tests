@@ -50,3 +50,14 @@ test "a second finger is ignored, and a touch that is interrupted draws nothing"
   tab.finger_up()
   expect text_of(tab, "#seed small") == "1 of 12 strokes"
 }
+
+test "each pen draws in its own color" {
+  tab = open_tab("/")
+  player.go_to_chamber(tab, 7)
+  for r, pen in ["Ice", "Rose", "Gold"] {
+    player.pick_pen(tab, :seed, pen)
+    drag_on(tab, :seed, [(-1, r), (0, r)])
+  }
+
+  expect [0.0, 1.0, 2.0].map(r => color_on(tab, :seed, -0.75, r)) == ["ice", "rose", "gold"]
+}

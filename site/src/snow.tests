@@ -29,12 +29,19 @@ fn blizzard_of(number: Number, seeds: [List<Stroke>]) -> BrowserTab {
 }
 
 // Whether the nearest flake of this kind has snow on lines from all over the seed's crystal.
-fn is_falling(tab: BrowserTab, number: Number, kinds: [List<Stroke>], kind: Int) -> Bool {
+// `seconds` is how long the wind has blown, unless the snow is still.
+fn is_falling(
+  tab: BrowserTab,
+  number: Number,
+  kinds: [List<Stroke>],
+  kind: Int,
+  seconds: F64? = none,
+) -> Bool {
   box = tab.bounding_box(css("#snow"))
   sky = Vector { x: box.width, y: box.height }
   poses = snowfall.scatter(kinds.size)
     .filter(flake => flake.kind == kind)
-    .map(flake => flake.still_pose(sky))
+    .map(flake => if seconds is some(time) { flake.pose(time, sky) } else { flake.still_pose(sky) })
   pose = poses.last_where(it => {
     it.width < it.center.x < sky.x - it.width and it.width < it.center.y < sky.y - it.width
   }) else panic("no flake of this kind is clear of the sky's edges")
@@ -65,6 +72,13 @@ test "the crystal of every seed that was tried is in the sky" {
 
   // One crystal isn't taken for another.
   expect not is_falling(tab, 7, kinds.reversed(), 1)
+
+  // The blizzard's clock starts at its first frame, so the sample shows which frame this is.
+  tab.set_reduced_motion(false)
+  wait(2s)
+  seconds = [5.5, 5.75, 6.0].first_where(time => is_falling(tab, 7, kinds, 0, seconds: time))
+  expect seconds is not none
+  for kind in 1..kinds.size { expect is_falling(tab, 7, kinds, kind, seconds: seconds) }
 }
 
 test "the last seeds of a long shelf fall too" {
