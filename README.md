@@ -32,41 +32,54 @@ The brief leaves these open, so they were decided here.
 - A finished crystal is the color that shows on each edge, with no arrows.
 - The lock's "single-color seed" is one stroke of that color.
 - Each chamber comes with one sample crystal, a star, which also falls in its blizzard.
+- The blizzard has every seed that was tried, even one that another tab grows while it's blowing.
+  For someone who asks for less motion, it's a still picture with all of its flakes in the sky.
+- A number stays the same puzzle from one version to the next, since saved work is filed by number.
 
 ### Proved
 
-These hold for every call that returns. It isn't proved that nothing panics.
+These hold for every call that returns. It isn't proved that nothing panics. Whatever is in the last
+column is only tested.
 
-| Rule | Where, in site/src |
-|-|-|
-| Every line is replaced exactly once in each generation, and there are three generations. | recipes.stet |
-| The grid is exact. A pattern keeps its shape, and its line's ends land on its parent's ends. | grid.stet, recipes.stet |
-| A crystal shows each line that isn't covered, and nothing that didn't grow. | crystals.stet |
-| A recipe wins just when it gives the chamber's crystal for one stroke of each color. | lock.stet |
-| Trying the lock opens a chamber just when the recipe wins, and never closes one. | notebooks.stet |
-| No chamber hides a color: one stroke of any of its colors grows to show them all. Its secret also fits on the workbench. The generator checks each random recipe for these, and it's that check that is proved. | chambers.stet |
-| Recording a seed loses no earlier one, and each one is on the shelf. | notebooks.stet |
-| Each seed that is given to the blizzard gets at least one flake. | snowfall.stet |
-| Compare finds a fault on just those edges where two crystals differ. | studies.stet |
+| Rule | Where, in site/src | Where the proof stops |
+|-|-|-|
+| Every line is replaced exactly once in each generation, and there are three generations. | recipes.stet | |
+| The grid is exact. A pattern keeps its shape, and its line's ends land on its parent's ends. | grid.stet, recipes.stet | Adding and scaling points, which the claims share with the code. |
+| A crystal shows each line that isn't covered, and nothing that didn't grow. | crystals.stet | |
+| A recipe wins just when it gives the chamber's crystal for one stroke of each color. It then gives the chamber's crystal for every seed in those colors. | lock.stet | The verdict on the page. |
+| Trying the lock opens a chamber just when the recipe wins, and never closes one. A notebook starts shut, and seeds, sketches and hints don't open or close it. | notebooks.stet | Picking the right notebook and chamber, and starting the blizzard. |
+| Every chamber has ice, and hides no color: one stroke of any of its colors grows to show them all. Its secret fits on the workbench, and uses only those colors. A recipe with one of their patterns blank never wins. | chambers.stet | The generator checks every recipe that it makes up, and it's that check that is proved. Finding one that passes isn't, and nor is giving the player a pen for each color. |
+| Recording a seed adds just that seed, if it's new, and changes nothing else. The shelf has the sample and each recorded seed, and no others. | notebooks.stet | That Grow records the seed, and that it's saved. |
+| Each seed that is given to the blizzard gets at least one flake. Each frame makes the picture for one more kind of flake, until all have one. | snowfall.stet, snow.stet | Passing it the shelf, what's in a picture, and putting it in the sky. |
+| The Crystal lens lights up just the crystal's lines, each in its own color. Motifs does so for the lines that its search finds, which are all in the crystal. | lenses.stet, layers.stet | The search itself, and which pattern it's given. For any lens, placing and painting the lines. |
+| Compare finds a fault on just those edges where two crystals differ, and its picture marks each one. | studies.stet, lenses.stet | That the picture marks nothing else, and the counts in the caption. |
+| No tap or drag gives a sketch more than 12 strokes, two on one edge or one off its pad. | pads.stet, tools.stet | Which stroke it draws, and the pad's outline. |
+| A hint keeps each right stroke, adds no wrong one, and leaves a pattern that fits the workbench. | hints.stet | That hints lead from any sketch to the secret. |
+
+The claims in snow.stet also assume that views behave as Stet's experimental model says.
+
+### Checked at run time
+
+- A seed or a pattern has to fit its pad when it's written in a notebook, and when a gesture begins.
+- Saved notebooks have to pass the same check when they're read. If one fails, the game starts afresh.
 
 ### Only tested
 
-- The generator finds a recipe for each of the 999 numbers, using only that chamber's colors.
-- The crystals of single strokes settle the crystal of any seed, so a winning recipe matches on all.
-- Hints lead from any sketch to the secret.
-- The ruler, the tracing and the search for motifs.
-- All that the page draws, the handlers that call the rules, and saving. That includes giving the
-  shelf to the blizzard. The page tests read back pixels from the canvases.
+- Every stroke of all 999 secrets is pinned by a fingerprint. That test runs as native code, and the
+  page tests check that the browser agrees on chambers 1, 2, 3, 7, 8 and 999.
+- The ruler, the tracing and the replay. The search for motifs is compared with trying every place.
+- All that the page draws, the handlers that call the rules, and saving, in one tab or two. The page
+  tests read crystals back from the canvases line by line, and look for each seed's flake in the sky.
 
 Nothing checks how hard a chamber is. The secret is worked out in the browser, so it's hidden from a
 player but not from a debugger.
 
 ## The code
 
-The files in the table have no vars or views, and nor do the others that work out gestures and
-pictures. The state is in game.stet, bench.stet and viewer.stet, and the views start at app.stet.
-Saved work is filed by chamber number, so a change to proposals.stet or to the levels would swap the
-puzzles under it. A test pins a few of the secrets for that reason.
+Apart from snow.stet, the files in the table have no vars or views, and nor do the others that work
+out gestures and pictures. The state is in game.stet, bench.stet and viewer.stet, and the views start
+at app.stet. The one long proof is in site/src/proofs/lock.stet. A change to proposals.stet, to the
+levels or to Stet's random numbers would swap the puzzles under saved work, and fail the fingerprints.
 
 The page uses Stet's look, icons, dialog, tabs, toasts, tooltips, shortcuts, undo and gestures. It
 takes the rules and the buttons of extra/zoomable, but not the `Zoomable` view. That enlarges a
