@@ -17,6 +17,7 @@ pub fn flatten(lines: [Stroke]) -> Crystal {
     any line in lines { line.edge() == edge and line.color == color }
   }
 
+  // The `returns` claims in this file are for proofs/lock.stet.
   claim every line in lines { line.edge() returns _ }
 
   var crystal = Map<Edge, Color>()

@@ -36,7 +36,7 @@ pub fn Pad.edges(self) -> List<Edge> {
 
 pub fn Pad.fits(self, stroke: Stroke) -> Bool { @has(stroke.start) and @has(stroke.end()) }
 
-// This is in half steps.
+// This is in half steps. It names a stroke's edge, and unlike `edge` it can't overflow.
 spec fn middle(stroke: Stroke) -> (Int, Int) {
   step = stroke.direction.step()
   (2 * stroke.start.q + step.q, 2 * stroke.start.r + step.r)

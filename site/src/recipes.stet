@@ -61,6 +61,8 @@ pub fn Recipe.replacement(self, parent: Stroke) -> List<Stroke> {
   spec pattern = @pattern(parent.color)
   claim result.size == pattern.size
   claim every i in 0..result.size { result[i] == child(parent, pattern[i]) }
+
+  // The `returns` claims in this file are for proofs/lock.stet.
   claim every part in pattern { child(parent, part) returns _ }
 
   @pattern(parent.color).map(part => child(parent, part))

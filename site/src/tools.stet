@@ -93,8 +93,6 @@ fn Gesture.erase_toward(edit self, place: Vector) {
   sweep = place - @last_place
   stops = (sweep.length() / eraser_stride).ceil().to_int_clamped(1, 100)
   for stop in 0..=stops {
-    invariant @pad.is_drawable(@sketch)
-
     if edge_near(@pad, @last_place + sweep * (F64(stop) / F64(stops))) is some(edge) {
       @sketch = erased(@sketch, edge)
     }

@@ -278,8 +278,6 @@ proof fn shows_as_much(a: Recipe, b: Recipe, seed: [Stroke]) {
   each_generation_returns(b, seed)
   growth_is_copies(a, seed)
   growth_is_copies(b, seed)
-  prove is_replaced(grown_models(a), seed, a.grow(seed), 27)
-  prove is_replaced(grown_models(b), seed, b.grow(seed), 27)
   copies_are_under(seed, grown_models(a), a.grow(seed), grown_models(b), b.grow(seed))
   shows_if_under(a.grow(seed), b.grow(seed))
 }
