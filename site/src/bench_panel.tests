@@ -62,6 +62,17 @@ test "Undo can't erase what another tab has drawn" {
   expect bench_label(first) == "The ice pattern, with 4 strokes" and first.is_disabled("Undo")
 }
 
+test "a cleared pattern can still be undone after another tab grows a seed in another chamber" {
+  (first, second) = (open_tab("/"), open_tab("/"))
+  player.go_to_chamber(second, 2)
+  draw_fern(first)
+  first.click("Clear the pattern")
+  grow_shape(second, "Line")
+  expect first.is_enabled("Undo")
+  first.click("Undo")
+  expect bench_label(first) == "The ice pattern, with 5 strokes"
+}
+
 test "a recipe of two colors needs both of its patterns, and Undo turns to the one that it changes" {
   tab = open_tab("/")
   player.go_to_chamber(tab, 3)
