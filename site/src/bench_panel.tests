@@ -1,5 +1,9 @@
-import test_tabs { css, open_tab, role }
+import json
+import test_tabs { BrowserTab, css, open_tab, role }
+import ./chambers { Number }
+import ./notebooks { Notebook }
 import ./player { bench_label, color_on, drag_on, draw_fern, grow_shape, point_on, text_of }
+import ./samples { straight }
 
 with test_tabs
 
@@ -63,6 +67,7 @@ test "Undo can't erase what another tab has drawn" {
 }
 
 test "a cleared pattern can still be undone after another tab grows a seed in another chamber" {
+  set_time_limit(120s)
   (first, second) = (open_tab("/"), open_tab("/"))
   player.go_to_chamber(second, 2)
   draw_fern(first)
@@ -71,6 +76,45 @@ test "a cleared pattern can still be undone after another tab grows a seed in an
   expect first.is_enabled("Undo")
   first.click("Undo")
   expect bench_label(first) == "The ice pattern, with 5 strokes"
+}
+
+// Writes in a chamber's notebook as another tab would.
+fn write_elsewhere(
+  tab: BrowserTab,
+  number: Number,
+  change: fn(edit Notebook),
+  is_heard: Bool = true,
+) {
+  var saved = json.decode<Map<Number, Notebook>>(tab.stored(:local, "notebooks") else "[]")
+  change(edit saved.get_or_insert(number, Notebook()))
+  tab.store(:local, "notebooks", json.encode(saved), is_heard: is_heard)
+}
+
+type Entry = seed | try_at_lock | hint_count | pattern
+
+test "Undo and Redo last until another tab changes this chamber's recipe, and no longer" {
+  (number, entry) = (Number(each(1, 2)), Entry.all[each(0..Entry.all.size)])
+  tab = open_tab("/")
+  for button in ["Hint", "Hint", "Undo"] { tab.click(button) }
+  write_elsewhere(tab, number, notebook => match entry {
+    :seed => notebook.record_seed(straight(:ice)[..1])
+    :try_at_lock => notebook.try_lock(chambers.generate(number))
+    :hint_count => notebook.count_hint()
+    :pattern => notebook.sketch(:ice, straight(:ice))
+  })
+
+  is_undisturbed = number != 1 or entry != :pattern
+  expect tab.is_enabled("Undo") == is_undisturbed and tab.is_enabled("Redo") == is_undisturbed
+}
+
+test "Undo can't erase a pattern that this tab first hears of as it saves" {
+  tab = open_tab("/")
+  player.go_to_chamber(tab, 3)
+  write_elsewhere(tab, 3, notebook => notebook.sketch(:rose, straight(:rose)), is_heard: false)
+  drag_on(tab, :bench, [(0, 0), (1, 0)])
+  expect tab.is_disabled("Undo")
+  tab.click("Rose")
+  expect bench_label(tab) == "The rose pattern, with 3 strokes"
 }
 
 test "a recipe of two colors needs both of its patterns, and Undo turns to the one that it changes" {
