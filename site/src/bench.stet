@@ -11,6 +11,9 @@ pub var color = Color.ice
 pub live pattern: List<Stroke> = game.notebook.draft.pattern(@color)
 pub var history = History<Recipe>.new()
 
+// The draft that the history leads up to. The notebook has another only if another tab drew it.
+var own_draft = Recipe {}
+
 var last_tried: Recipe? = none
 
 // The colors that the lock objected to. Its verdict is withdrawn once the draft has changed.
@@ -22,9 +25,9 @@ pub live mismatches: List<Color>? = if @last_tried == game.notebook.draft {
 
 // Otherwise Undo would erase what was drawn in the other tab.
 task forget_after_outside_change {
-  restart on game.outside_change_count
+  restart on game.notebook.draft, @own_draft
 
-  @history.clear()
+  if game.notebook.draft != @own_draft { @history.clear() }
 }
 
 pub fn reset() {
@@ -37,6 +40,8 @@ pub fn choose(chosen: Color) { @color = chosen }
 
 pub fn draw(strokes: [Stroke]) {
   @history.record(game.notebook.draft)
+  @own_draft = game.notebook.draft
+  @own_draft.set_pattern(@color, strokes)
   game.sketch(@color, strokes)
 }
 
@@ -52,6 +57,7 @@ pub fn go_forward() {
 
 // This turns to the pattern that changes, so that nothing is undone out of sight.
 fn restore(draft: Recipe) {
+  @own_draft = draft
   for changed in Color.all {
     if draft.pattern(changed) == game.notebook.draft.pattern(changed) { continue }
     game.sketch(changed, draft.pattern(changed))

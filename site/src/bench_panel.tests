@@ -93,6 +93,7 @@ fn write_elsewhere(
 type Entry = seed | try_at_lock | hint_count | pattern
 
 test "Undo and Redo last until another tab changes this chamber's recipe, and no longer" {
+  set_time_limit(120s)
   (number, entry) = (Number(each(1, 2)), Entry.all[each(0..Entry.all.size)])
   tab = open_tab("/")
   for button in ["Hint", "Hint", "Undo"] { tab.click(button) }

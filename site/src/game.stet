@@ -4,11 +4,7 @@ import ./chambers { Number }
 import ./notebooks { Notebook }
 import ./strokes { Color, Stroke }
 
-// This goes up whenever another tab writes in a notebook.
-pub var outside_change_count = 0
-
-live saved =
-  storage.slot("notebooks", Map<Number, Notebook>(), on.outside_change: @outside_change_count += 1)
+live saved = storage.slot("notebooks", Map<Number, Notebook>())
 
 // A tab starts in the chamber that was entered last, and then goes its own way.
 live last_entered = storage.slot("chamber", Number(1))
