@@ -48,6 +48,16 @@ test "a whole drag is undone and redone, by the buttons or the keys" {
   expect bench_label(tab) == "The ice pattern, with 5 strokes"
 }
 
+test "going over a stroke that is already there doesn't lose what was undone" {
+  tab = open_tab("/")
+  draw_fern(tab)
+  tab.click("Undo")
+  drag_on(tab, :bench, [(0, 0), (1, 0)])
+  expect tab.is_enabled("Redo")
+  tab.click("Redo")
+  expect bench_label(tab) == "The ice pattern, with 5 strokes"
+}
+
 test "undoing in the middle of a drag drops that drag" {
   tab = open_tab("/")
   drag_on(tab, :bench, [(0, 0), (3, 0)])
