@@ -58,6 +58,23 @@ test "going over a stroke that is already there doesn't lose what was undone" {
   expect bench_label(tab) == "The ice pattern, with 5 strokes"
 }
 
+test "a gesture that leaves the drawing as it was is no step, and leaves the verdict up" {
+  set_time_limit(120s)
+  tab = open_tab("/")
+  drag_on(tab, :bench, [(0, 0), (3, 0)])
+  for button in ["Hint", "Undo", "Try the lock"] { tab.click(button) }
+  match each("along", "back and forth", "a dot", "the keys") {
+    "along" => drag_on(tab, :bench, [(0, 0), (2, 0)])
+    "back and forth" => drag_on(tab, :bench, [(2, 0), (1, 0), (2, 0)])
+    "a dot" => drag_on(tab, :bench, [(1, 0)])
+    else => tab.press_in(css(".pad-bench"), "enter")
+  }
+
+  expect tab.is_enabled("Redo") and tab.is_visible("The ice seed grows differently.")
+  tab.click("Undo")
+  expect bench_label(tab) == "The ice pattern, with 0 strokes"
+}
+
 test "undoing in the middle of a drag drops that drag" {
   tab = open_tab("/")
   drag_on(tab, :bench, [(0, 0), (3, 0)])
