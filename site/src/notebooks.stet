@@ -2,7 +2,7 @@
 import json { Json }
 import ./chambers { Chamber }
 import ./lock
-import ./pads { Pad }
+import ./pads { Pad, is_same_sketch }
 import ./recipes { Recipe }
 import ./shapes
 import ./strokes { Color, Stroke }
@@ -28,41 +28,34 @@ pub fn Notebook.new() -> Notebook {
   Notebook {}
 }
 
-// The order in which a seed's strokes were drawn makes no difference to it.
-pub fn is_same_seed(a: [Stroke], b: [Stroke]) -> Bool {
-  claim result == every stroke: Stroke { a.has(stroke) == b.has(stroke) }
-
-  a.all(stroke => b.has(stroke)) and b.all(stroke => a.has(stroke))
-}
-
 pub fn Notebook.record_seed(edit self, seed: [Stroke]) {
   require not seed.is_empty() and Pad.seed.allows(seed)
 
   // The blizzard needs every seed, so none is ever dropped to make room.
-  claim any kept in @seeds { is_same_seed(kept, seed) }
+  claim any kept in @seeds { is_same_sketch(kept, seed) }
   claim (old @seeds).is_prefix_of(@seeds)
 
   // Only this seed is added, and only if it's new. The rest of the notebook is left alone.
-  spec is_new = every kept in old @seeds { not is_same_seed(kept, seed) }
+  spec is_new = every kept in old @seeds { not is_same_sketch(kept, seed) }
   claim @seeds.size == (old @seeds).size + if is_new { 1 } else { 0 }
   claim if is_new { @seeds.last() == seed }
   claim identical(self, Notebook { ..old self, seeds: @seeds })
 
-  if not @seeds.any(kept => is_same_seed(kept, seed)) { @seeds.push(seed) }
+  if not @seeds.any(kept => is_same_sketch(kept, seed)) { @seeds.push(seed) }
 }
 
 // The chamber's sample, and then every other seed that has been tried.
 pub fn Notebook.shelf(self) -> List<List<Stroke>> {
   claim result.first() == shapes.sample
   claim every seed in @seeds {
-    any kept in result { is_same_seed(kept, seed) }
+    any kept in result { is_same_sketch(kept, seed) }
   }
 
   // Nothing is there that wasn't tried, and the sample is there only once.
-  claim every kept in result[1..] { @seeds.has(kept) and not is_same_seed(shapes.sample, kept) }
-  claim result.size == 1 + @seeds.count(seed => not is_same_seed(shapes.sample, seed))
+  claim every kept in result[1..] { @seeds.has(kept) and not is_same_sketch(shapes.sample, kept) }
+  claim result.size == 1 + @seeds.count(seed => not is_same_sketch(shapes.sample, seed))
 
-  [shapes.sample] + @seeds.filter(seed => not is_same_seed(shapes.sample, seed))
+  [shapes.sample] + @seeds.filter(seed => not is_same_sketch(shapes.sample, seed))
 }
 
 pub fn Notebook.sketch(edit self, color: Color, pattern: [Stroke]) {

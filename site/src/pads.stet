@@ -74,6 +74,13 @@ fn Pad.has_overlap(self, sketch: [Stroke]) -> Bool {
   false
 }
 
+// The order in which strokes were drawn makes no difference to a seed or a pattern.
+pub fn is_same_sketch(a: [Stroke], b: [Stroke]) -> Bool {
+  claim result == every stroke: Stroke { a.has(stroke) == b.has(stroke) }
+
+  a.all(stroke => b.has(stroke)) and b.all(stroke => a.has(stroke))
+}
+
 pub fn erased(sketch: [Stroke], edge: Edge) -> List<Stroke> {
   claim every pad: Pad {
     if pad.is_drawable(sketch) { pad.is_drawable(result) }

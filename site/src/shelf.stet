@@ -1,6 +1,6 @@
 // Every crystal that has come out of this chamber.
 import ./game
-import ./notebooks
+import ./pads
 import ./thumbnail { SketchThumbnail, Thumbnail }
 import ./viewer
 
@@ -10,7 +10,7 @@ pub view Shelf() {
       <button
         class="plain"
         aria-label={if i == 0 { "Sample crystal" } else { "Crystal {i}" }}
-        aria-pressed={notebooks.is_same_seed(seed, viewer.seed)}
+        aria-pressed={pads.is_same_sketch(seed, viewer.seed)}
         on.click={viewer.show(seed)}
       >
         <Thumbnail recipe={game.chamber.secret} seed={seed}/>

@@ -94,7 +94,7 @@ pub view SketchPad(
       toasts.show("There’s only room for {pad.max_strokes} strokes.")
     }
 
-    if ended.sketch != sketch { on.draw(ended.sketch) }
+    if not pads.is_same_sketch(ended.sketch, sketch) { on.draw(ended.sketch) }
   }
 
   <div
