@@ -57,6 +57,22 @@ test "a damaged save starts the game afresh" {
   expect tab.count(css(".shelf button")) == 1
 }
 
+test "damage to one chamber's notebook doesn't cost the player the others" {
+  tab = open_tab("/")
+  grow_shape(tab, "Line")
+  go_to_chamber(tab, 2)
+  tab.click("Hint")
+  saved = tab.stored(:local, "notebooks") else panic("nothing was saved")
+  tab.store(:local, "notebooks", saved.replace(`"hint_count":1`, `"hint_count":-1`))
+  tab.reload()
+  expect bench_label(tab) == "The ice pattern, with 0 strokes"
+
+  tab.click("Hint")
+  go_to_chamber(tab, 1)
+  tab.reload()
+  expect tab.count(css(".shelf button")) == 2
+}
+
 test "two tabs in different chambers each write in their own notebook" {
   (first, second) = (open_tab("/"), open_tab("/"))
   go_to_chamber(second, 2)
