@@ -62,7 +62,8 @@ The claims in snow.stet also assume that views behave as Stet's experimental mod
 ### Checked at run time
 
 - A seed or a pattern has to fit its pad when it's written in a notebook, and when a gesture begins.
-- Saved notebooks have to pass the same check when they're read. If one fails, the game starts afresh.
+- Saved notebooks have to pass the same check when they're read. If one fails, that chamber alone starts
+  afresh. If the save isn't even a JSON list, they all do. The browser's storage keeps the damaged text.
 
 ### Only tested
 

@@ -4,7 +4,7 @@ import ./chambers { Number }
 import ./notebooks { Notebook }
 import ./strokes { Color, Stroke }
 
-live saved = storage.slot("notebooks", Map<Number, Notebook>())
+live saved = storage.slot("notebooks", Map<Number, Notebook>(), from_text: notebooks.read_saved)
 
 // A tab starts in the chamber that was entered last, and then goes its own way.
 live last_entered = storage.slot("chamber", Number(1))

@@ -1,6 +1,6 @@
 // All that a player has done in one chamber.
 import json { Json }
-import ./chambers { Chamber }
+import ./chambers { Chamber, Number }
 import ./lock
 import ./pads { Pad, is_same_sketch }
 import ./recipes { Recipe }
@@ -86,4 +86,14 @@ pub fn Notebook.try_lock(edit self, chamber: Chamber) {
   if @is_open { return }
   @try_count += 1
   @is_open = lock.wins(chamber.secret, @draft, chamber.colors)
+}
+
+pub fn read_saved(text: Str) -> Map<Number, Notebook>? {
+  json.decode_saved<Map<Number, Notebook>>(text) catch _ { return salvaged(text) }
+}
+
+// This reads each notebook by itself, so that damage to one doesn't cost the player the others.
+fn salvaged(text: Str) -> Map<Number, Notebook>? {
+  entries = try json.try_decode<List<json.RawJson>>(text)
+  Map.of(entries.filter_map(entry => json.try_decode<(Number, Notebook)>(entry.text())), it => it)
 }
