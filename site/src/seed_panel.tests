@@ -61,3 +61,11 @@ test "each pen draws in its own color" {
 
   expect [0.0, 1.0, 2.0].map(r => color_on(tab, :seed, -0.75, r)) == ["ice", "rose", "gold"]
 }
+
+test "a seed that hasn't been grown yet outlasts a reload" {
+  tab = open_tab("/")
+  drag_on(tab, :seed, [(0, 0), (0, 2)])
+  tab.reload()
+  expect text_of(tab, "#seed small") == "2 of 12 strokes"
+  expect color_on(tab, :seed, 0.0, 1.3) == "ice"
+}
