@@ -1,5 +1,5 @@
-import test_tabs { css, open_tab }
-import ./player { go_to_chamber, grow_shape }
+import test_tabs { BrowserTab, css, open_tab }
+import ./player { bench_label, drag_on, go_to_chamber, grow_shape }
 
 with test_tabs
 
@@ -41,4 +41,35 @@ test "the game can still be played when nothing can be saved" {
   player.draw_fern(tab)
   tab.press_in("Try the lock", "enter")
   expect tab.is_visible("Chamber 1 is open")
+}
+
+// What is drawn on both pads and kept on the shelf.
+fn handiwork(tab: BrowserTab) -> List<Text> {
+  [tab.name_of(css(".pad-seed")), bench_label(tab), "{tab.count(css(".shelf button"))} crystals"]
+}
+
+test "whatever the player has made is there when they come back" {
+  set_time_limit(120s)
+  tab = open_tab("/")
+  grow_shape(tab, "Line")
+  drag_on(tab, :bench, [(0, 0), (2, 0)])
+  match each("a drag", "a shape", "clearing") {
+    "a drag" => drag_on(tab, :seed, [(0, 0), (0, 2)])
+    "a shape" => tab.click("Ring")
+    else => tab.click("Clear the seed")
+  }
+
+  made = handiwork(tab)
+  for number in [2, 1] { go_to_chamber(tab, number) }
+  expect handiwork(tab) == made
+  tab.reload()
+  expect handiwork(tab) == made
+}
+
+test "a seed that is being drawn isn't replaced by another tab's" {
+  set_time_limit(120s)
+  (first, second) = (open_tab("/"), open_tab("/"))
+  drag_on(first, :seed, [(0, 0), (0, 2)])
+  second.click("Ring")
+  expect first.name_of(css(".pad-seed")) == "The seed, with 2 strokes"
 }
