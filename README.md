@@ -34,6 +34,8 @@ The brief leaves these open, so they were decided here.
 - Each chamber comes with one sample crystal, a star, which also falls in its blizzard.
 - The blizzard has every seed that was tried, even one that another tab grows while it's blowing.
   For someone who asks for less motion, it's a still picture with all of its flakes in the sky.
+- Each chamber keeps the seed that was left on its pad, grown or not. Two open tabs each have their own,
+  and the one that was changed last is saved.
 - Undo and Redo last until the player leaves the chamber, or another tab changes its recipe.
 - A number stays the same puzzle from one version to the next, since saved work is filed by number.
 

@@ -20,6 +20,7 @@ pub fn move_to(chosen: Number) {
   @last_entered.set(chosen)
 }
 
+pub fn sketch_seed(seed: [Stroke]) { write(it => it.sketch_seed(seed)) }
 pub fn record_seed(seed: [Stroke]) { write(it => it.record_seed(seed)) }
 pub fn sketch(color: Color, pattern: [Stroke]) { write(it => it.sketch(color, pattern)) }
 

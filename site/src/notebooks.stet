@@ -9,12 +9,15 @@ import ./strokes { Color, Stroke }
 
 pub type Notebook {
   pub readonly seeds: List<List<Stroke>> = [],
+  // The seed that was left on the pad, whether or not it has been grown.
+  pub readonly seed_sketch: List<Stroke> = [],
   pub readonly draft: Recipe = Recipe {},
   pub readonly try_count: Size = 0,
   pub readonly hint_count: Size = 0,
   pub readonly is_open: Bool = false,
 }
   claim every seed in @seeds { not seed.is_empty() and Pad.seed.allows(seed) }
+  claim @seed_sketch.is_empty() or Pad.seed.allows(@seed_sketch)
   claim every color in Color.all {
     @draft.pattern(color).is_empty() or Pad.bench.allows(@draft.pattern(color))
   }
@@ -23,9 +26,17 @@ pub Notebook is Json
 
 pub fn Notebook.new() -> Notebook {
   claim not result.is_open and result.seeds.is_empty() and result.draft == (Recipe {})
-  claim result.try_count == 0 and result.hint_count == 0
+  claim result.seed_sketch.is_empty() and result.try_count == 0 and result.hint_count == 0
 
   Notebook {}
+}
+
+pub fn Notebook.sketch_seed(edit self, seed: [Stroke]) {
+  require Pad.seed.allows(seed)
+  claim @seed_sketch == seed
+  claim identical(self, Notebook { ..old self, seed_sketch: @seed_sketch })
+
+  @seed_sketch = seed
 }
 
 pub fn Notebook.record_seed(edit self, seed: [Stroke]) {

@@ -27,3 +27,8 @@ test "a saved notebook reads back, unless a stroke has been moved off its pad" {
   expect json.try_decode<Notebook>(saved) == notebook
   expect json.try_decode<Notebook>(saved.replace(`"q":2`, `"q":9223372036854775807`)) is none
 }
+
+test "a notebook that was saved before the seed pad was kept still reads" {
+  saved = read_saved(`[[3,{"seeds":[],"draft":{"ice":[]},"try_count":2,"is_open":true}]]`)
+  expect saved?.get(3) == Notebook { try_count: 2, is_open: true }
+}

@@ -10,27 +10,33 @@ import ./tools { Tool }
 import ./viewer
 
 pub view SeedPanel() {
-  var seed: List<Stroke> = []
+  // The pad starts as it was left, and then doesn't follow other tabs.
+  var seed: List<Stroke> = game.notebook.seed_sketch
   var tool = Tool.pen(:ice)
   live color = if @tool is :pen(chosen) { chosen } else { :ice }
+
+  fn draw(strokes: [Stroke]) {
+    @seed = strokes
+    game.sketch_seed(strokes)
+  }
 
   <section id="seed" class="panel" aria-label="Seed">
     <header>
       <h2>"Seed"</h2>
       <small>"{@seed.size} of {Pad.seed.max_strokes} strokes"</small>
     </header>
-    <SketchPad pad={:seed} label="The seed" sketch={@seed} tool={@tool} on.draw={@seed = value}/>
+    <SketchPad pad={:seed} label="The seed" sketch={@seed} tool={@tool} on.draw={draw(value)}/>
     <Toolbar colors={game.chamber.colors} tool={edit @tool}>
       <IconButton
         label="Clear the seed"
         icon={icons.trash_2}
         disabled={@seed.is_empty()}
-        on.click={@seed = []}
+        on.click={draw([])}
       />
     </Toolbar>
     <div class="shapes" role="group" aria-label="Ready-made seeds">
       for shape in Shape.all {
-        <button class="small" on.click={@seed = shape.seed(@color)}>{shape.label}</button>
+        <button class="small" on.click={draw(shape.seed(@color))}>{shape.label}</button>
       }
     </div>
     <button class="primary" disabled={@seed.is_empty()} on.click={viewer.grow(@seed)}>
