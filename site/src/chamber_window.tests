@@ -4,6 +4,7 @@ import ./crystals { Crystal, finished }
 import ./plane
 import ./recipes { Recipe }
 import ./samples { straight }
+import ./shapes
 import ./strokes { Color, Stroke }
 import ./studies
 import ./player {
@@ -80,6 +81,22 @@ test "a drag pans without pinning the ruler, which still measures true when zoom
   pin_on_fern(tab, 13.5, 0.0)
   pin_on_fern(tab, 7.5, 0.0)
   expect text_of(tab, "#reading") == "3 steps west, the length of the smallest motif."
+}
+
+test "a smallest motif measures 3 steps on a phone, where the sample is drawn small" {
+  tab = open_tab("/")
+  tab.resize(360, 740)
+  sample = finished(chambers.generate(1).secret, shapes.sample)
+  box = tab.bounding_box(css("#ruler"))
+  fit = player.Fit(sample, plane.Vector { x: box.width, y: box.height })
+  for x in [3.0, 6.0] {
+    pixel = fit.pixel(plane.Vector { x })
+    tab.point_at(css("#ruler"), pixel.x, pixel.y)
+    tab.pointer_down()
+    tab.pointer_up()
+  }
+
+  expect text_of(tab, "#reading") == "3 steps east, the length of the smallest motif."
 }
 
 test "the ruler works by keys, and is put away by a new crystal" {
