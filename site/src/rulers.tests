@@ -15,6 +15,18 @@ expect snap(Vector { x: 7.9 }, 1.5) == Point(9, 0)
 expect snap(Vector { x: 7.9 }, 0.5) == Point(8, 0)
 expect Ruler.away.with_pin(origin).with_pin(origin) == :away
 
+// The reaches go from a full zoom to the largest crystal on a phone.
+test "a click on the end of a motif pins that end, however small the crystal is drawn" {
+  reach = each(0.02, 0.5, 1.5, 3.0, 8.0)
+  slips = Direction.all.map(way => position(way.step()) * 0.45)
+  for q in -9..=9 {
+    for r in -9..=9 {
+      end = Point(q, r).times(3)
+      for slip in slips { expect snap(position(end) + slip, reach) == end }
+    }
+  }
+}
+
 test "measuring a motif puts its strokes where they are in the pattern" (
   parent: NearStroke,
   part: NearStroke,
