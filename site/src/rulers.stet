@@ -17,11 +17,14 @@ pub fn Ruler.with_pin(self, point: Point) -> Ruler {
   }
 }
 
+// This is in steps. Motifs' ends are three apart, so a click on one is never drawn to the next.
+const longest_reach = 2.0
+
 // Motifs begin and end on the coarser grids, so a point of those wins if it's within `reach`.
 pub fn snap(place: Vector, reach: F64) -> Point {
   for spacing in line_lengths {
     point = plane.nearest_point(place, spacing: spacing)
-    if (position(point) - place).length() <= reach { return point }
+    if (position(point) - place).length() <= min(reach, longest_reach) { return point }
   }
 
   plane.nearest_point(place)
