@@ -198,6 +198,34 @@ test "Show where compares the seed of its own color, and lights up faults of eve
   expect tab.name_of(css(".shelf [aria-pressed=true]")) == "Crystal 1"
 }
 
+test "Show where shows the faults, even if they all lie beyond the chamber's crystal" {
+  set_time_limit(120s)
+  tab = open_tab("/")
+  player.go_to_chamber(tab, 17)
+  for _ in 0..15 { tab.click("Hint") }
+  tab.click("Rose")
+  player.drag_on(tab, :bench, [(4, -1), (4, 0)])
+  tab.click("Try the lock")
+  tab.click("Show where the rose seed differs")
+
+  (secret, seed) = (chambers.generate(17).secret, [Stroke(0, 0, :east, :rose)])
+  grown = finished(Recipe { ..secret, rose: secret.rose + [Stroke(4, -1, :northeast, :ice)] }, seed)
+  extra = studies.difference(finished(secret, seed), grown).extra
+  expect text_of(tab, "#caption")
+    == "Yours has 0 missing (bright), 0 miscolored (beads) and {extra.size} extra (dashed)."
+
+  // A dashed line is white somewhere along its length.
+  box = tab.bounding_box(css("#crystal"))
+  fit = player.Fit(grown, plane.Vector { x: box.width, y: box.height })
+  for edge, _ in extra {
+    expect [0.3, 0.4, 0.5, 0.6, 0.7].any(share => {
+      pixel = fit.pixel(player.along(edge, share))
+      color = tab.color_at(css("#crystal"), pixel.x, pixel.y)
+      color.r > 240 and color.b > 240 and color.a > 50
+    })
+  }
+}
+
 test "a smallest motif is traced on the workbench in all of its true colors" {
   tab = open_tab("/")
   crystal = grow_line(tab, 8, :ice)
