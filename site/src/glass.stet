@@ -4,7 +4,6 @@ import extra/zoomable/buttons
 import extra/zoomable/zoom { Extent, Zoom }
 import ./canvas { Canvas, pixel_of }
 import ./grid { Point }
-import ./layers
 import ./plane { Camera, Vector }
 import ./rulers
 import ./viewer
@@ -24,7 +23,7 @@ pub view Glass() {
   // Where the press began, if dragging it will pull the ruler out.
   var drag_start: Point? = none
 
-  live frame = layers.crystal_frame(viewer.crystal)
+  live frame = viewer.sight.frame
   live focus = Vector { x: @closeup.x * @size.x, y: @closeup.y * @size.y }
   live camera = Camera.fitting(@frame, @size).zoomed(@closeup.scale, @focus, @size)
   live backdrop = meshes(@camera, @size) + seed_shadow(viewer.seed)

@@ -1,6 +1,7 @@
 // What each of the window's lenses shows of a crystal.
 import ./crystals { Crystal }
-import ./layers { Ink, Layer, Line, crystal_layers, is_lit, tint }
+import ./layers { Ink, Layer, Line, crystal_frame, crystal_layers, is_lit, tint }
+import ./plane { Frame }
 import ./strokes { Color, Stroke }
 import ./studies
 
@@ -10,7 +11,8 @@ pub table Lens | label: Str | tip: Str {
   compare      | "Compare"  | "Light up what your recipe gets wrong"
 }
 
-pub data Sight { picture: List<Layer>, caption: Text }
+// `frame` is what the window shows until it's zoomed.
+pub data Sight { picture: List<Layer>, frame: Frame, caption: Text }
 
 pub fn plain(crystal: Crystal, seed: [Stroke]) -> Sight {
   claim layers.depicts(result.picture, crystal)
@@ -18,6 +20,7 @@ pub fn plain(crystal: Crystal, seed: [Stroke]) -> Sight {
   lines = crystal.size.with_noun("visible line", "visible lines")
   Sight {
     picture: crystal_layers(crystal),
+    frame: crystal_frame(crystal),
     caption: "{seed.size.with_noun("stroke", "strokes")} grew into {lines}.",
   }
 }
@@ -33,7 +36,7 @@ pub fn motifs(crystal: Crystal, color: Color, pattern: [Stroke]) -> Sight {
     "Copies of your {color.name} pattern make up {share} lines."
   }
 
-  Sight { picture: dimmed(crystal) + crystal_layers(found), caption }
+  Sight { picture: dimmed(crystal) + crystal_layers(found), frame: crystal_frame(crystal), caption }
 }
 
 pub fn comparison(wanted: Crystal, grown: Crystal) -> Sight {
@@ -57,6 +60,7 @@ pub fn comparison(wanted: Crystal, grown: Crystal) -> Sight {
   if grown == wanted {
     return Sight {
       picture: crystal_layers(wanted),
+      frame: crystal_frame(wanted),
       caption: "Your recipe grows exactly this crystal.",
     }
   }
@@ -67,6 +71,7 @@ pub fn comparison(wanted: Crystal, grown: Crystal) -> Sight {
       + dashes(found.extra)
       + crystal_layers(found.missing)
       + beads(found.miscolored),
+    frame: crystal_frame(wanted),
     caption: "Yours has {found.missing.size.with_commas()} missing (bright), "
       + "{found.miscolored.size.with_commas()} miscolored (beads) and "
       + "{found.extra.size.with_commas()} extra (dashed).",

@@ -65,3 +65,18 @@ test "every lens keeps the whole crystal in sight" (lines: Few, others: Few) {
     expect as_crystal(solid) == crystal and solid.all(layer => layer.ink.opacity >= 0.2)
   }
 }
+
+test "all that a lens draws is inside its frame" (lines: Few, others: Few) {
+  (crystal, other) = (flatten(strokes_of(lines)), strokes_of(others))
+  for sight in [
+    plain(crystal, other),
+    motifs(crystal, :ice, other),
+    comparison(crystal, flatten(other)),
+  ] {
+    frame = sight.frame
+    for end in sight.picture.flat_map(layer => layer.lines.flat_map(line => [line.from, line.to])) {
+      offset = end - frame.center
+      expect offset.x.abs() < frame.size.x / 2.0 and offset.y.abs() < frame.size.y / 2.0
+    }
+  }
+}
