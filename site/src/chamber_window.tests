@@ -1,4 +1,4 @@
-import test_tabs { BrowserTab, css, open_tab }
+import test_tabs { BrowserTab, TestColor, css, open_tab }
 import ./chambers
 import ./crystals { Crystal, finished }
 import ./plane
@@ -8,7 +8,7 @@ import ./shapes
 import ./strokes { Color, Stroke }
 import ./studies
 import ./player {
-  bright_lines, canvas_of, color_of_fern, grow_shape, pin_on_fern, pixel_on, text_of,
+  bright_lines, canvas_of, color_name, color_of_fern, grow_shape, pin_on_fern, pixel_on, text_of,
 }
 
 with test_tabs
@@ -118,6 +118,25 @@ test "the motif lens lights up the copies of the player's pattern" {
   expect color_of_fern(tab, 18.0, 3.5) == "ice" and color_of_fern(tab, 2.0, 0.7) == "nothing"
 }
 
+// Reads the window while it has room for the first chamber's line and for one of 40 steps.
+fn color_of_long_fern(tab: BrowserTab, q: F64, r: F64) -> TestColor {
+  box = tab.bounding_box(css("#crystal"))
+  step = box.width / (42.0 * 1.08)
+  (x, y) = (box.width / 2.0 + (q + r / 2.0 - 20.0) * step, box.height / 2.0 - r * 0.866 * step)
+  tab.color_at(css("#crystal"), x, y)
+}
+
+test "a close-up holds still while a comparison outgrows it, until all is shown again" {
+  tab = open_tab("/")
+  grow_shape(tab, "Line")
+  for button in ["Zoom in", "Compare"] { tab.click(button) }
+  player.drag_on(tab, :bench, [(0, 0), (4, 0)])
+  expect color_of_fern(tab, 22.5, 7.0) == "ice"
+  tab.click("Show all")
+  expect color_name(color_of_long_fern(tab, 18.0, 3.5)) == "ice"
+  expect color_of_fern(tab, 22.5, 7.0) == "nothing"
+}
+
 test "a failed try leads to a comparison, which follows the sketch until it's right" {
   tab = open_tab("/")
   player.drag_on(tab, :bench, [(0, 0), (4, 0)])
@@ -127,15 +146,15 @@ test "a failed try leads to a comparison, which follows the sketch until it's ri
   // This recipe grows a straight line of 27 + 9 + 3 + 1 steps, and the first 27 are right.
   expect text_of(tab, "#caption")
     == "Yours has 98 missing (bright), 0 miscolored (beads) and 13 extra (dashed)."
-  expect color_of_fern(tab, 18.0, 3.5) == "ice" and color_of_fern(tab, 0.5, 0.0) == "nothing"
+  expect color_name(color_of_long_fern(tab, 18.0, 3.5)) == "ice"
+  expect color_name(color_of_long_fern(tab, 0.5, 0.0)) == "nothing"
 
-  // The first extra line is white, with gaps.
-  pixels = List.filled_by(8, i => {
-    (x, y) = player.pixel_of_fern(tab, 27.3 + F64(i) * 0.08, 0.0)
-    tab.color_at(css("#crystal"), x, y)
-  })
+  // The first and the last extra lines are white, with gaps.
+  for start in [27.3, 39.2] {
+    pixels = List.filled_by(8, i => color_of_long_fern(tab, start + F64(i) * 0.08, 0.0))
+    expect pixels.any(it => it.r > 240 and it.a > 150) and pixels.any(it => it.a < 50)
+  }
 
-  expect pixels.any(it => it.r > 240 and it.a > 150) and pixels.any(it => it.a < 50)
   tab.click("Clear the pattern")
   player.draw_fern(tab)
   expect text_of(tab, "#caption") == "Your recipe grows exactly this crystal."

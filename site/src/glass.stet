@@ -23,7 +23,10 @@ pub view Glass() {
   // Where the press began, if dragging it will pull the ruler out.
   var drag_start: Point? = none
 
-  live frame = viewer.sight.frame
+  // A close-up keeps the frame that it began with, so that a sketch or a lens doesn't shift it.
+  var held_frame = viewer.sight.frame
+
+  live frame = if @closeup.scale > 1.0 { @held_frame } else { viewer.sight.frame }
   live focus = Vector { x: @closeup.x * @size.x, y: @closeup.y * @size.y }
   live camera = Camera.fitting(@frame, @size).zoomed(@closeup.scale, @focus, @size)
   live backdrop = meshes(@camera, @size) + seed_shadow(viewer.seed)
@@ -38,6 +41,7 @@ pub view Glass() {
   }
 
   fn follow(motion: Motion) {
+    @held_frame = @frame
     @closeup.follow(motion, Extent(@size.x, @size.x), Extent(@size.y, @size.y), max_zoom)
   }
 

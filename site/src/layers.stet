@@ -88,8 +88,10 @@ fn lines_of(crystal: Crystal, color: Color) -> List<Line> {
   lines
 }
 
-pub fn crystal_frame(crystal: Crystal) -> Frame {
-  tight = Frame.around(crystal.keys().flat_map(edge => [edge.start, edge.end()]), 1.0)
+pub fn crystal_frame(crystal: Crystal) -> Frame { frame_around(crystal.keys()) }
+
+pub fn frame_around(edges: [Edge]) -> Frame {
+  tight = Frame.around(edges.flat_map(edge => [edge.start, edge.end()]), 1.0)
   Frame { ..tight, size: tight.size * 1.08 }
 }
 

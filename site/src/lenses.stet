@@ -71,7 +71,7 @@ pub fn comparison(wanted: Crystal, grown: Crystal) -> Sight {
       + dashes(found.extra)
       + crystal_layers(found.missing)
       + beads(found.miscolored),
-    frame: crystal_frame(wanted),
+    frame: layers.frame_around(wanted.keys() + grown.keys()),
     caption: "Yours has {found.missing.size.with_commas()} missing (bright), "
       + "{found.miscolored.size.with_commas()} miscolored (beads) and "
       + "{found.extra.size.with_commas()} extra (dashed).",
