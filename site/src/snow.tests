@@ -1,5 +1,5 @@
 import json
-import test_tabs { BrowserTab, css, wait }
+import test_tabs { BoundingBox, BrowserTab, css, wait }
 import ./chambers { Number }
 import ./notebooks { Notebook }
 import ./pads { Pad }
@@ -105,4 +105,33 @@ test "a seed that another tab grows joins a blizzard that is already blowing" {
   wait(2s)
   expect tab.name_of(css("#snow")) == "A blizzard grown from 2 seeds"
   expect is_falling(tab, 1, kinds, 1)
+}
+
+test "no seed's flakes are all behind the replay or the plaque, on a phone that holds them still" {
+  set_time_limit(120s)
+  lines = Pad.seed.edges()
+    .map(edge => Stroke { start: edge.start, direction: edge.direction, color: :ice })
+  seeds = List.filled_by(51, i => lines[i % 30..][..3 + i / 30].list())
+  tab = blizzard_of(1, seeds)
+  tab.resize(390, 700)
+  expect tab.name_of(css("#snow")) == "A blizzard grown from 52 seeds"
+
+  box = tab.bounding_box(css("#snow"))
+  (replay, plaque) = (tab.bounding_box(css(".replay")), tab.bounding_box(css(".plaque")))
+
+  // This is the middle of the replay, where its backdrop is solid.
+  core = BoundingBox {
+    x: replay.x + replay.width * 0.2,
+    y: replay.y + replay.height * 0.2,
+    width: replay.width * 0.6,
+    height: replay.height * 0.6,
+  }
+
+  for kind in 0..52 {
+    expect snowfall.scatter(52).any(flake => {
+      center = flake.still_pose(Vector { x: box.width, y: box.height }).center
+      spot = BoundingBox { x: box.x + center.x, y: box.y + center.y, width: 1.0, height: 1.0 }
+      flake.kind == kind and not spot.overlaps(core) and not spot.overlaps(plaque)
+    })
+  }
 }
