@@ -135,3 +135,29 @@ test "no seed's flakes are all behind the replay or the plaque, on a phone that 
     })
   }
 }
+
+test "every still flake is in the open, in a window of any shape" {
+  set_time_limit(120s)
+  tab = blizzard_of(1, [])
+  for (width, height) in [
+    (1280, 800), (1920, 1080), (800, 800), (390, 700), (340, 560), (700, 340),
+  ] {
+    tab.resize(width, height)
+    box = tab.bounding_box(css("#snow"))
+    covers = tab.bounding_boxes(css(".replay, .plaque"))
+    expect box.width * box.height > 0.4 * F64(width * height)
+    for flake in snowfall.scatter(500) {
+      pose = flake.still_pose(Vector { x: box.width, y: box.height })
+      (x, y) = (box.x + pose.center.x - pose.width / 2.0, box.y + pose.center.y - pose.width / 2.0)
+      spot = BoundingBox { x, y, width: pose.width, height: pose.width }
+      expect not covers.any(cover => cover.overlaps(spot))
+      expect 0.0 <= x <= F64(width) - pose.width and 0.0 <= y <= F64(height) - pose.width
+    }
+
+    // The replay and the plaque have to fit as well.
+    for cover in covers {
+      expect cover.x >= 0.0 and cover.x + cover.width <= F64(width)
+      expect cover.y >= 0.0 and cover.y + cover.height <= F64(height) and cover.height > 80.0
+    }
+  }
+}
