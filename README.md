@@ -33,7 +33,8 @@ The brief leaves these open, so they were decided here.
 - The lock's "single-color seed" is one stroke of that color.
 - Each chamber comes with one sample crystal, a star, which also falls in its blizzard.
 - The blizzard has every seed that was tried, even one that another tab grows while it's blowing.
-  For someone who asks for less motion, it's a still picture with all of its flakes in the sky.
+  For someone who asks for less motion, it's a still picture, and the replay and the plaque stand aside
+  so that they hide no flake.
 - Compare widens the window to take in the player's crystal too. A close-up holds still meanwhile.
 - Each chamber keeps the seed that was left on its pad, grown or not. Two open tabs each have their own,
   and the one that was changed last is saved.

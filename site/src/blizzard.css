@@ -58,6 +58,25 @@
   from { translate: 0 }
 }
 
+/* A still flake would never drift out from behind the replay or the plaque, so these stand aside. */
 @media (prefers-reduced-motion: reduce) {
   .shutter { display: none }
+
+  .blizzard {
+    display: grid;
+    grid-template: "sky replay" minmax(0, 1fr) "sky plaque" auto / minmax(0, 1fr) max(36%, 20rem);
+    gap: 0.5rem;
+    place-items: stretch;
+    padding: 0.5rem;
+  }
+
+  .blizzard > :global(canvas) { position: static; grid-area: sky }
+  .replay { grid-area: replay; width: auto; margin: 0 }
+  .plaque { grid-area: plaque; margin: 0 }
+}
+
+@media (prefers-reduced-motion: reduce) and (orientation: portrait) {
+  .blizzard {
+    grid-template: "sky" minmax(0, 3fr) "replay" minmax(0, 1fr) "plaque" auto / minmax(0, 1fr);
+  }
 }

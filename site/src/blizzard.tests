@@ -8,7 +8,8 @@ with test_tabs
 
 // How opaque the snow is at some places along a row.
 fn snow_along_row(tab: BrowserTab) -> List<Int> {
-  List.filled_by(40, i => tab.color_at(css("#snow"), F64(i) * 30.0, 200.0).a)
+  gap = tab.bounding_box(css("#snow")).width / 40.0
+  List.filled_by(40, i => tab.color_at(css("#snow"), F64(i) * gap, 200.0).a)
 }
 
 test "only the right recipe opens the chamber, and its blizzard has every seed" {

@@ -72,8 +72,13 @@ pub fn Flake.pose(self, seconds: F64, sky: Vector) -> Pose {
 // This is for someone who has asked for less motion. It leaves out the wind, since a flake that had
 // been blown past the edge would never come back.
 pub fn Flake.still_pose(self, sky: Vector) -> Pose {
-  center = Vector { x: @start.x * sky.x, y: @start.y * sky.y }
-  Pose { ..@pose(still_seconds, sky), center }
+  pose = @pose(still_seconds, sky)
+  center = Vector {
+    x: pose.width / 2.0 + @start.x * (sky.x - pose.width),
+    y: pose.width / 2.0 + @start.y * (sky.y - pose.width),
+  }
+
+  Pose { ..pose, center }
 }
 
 // A position on a loop that overhangs each end of `length` by `margin`.
