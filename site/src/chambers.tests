@@ -1,5 +1,6 @@
 import codec
 import sha256
+import ./grid { Point }
 import ./samples { fern, peak, straight }
 import ./strokes { Stroke }
 
@@ -44,6 +45,23 @@ test "every number has a chamber, which uses only its own colors" {
       expect chamber.secret.pattern(color).all(part => chamber.colors.has(part.color))
     }
   }
+}
+
+// Whether a pattern is the same on both sides of its line.
+fn is_mirrored(pattern: [Stroke]) -> Bool {
+  pattern.all(part => pattern.any(image => {
+    image.color == part.color
+      and image.start == flipped(part.start)
+      and image.end() == flipped(part.end())
+  }))
+}
+
+fn flipped(point: Point) -> Point { Point(point.q + point.r, -point.r) }
+
+test "chamber 90 has a mirrored pattern, so its clue doesn't deny it" {
+  chamber = generate(90)
+  expect chamber.colors.any(color => is_mirrored(chamber.secret.pattern(color)))
+  expect not level(90).clue.contains("no mirror")
 }
 
 // A line for each of a chamber's patterns.
