@@ -64,6 +64,41 @@ test "chamber 90 has a mirrored pattern, so its clue doesn't deny it" {
   expect not level(90).clue.contains("no mirror")
 }
 
+// How many of a pattern's arrows point back toward the start of its line.
+fn backward_count(pattern: [Stroke]) -> Int {
+  var reached = Set.of([grid.origin]), count = 0
+  for _ in pattern {
+    for part in pattern {
+      if reached.has(part.start) == reached.has(part.end()) { continue }
+      if reached.has(part.end()) { count += 1 }
+      for point in [part.start, part.end()] { reached.add(point) }
+    }
+  }
+
+  count
+}
+
+test "every clue is true of its chamber's secret" {
+  set_time_limit(120s)
+  for number in 1..=last_number {
+    (chamber, clue) = (generate(number), level(number).clue.lower_ascii())
+    patterns: List<List<Stroke>> = chamber.colors.map(color => chamber.secret.pattern(color).list())
+    for (words, is_true) in [
+      ("one secret pattern", patterns.size == 1),
+      ("one color", patterns.size == 1),
+      ("two colors", patterns.size == 2),
+      ("three colors", patterns.size == 3),
+      ("three mirrored", patterns.size == 3 and patterns.all(it => is_mirrored(it))),
+      ("same on both sides", patterns.all(it => is_mirrored(it))),
+      ("no mirror", not patterns.any(it => is_mirrored(it))),
+      ("lopsided", patterns.any(it => not is_mirrored(it))),
+      ("arrow", patterns.all(it => backward_count(it) == 1)),
+    ] {
+      expect is_true or not clue.contains(words)
+    }
+  }
+}
+
 // A line for each of a chamber's patterns.
 fn spelled(number: Number) -> List<Text> {
   chamber = generate(number)
