@@ -105,7 +105,7 @@ pub const levels: List<Level> = [
   },
   Level {
     name: "Briar Ice",
-    clue: "Two colors, and no mirror to help you.",
+    clue: "Two colors, and at least one pattern is lopsided.",
     style: Style { habits: [:thorn, :feather] },
     roll: 4,
   },
