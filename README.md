@@ -11,6 +11,21 @@ It's a web page written in Stet, whose pages are experimental. It has been tried
     stet prove          # proves the claims
     stet release        # writes the site to site/dist
 
+## Questions for the owner
+
+The brief doesn't settle these, so each is as it was built.
+
+- **Should the seed pad have Undo?** A ready-made shape or Clear replaces a hand-drawn seed for good,
+  unless it was grown. Even then it can be looked at, but not put back on the pad.
+- **Should some deep chambers be easier?** In 109, 284, 583 and 917, overlaps cover part of every
+  smallest copy of one pattern, so it can't be traced in its true colors as the help says. Every color
+  still shows, and Compare and Hint still work. Rejecting such recipes would swap those four puzzles.
+- **Should the player be told of a damaged save?** The chamber just starts afresh.
+- **Should the list of chambers come in pages?** It draws every one that has been worked on, which
+  takes about a second for 200 and six for 999.
+- **Should Ctrl+Z work everywhere?** It works only while the focus is in the workbench.
+- **Should a right-click leave the ruler alone?** In the window it pins the ruler, as a click does.
+
 ## How to play
 
 1. **Grow a seed** of up to 12 strokes. Drag from dot to dot, or pick a ready-made shape.
@@ -38,7 +53,8 @@ The brief leaves these open, so they were decided here.
 - Compare widens the window to take in the player's crystal too. A close-up holds still meanwhile.
 - Each chamber keeps the seed that was left on its pad, grown or not. Two open tabs each have their own,
   and the one that was changed last is saved.
-- Undo and Redo last until the player leaves the chamber, or another tab changes its recipe.
+- Undo and Redo last until the player reloads or leaves the chamber, or another tab changes its recipe.
+- The ruler's pin jumps to a nearby point of a coarser grid, but never from one motif's end to another.
 - A number stays the same puzzle from one version to the next, since saved work is filed by number.
 
 ### Proved
@@ -49,7 +65,7 @@ column is only tested.
 | Rule | Where, in site/src | Where the proof stops |
 |-|-|-|
 | Every line is replaced exactly once in each generation, and there are three generations. | recipes.stet | |
-| The grid is exact. A pattern keeps its shape, and its line's ends land on its parent's ends. | grid.stet, recipes.stet | Adding and scaling points, which the claims share with the code. |
+| The grid is exact. A pattern keeps its shape, and its line's ends land on its parent's ends. | grid.stet, recipes.stet | Adding, scaling and turning points, which the claims share with the code. A turn is proved to keep lengths, but not to go the right way. |
 | A crystal shows each line that isn't covered, and nothing that didn't grow. | crystals.stet | |
 | A recipe wins just when it gives the chamber's crystal for one stroke of each color. It then gives the chamber's crystal for every seed in those colors. | lock.stet | The verdict on the page. |
 | Trying the lock opens a chamber just when the recipe wins, and never closes one. A notebook starts shut, and seeds, sketches and hints don't open or close it. | notebooks.stet | Picking the right notebook and chamber, and starting the blizzard. |
@@ -57,9 +73,9 @@ column is only tested.
 | Recording a seed adds just that seed, if it's new, and changes nothing else. The shelf has the sample and each recorded seed, and no others. | notebooks.stet | That Grow records the seed, and that it's saved. |
 | Each seed that is given to the blizzard gets at least one flake. Each frame makes the picture for one more kind of flake, until all have one. | snowfall.stet, snow.stet | Passing it the shelf, what's in a picture, and putting it in the sky. |
 | The Crystal lens lights up just the crystal's lines, each in its own color. Motifs does so for the lines that its search finds, which are all in the crystal. | lenses.stet, layers.stet | The search itself, and which pattern it's given. For any lens, placing and painting the lines. |
-| Compare finds a fault on just those edges where two crystals differ, and its picture marks each one. | studies.stet, lenses.stet | That the picture marks nothing else, and the counts in the caption. |
-| No tap or drag gives a sketch more than 12 strokes, two on one edge or one off its pad. | pads.stet, tools.stet | Which stroke it draws, and the pad's outline. |
-| A hint keeps each right stroke, adds no wrong one, and leaves a pattern that fits the workbench. | hints.stet | That hints lead from any sketch to the secret. |
+| Compare finds a fault on just those edges where two crystals differ, and its picture marks each one. | studies.stet, lenses.stet | That the picture marks nothing else, that it fits in the window, and the counts in the caption. |
+| No tap or drag gives a sketch more than 12 strokes, two on one edge or one off its pad. | pads.stet, tools.stet | Which strokes it draws or erases, and the pad's outline. |
+| A hint keeps each right stroke, adds no wrong one, and leaves a pattern that fits the workbench. | hints.stet | That a hint changes anything, and that hints lead from any sketch to the secret. |
 
 The claims in snow.stet also assume that views behave as Stet's experimental model says.
 
@@ -73,6 +89,7 @@ The claims in snow.stet also assume that views behave as Stet's experimental mod
 
 - Every stroke of all 999 secrets is pinned by a fingerprint. That test runs as native code, and the
   page tests check that the browser agrees on chambers 1, 2, 3, 7, 8 and 999.
+- What the clues say of colors, mirrors and arrows is checked against all 999 secrets.
 - The ruler, the tracing and the replay. The search for motifs is compared with trying every place.
 - All that the page draws, the handlers that call the rules, and saving, in one tab or two. The page
   tests read crystals back from the canvases line by line, and look for each seed's flake in the sky.
