@@ -11,24 +11,10 @@ It's a web page written in Stet, whose pages are experimental. It has been tried
     stet prove          # proves the claims
     stet release        # writes the site to site/dist
 
-## Questions for the owner
-
-The brief doesn't settle these, so each is as it was built.
-
-- **Should the seed pad have Undo?** A ready-made shape or Clear replaces a hand-drawn seed for good,
-  unless it was grown. Even then it can be looked at, but not put back on the pad.
-- **Should some deep chambers be easier?** In 109, 284, 583 and 917, overlaps cover part of every
-  smallest copy of one pattern, so it can't be traced in its true colors as the help says. Every color
-  still shows, and Compare and Hint still work. Rejecting such recipes would swap those four puzzles.
-- **Should the player be told of a damaged save?** The chamber just starts afresh.
-- **Should the list of chambers come in pages?** It draws every one that has been worked on, which
-  takes about a second for 200 and six for 999.
-- **Should Ctrl+Z work everywhere?** It works only while the focus is in the workbench.
-- **Should a right-click leave the ruler alone?** In the window it pins the ruler, as a click does.
-
 ## How to play
 
 1. **Grow a seed** of up to 12 strokes. Drag from dot to dot, or pick a ready-made shape.
+   "Edit this seed" puts the window's seed back on the pad.
 2. **Measure a motif** by clicking its two ends. It appears on the workbench, turned and scaled for
    you to trace. The Motifs lens lights up the copies of your pattern, and Compare lights up what
    your recipe gets wrong.
@@ -49,13 +35,29 @@ The brief leaves these open, so they were decided here.
 - Each chamber comes with one sample crystal, a star, which also falls in its blizzard.
 - The blizzard has every seed that was tried, even one that another tab grows while it's blowing.
   For someone who asks for less motion, it's a still picture, and the replay and the plaque stand aside
-  so that they hide no flake.
+  so that they hide no flake. No still flake touches another, so they shrink as the shelf grows.
 - Compare widens the window to take in the player's crystal too. A close-up holds still meanwhile.
 - Each chamber keeps the seed that was left on its pad, grown or not. Two open tabs each have their own,
   and the one that was changed last is saved.
-- Undo and Redo last until the player reloads or leaves the chamber, or another tab changes its recipe.
+- Each pad has its own Undo and Redo, which never change the other pad or the shelf. Whatever changes a
+  pad is one step, and ends its Redo. What leaves it with the same strokes is no step.
+- The steps last until the player reloads or leaves the chamber. The workbench keeps its last 1,000, and
+  forgets them if another tab changes its recipe. The seed keeps them all, whatever other tabs do.
+- Ctrl+Z and Ctrl+Shift+Z act on the panel that has the focus, and anywhere else on the pad that this tab
+  changed last, even by Undo or Redo. They never go on to the other pad, and rest while a dialog or the
+  blizzard is showing.
+- Only the main button, a finger, a pen's tip or Enter pins the ruler. On a pad, a right-click erases.
+- If the page opens on notebooks that it can't read in full, it says so until that's dismissed. That
+  includes a field that it doesn't know. It says so at each opening, until something has been saved.
 - The ruler's pin jumps to a nearby point of a coarser grid, but never from one motif's end to another.
 - A number stays the same puzzle from one version to the next, since saved work is filed by number.
+
+### Limits
+
+- In chambers 109, 284, 583 and 917, overlaps cover part of every smallest copy of one pattern, so it
+  can't be traced in its true colors as the help says. Every color still shows, and Compare and Hint work.
+- The list of chambers isn't split into pages. It draws every one that has been worked on, which takes
+  about a second for 200 and six for 999.
 
 ### Proved
 
