@@ -1,6 +1,6 @@
-.toolbar { display: flex; flex-wrap: wrap; gap: 0.15rem }
+.toolbar, .actions { display: flex; flex-wrap: wrap; gap: 0.15rem }
 .toolbar [aria-pressed="true"] { background: #9be4ff22; box-shadow: inset 0 0 0 1px var(--frost) }
-.gap { flex: 1 }
+.actions { margin-inline-start: auto }
 
 .swatch {
   display: inline-block;

@@ -4,6 +4,7 @@ import widgets/dialog { Dialog }
 import ./bench
 import ./chambers { Number, last_number }
 import ./game
+import ./seed_pad
 import ./shapes
 import ./controls { IconButton }
 import ./thumbnail { Thumbnail }
@@ -12,6 +13,7 @@ import ./viewer
 pub fn enter(number: Number) {
   if number == game.number { return }
   game.move_to(number)
+  seed_pad.reset()
   bench.reset()
   viewer.reset()
 }

@@ -1,7 +1,10 @@
 // The things that a player does, for the page tests.
+import json
 import test_tabs { BrowserTab, TestColor, css }
+import ./chambers { Number }
 import ./crystals { Crystal }
 import ./grid { Edge }
+import ./notebooks { Notebook }
 import ./pads { Pad }
 import ./plane { Vector }
 import ./strokes { Color }
@@ -66,6 +69,7 @@ pub fn draw_fern(tab: BrowserTab) {
   drag_on(tab, :bench, [(2, 0), (3, -1)])
 }
 
+pub fn seed_label(tab: BrowserTab) -> Text { tab.name_of(css(".pad-seed")) }
 pub fn bench_label(tab: BrowserTab) -> Text { tab.name_of(css(".pad-bench")) }
 
 // Where a place on the grid is in the window, while that shows the whole of the first chamber's
@@ -92,6 +96,11 @@ pub fn go_to_chamber(tab: BrowserTab, number: Int) {
   tab.click("Chambers")
   tab.type(css("#chamber-number"), "{number}")
   tab.click("Go")
+}
+
+pub fn saved_notebook(tab: BrowserTab, number: Number) -> Notebook {
+  saved = json.decode<Map<Number, Notebook>>(tab.stored(:local, "notebooks") else "[]")
+  saved.get(number) else Notebook()
 }
 
 pub fn pick_pen(tab: BrowserTab, pad: Pad, color: Str) {

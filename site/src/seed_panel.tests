@@ -1,5 +1,8 @@
 import test_tabs { open_tab }
-import ./player { canvas_of, color_on, drag_on, pixel_on, point_on, text_of }
+import ./player {
+  canvas_of, color_on, drag_on, pixel_on, point_on, saved_notebook, seed_label, text_of,
+}
+import ./shapes { Shape }
 
 with test_tabs
 
@@ -68,4 +71,58 @@ test "a seed that hasn't been grown yet outlasts a reload" {
   tab.reload()
   expect text_of(tab, "#seed small") == "2 of 12 strokes"
   expect color_on(tab, :seed, 0.0, 1.3) == "ice"
+}
+
+test "each change to the seed is one step, and what Undo and Redo leave is saved" {
+  tab = open_tab("/")
+  drag_on(tab, :seed, [(-2, 0), (2, 0)])
+  drawn = saved_notebook(tab, 1).seed_sketch
+  for button in ["Ring", "Ring", "Clear the seed"] { tab.click(button) }
+  for (count, seed) in [(6, Shape.ring.seed(:ice)), (4, drawn), (0, [])] {
+    tab.click("Undo the seed")
+    expect seed_label(tab) == "The seed, with {count} strokes"
+    expect saved_notebook(tab, 1).seed_sketch == seed
+  }
+
+  expect tab.is_disabled("Undo the seed")
+  tab.click("Redo the seed")
+  expect seed_label(tab) == "The seed, with 4 strokes"
+  tab.reload()
+  expect seed_label(tab) == "The seed, with 4 strokes" and color_on(tab, :seed, 1.3, 0.0) == "ice"
+  expect tab.is_disabled("Undo the seed") and tab.is_disabled("Redo the seed")
+}
+
+test "the same strokes in another order are no step, but another color is, and ends Redo" {
+  tab = open_tab("/")
+  player.go_to_chamber(tab, 3)
+  drag_on(tab, :seed, [(1, 0), (0, 0), (0, 1), (1, 0)])
+  for button in ["Ring", "Undo the seed", "Triangle"] { tab.click(button) }
+  drag_on(tab, :seed, [(0, 0), (0, 1)])
+  expect tab.is_enabled("Redo the seed")
+
+  player.pick_pen(tab, :seed, "Rose")
+  tab.click("Triangle")
+  expect tab.is_disabled("Redo the seed")
+  tab.click("Undo the seed")
+  expect color_on(tab, :seed, 0.0, 0.2) == "ice"
+  tab.click("Undo the seed")
+  expect seed_label(tab) == "The seed, with 0 strokes"
+}
+
+test "the seed's steps outlast another tab's work, but stay behind in their chamber" {
+  set_time_limit(120s)
+  (first, second) = (open_tab("/"), open_tab("/"))
+  for button in ["Line", "Triangle", "Ring", "Undo the seed"] { first.click(button) }
+  for button in ["Star", "Grow", "Hint"] { second.click(button) }
+  expect first.is_enabled("Redo the seed")
+  first.click("Undo the seed")
+  expect seed_label(first) == "The seed, with 1 stroke"
+  expect seed_label(second) == "The seed, with 6 strokes"
+  expect saved_notebook(first, 1).seeds == [Shape.star.seed(:ice)]
+
+  for (number, strokes) in [(2, "0 strokes"), (1, "1 stroke")] {
+    player.go_to_chamber(first, number)
+    expect seed_label(first) == "The seed, with {strokes}"
+    expect first.is_disabled("Undo the seed") and first.is_disabled("Redo the seed")
+  }
 }
