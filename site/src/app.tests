@@ -1,4 +1,4 @@
-import test_tabs { BrowserTab, css, open_tab }
+import test_tabs { BoundingBox, BrowserTab, css, open_tab }
 import ./player { bench_label, drag_on, go_to_chamber, grow_shape }
 
 with test_tabs
@@ -26,6 +26,31 @@ test "the page fits a phone and a small laptop" {
   for width in [340, 390, 1060] {
     tab.resize(width, 700)
     expect not tab.overflows_horizontally(css("html, .panel"))
+  }
+}
+
+fn is_inside(inner: BoundingBox, outer: BoundingBox) -> Bool {
+  outer.x <= inner.x <= outer.x + outer.width - inner.width
+    and outer.y <= inner.y <= outer.y + outer.height - inner.height
+}
+
+test "the seed's controls and the window's fit without overlap, in a chamber of three colors" {
+  set_time_limit(120s)
+  tab = test_tabs.open_blank_tab()
+  if each(false, true) { tab.add_touch_screen() }
+  tab.visit("/")
+  go_to_chamber(tab, 9)
+  for width in [340, 360, 390, 1060, 1280] {
+    tab.resize(width, 800)
+    expect not tab.overflows_horizontally(css("html"))
+    for (holder, count) in [("#seed", 15), ("#window header", 6)] {
+      parts = tab.bounding_boxes(css("{holder} :is(button, canvas, small, h2)"))
+      whole = tab.bounding_box(css(holder))
+      expect parts.size == count
+      for i, part in parts {
+        expect is_inside(part, whole) and not parts[..i].any(other => other.overlaps(part))
+      }
+    }
   }
 }
 

@@ -15,18 +15,19 @@ figure {
 
 header {
   display: flex;
+  flex-wrap: wrap;
   align-items: center;
-  gap: 0.6rem;
+  gap: 0.3rem 0.6rem;
   margin: 0;
   padding: 0.4rem 1rem;
   border-bottom: 1px solid var(--edge);
   background: #060c1ccc;
 }
 
-header small { flex: 1; color: var(--mist) }
+header small { color: var(--mist) }
 #source { position: relative; flex: none; width: 3rem; height: 2.6rem }
 
-.lenses { flex: none; border: 1px solid var(--edge); background: none }
+.lenses { flex: none; margin-inline-start: auto; border: 1px solid var(--edge); background: none }
 .lenses button[aria-pressed="true"] { background: #9be4ff2e }
 
 figcaption {

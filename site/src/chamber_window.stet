@@ -10,6 +10,9 @@ pub view ChamberWindow() {
     <header>
       <div id="source"><SketchThumbnail sketch={viewer.seed}/></div>
       <small>"Its seed"</small>
+      <button class="small" on.click={viewer.edit_seed()}>
+        <Icon name={icons.pencil}/>"Edit this seed"
+      </button>
       <LensButtons/>
     </header>
     <Glass key={viewer.showing_count}/>

@@ -1,6 +1,6 @@
-.toolbar, .actions { display: flex; flex-wrap: wrap; gap: 0.15rem }
+.toolbar { display: flex; flex-wrap: wrap; gap: 0.15rem }
 .toolbar [aria-pressed="true"] { background: #9be4ff22; box-shadow: inset 0 0 0 1px var(--frost) }
-.actions { margin-inline-start: auto }
+.gap { flex: 1 }
 
 .swatch {
   display: inline-block;

@@ -4,7 +4,7 @@ import ./layers
 import ./strokes { Color }
 import ./tools { Tool }
 
-// The children are more buttons, which go at the far end of the row, or all on the next.
+// The children are more buttons, which go at the far end of the row.
 pub view Toolbar(colors: [Color], edit tool: Tool, children: view()) {
   <div class="toolbar">
     for color in colors {
@@ -27,7 +27,8 @@ pub view Toolbar(colors: [Color], edit tool: Tool, children: view()) {
     >
       <Icon name={icons.eraser}/>
     </button>
-    <div class="actions">children()</div>
+    <span class="gap"></span>
+    children()
   </div>
 }
 

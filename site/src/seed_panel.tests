@@ -1,8 +1,9 @@
-import test_tabs { open_tab }
+import test_tabs { css, open_tab }
 import ./player {
   canvas_of, color_on, drag_on, pixel_on, point_on, saved_notebook, seed_label, text_of,
 }
 import ./shapes { Shape }
+import ./strokes { Stroke }
 
 with test_tabs
 
@@ -20,7 +21,7 @@ test "a stroke is removed by a right click, the eraser or clearing" {
   tab.click("Star")
   point_on(tab, :seed, 0.5, 0.0)
   tab.right_click(canvas_of(:seed))
-  tab.click(test_tabs.css("#seed [aria-label=Eraser]"))
+  tab.click(css("#seed [aria-label=Eraser]"))
   drag_on(tab, :seed, [(0, -1), (0, 1)])
   expect text_of(tab, "#seed small") == "3 of 12 strokes"
   tab.click("Clear the seed")
@@ -125,4 +126,48 @@ test "the seed's steps outlast another tab's work, but stay behind in their cham
     expect seed_label(first) == "The seed, with {strokes}"
     expect first.is_disabled("Undo the seed") and first.is_disabled("Redo the seed")
   }
+}
+
+test "Edit this seed puts the window's seed on the pad as one step, and changes nothing else" {
+  set_time_limit(120s)
+  tab = open_tab("/")
+  player.go_to_chamber(tab, 9)
+  for (pen, points) in [("Rose", [(0, 0), (1, 0)]), ("Gold", [(0, 1), (-1, 1)])] {
+    player.pick_pen(tab, :seed, pen)
+    drag_on(tab, :seed, points)
+  }
+
+  for button in ["Grow", "Ring", "Grow", "Crystal 1", "Zoom in"] { tab.click(button) }
+  tab.press_in("The chamber’s window", "enter")
+  for key in ["right", "enter"] { tab.press(key) }
+  window_text = text_of(tab, "figcaption")
+  expect window_text.contains("steps")
+
+  for _ in 0..2 { tab.click("Edit this seed") }
+  expect saved_notebook(tab, 9).seed_sketch
+    == [Stroke(0, 0, :east, :rose), Stroke(0, 1, :west, :gold)]
+  expect color_on(tab, :seed, 0.2, 0.0) == "rose" and color_on(tab, :seed, -0.2, 1.0) == "gold"
+  expect text_of(tab, "figcaption") == window_text and tab.is_visible(css(".glass.zoomed"))
+  expect tab.count(css(".shelf button")) == 3
+
+  tab.click("Undo the seed")
+  expect saved_notebook(tab, 9).seed_sketch == Shape.ring.seed(:gold)
+  for _ in 0..3 { tab.click("Undo the seed") }
+  expect seed_label(tab) == "The seed, with 0 strokes" and tab.count(css(".shelf button")) == 3
+}
+
+test "Edit this seed brings the pad into view on a phone, even if it has that seed already" {
+  tab = open_tab("/")
+  tab.resize(360, 500)
+  for _ in 0..2 {
+    tab.focus("Try the lock")
+    tab.focus("Edit this seed")
+    expect tab.bounding_box(canvas_of(:seed)).y < 0.0
+    tab.press("enter")
+    box = tab.bounding_box(canvas_of(:seed))
+    expect 0.0 <= box.y <= 500.0 - box.height
+  }
+
+  // The sample is now on the pad, but it hasn't been grown.
+  expect seed_label(tab) == "The seed, with 6 strokes" and saved_notebook(tab, 1).seeds.is_empty()
 }

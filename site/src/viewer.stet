@@ -6,6 +6,7 @@ import ./grid { Point }
 import ./layers { Layer }
 import ./lenses { Lens }
 import ./rulers { Ruler }
+import ./seed_pad
 import ./shapes
 import ./strokes { Stroke }
 
@@ -48,6 +49,11 @@ pub fn show(strokes: [Stroke]) {
   @seed = strokes
   @ruler = :away
   @showing_count += 1
+}
+
+pub fn edit_seed() {
+  seed_pad.draw(@seed)
+  Window.scroll_into_view("seed")
 }
 
 pub fn look_through(chosen: Lens) { @lens = chosen }
