@@ -68,6 +68,7 @@ main { flex: 1 }
   padding: 0.9rem;
   border: 1px solid var(--edge);
   border-radius: 1.1rem;
+  outline: none;
   background: #12204099;
 
   > header { display: flex; align-items: baseline; justify-content: space-between; margin: 0 }

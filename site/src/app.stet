@@ -9,13 +9,15 @@ import ./game
 import ./help { Help }
 import ./seed_panel { SeedPanel }
 import ./shelf { Shelf }
+import ./undo_keys
 import ./viewer
 
 view Page() {
   var is_choosing = false
   var shows_help = false
 
-  <div class="app dark">
+  // This hears no keys while a dialog is open, and the blizzard is one.
+  <div class="app dark" on.keydown={undo_keys.press(event, game.last_changed else return)}>
     <header class="masthead">
       <h1>"The Snowflake’s Recipe"</h1>
       <hgroup>

@@ -15,6 +15,7 @@ test "the help opens and closes" {
   tab = open_tab("/")
   tab.click("How to play")
   expect tab.is_visible("Once: the pattern")
+  expect tab.texts(css(".keys kbd kbd")) == ["Ctrl", "Z", "Ctrl", "Shift", "Z"]
   tab.click("Close")
   expect not tab.is_visible("Once: the pattern")
 }

@@ -1,4 +1,3 @@
-#bench { outline: none }
 .pattern { display: grid; gap: 0.6rem; margin: 0; padding: 0 }
 
 #preview {

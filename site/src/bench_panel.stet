@@ -1,6 +1,5 @@
 // The workbench, where the player sketches a pattern for each color and tries the lock.
 import icons { Icon }
-import widgets/shortcuts { Command }
 import widgets/tabs
 import widgets/toasts
 import ./bench
@@ -14,27 +13,16 @@ import ./sketch_pad { SketchPad }
 import ./strokes { Color }
 import ./thumbnail { Thumbnail }
 import ./tools { Tool }
+import ./undo_keys
 import ./viewer
 
-type Shortcut = undo | redo
-
-const commands: List<Command<Shortcut>> = [
-  Command { id: Shortcut.undo, label: "Undo", keys: "mod+z" },
-  Command { id: Shortcut.redo, label: "Redo", keys: "mod+shift+z" },
-]
-
 pub view BenchPanel() {
-  var listener = shortcuts.Listener()
-
   <section
     id="bench"
     class="panel"
     aria-label="Workbench"
     tabindex="-1"
-    on.keydown={match @listener.press(event, commands) else return {
-      :undo => bench.go_back()
-      :redo => bench.go_forward()
-    }}
+    on.keydown={undo_keys.press(event, :bench)}
   >
     <header>
       <h2>"Workbench"</h2>

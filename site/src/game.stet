@@ -2,6 +2,7 @@
 import storage
 import ./chambers { Number }
 import ./notebooks { Notebook }
+import ./pads { Pad }
 import ./strokes { Color, Stroke }
 
 live saved = storage.slot("notebooks", Map<Number, Notebook>(), from_text: notebooks.read_saved)
@@ -15,15 +16,25 @@ pub live level = chambers.level(@number)
 pub live chamber = chambers.generate(@number)
 pub live notebook = @all_notebooks.get(@number) else Notebook()
 
+// Another tab's changes don't count.
+pub var last_changed: Pad? = none
+
 pub fn move_to(chosen: Number) {
   @number = chosen
   @last_entered.set(chosen)
 }
 
-pub fn sketch_seed(seed: [Stroke]) { write(it => it.sketch_seed(seed)) }
-pub fn record_seed(seed: [Stroke]) { write(it => it.record_seed(seed)) }
-pub fn sketch(color: Color, pattern: [Stroke]) { write(it => it.sketch(color, pattern)) }
+pub fn sketch_seed(seed: [Stroke]) {
+  @last_changed = :seed
+  write(it => it.sketch_seed(seed))
+}
 
+pub fn sketch(color: Color, pattern: [Stroke]) {
+  @last_changed = :bench
+  write(it => it.sketch(color, pattern))
+}
+
+pub fn record_seed(seed: [Stroke]) { write(it => it.record_seed(seed)) }
 pub fn count_hint() { write(it => it.count_hint()) }
 
 pub fn try_lock() {

@@ -1,6 +1,7 @@
 // How to play.
 import icons
 import widgets/dialog { Dialog }
+import widgets/shortcuts { KeyCaps }
 import ./recipes { Recipe }
 import ./shapes { Shape }
 import ./controls { IconButton }
@@ -51,6 +52,10 @@ pub view Help(on.close) {
     <p class="keys">
       "With a keyboard, ← and → turn the cursor on a pad, ↑ and ↓ move it, and Enter draws. In the "
       "window, + and − zoom, the arrows pan, and Enter pins the ruler."
+    </p>
+    <p class="keys">
+      <KeyCaps keys="mod+z"/>" undoes, and "<KeyCaps keys="mod+shift+z"/>" redoes. They act on the "
+      "seed or the workbench if you’re in its panel, and elsewhere on the one that you changed last."
     </p>
   </Dialog>
 }

@@ -7,13 +7,20 @@ import ./shapes { Shape }
 import ./controls { IconButton, Toolbar }
 import ./sketch_pad { SketchPad }
 import ./tools { Tool }
+import ./undo_keys
 import ./viewer
 
 pub view SeedPanel() {
   var tool = Tool.pen(:ice)
   live color = if @tool is :pen(chosen) { chosen } else { :ice }
 
-  <section id="seed" class="panel" aria-label="Seed">
+  <section
+    id="seed"
+    class="panel"
+    aria-label="Seed"
+    tabindex="-1"
+    on.keydown={undo_keys.press(event, :seed)}
+  >
     <header>
       <h2>"Seed"</h2>
       <small>"{seed_pad.seed.size} of {Pad.seed.max_strokes} strokes"</small>

@@ -1,4 +1,5 @@
 // A patch of the grid to draw on. The seed and the workbench each have one.
+import browser
 import widgets/toasts
 import ./canvas { Canvas }
 import ./cursors { Cursor }
@@ -18,6 +19,7 @@ pub view SketchPad(
   underlay: [Layer] = [],
   on.draw: List<Stroke>,
 ) {
+  var surface: HTMLElement? = none
   var size = canvas.unmeasured
   var gesture: Gesture? = none
   var pointer_id = 0
@@ -49,6 +51,12 @@ pub view SketchPad(
 
   fn press(event: PointerEvent) {
     if @gesture is not none and event.id != @pointer_id { return }
+
+    // Unlike a mouse's, a finger's drag would leave the focus, and so Ctrl+Z, on the other pad.
+    if (event.touch or event.pen) and @surface is some(surface) {
+      surface.focus(prevent_scroll: true)
+    }
+
     @pointer_id = event.id
     @hovered = none
     @cursor = none
@@ -102,6 +110,7 @@ pub view SketchPad(
     role="application"
     tabindex="0"
     aria-label="{label}, with {sketch.size.with_noun("stroke", "strokes")}"
+    on.mount={@surface = element}
     on.keydown={press_key(event)}
     on.pointerdown={press(event)}
     on.pointermove={move(event)}

@@ -179,3 +179,29 @@ test "the number field keeps its own undo" {
   tab.press("ctrl+z")
   expect tab.value(css("#chamber-number")) == ""
 }
+
+test "the keys still work once the button that had the focus is disabled or gone" {
+  tab = open_tab("/")
+  for button in ["Hint", "Ring", "Clear the seed"] { tab.click(button) }
+  tab.press("ctrl+z")
+  expect has_strokes(tab, 6, 1)
+  tab.press_in("The chamber’s window", "enter")
+  tab.click("Put away")
+  tab.press("ctrl+z")
+  expect has_strokes(tab, 0, 1)
+}
+
+test "the keys follow a finger from one pad to the other" {
+  tab = test_tabs.open_blank_tab()
+  tab.add_touch_screen()
+  tab.visit("/")
+  tab.tap("Ring")
+  pad = player.canvas_of(:bench)
+  (left, y) = player.pixel_on(tab, :bench, 0.0, 0.0)
+  tab.finger_down(pad, left, y)
+  tab.finger_move(pad, player.pixel_on(tab, :bench, 3.0, 0.0).0, y)
+  tab.finger_up()
+  expect has_strokes(tab, 6, 3)
+  tab.press("ctrl+z")
+  expect has_strokes(tab, 6, 0)
+}
