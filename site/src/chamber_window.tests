@@ -54,6 +54,21 @@ test "a branch that is measured is laid along the workbench's line, until the ru
   expect tab.color_at(canvas_of(:bench), x, y).a == 0
 }
 
+test "a right-click leaves a measurement and its tracing, and leaves a ruler that's away" {
+  tab = open_tab("/")
+  grow_shape(tab, "Line")
+  for q in [0.0, 3.0] { pin_on_fern(tab, q, 0.0) }
+  tab.right_click(css("#ruler"))
+  expect text_of(tab, "#reading") == "3 steps east, the length of the smallest motif."
+  (x, y) = pixel_on(tab, :bench, 2.0, 0.5)
+  traced = tab.color_at(canvas_of(:bench), x, y)
+
+  tab.click("Put away")
+  expect tab.color_at(canvas_of(:bench), x, y).a < traced.a - 60
+  tab.right_click(css("#ruler"))
+  expect text_of(tab, "#reading").starts_with("Click two points")
+}
+
 test "a drag measures while the whole crystal is showing" {
   tab = open_tab("/")
   grow_shape(tab, "Line")
