@@ -47,12 +47,18 @@ pub view Glass() {
 
   // With nothing to pan, a drag measures. A finger's doesn't, since it may be scrolling the page.
   fn press(event: PointerEvent) {
+    claim if event.button != 0 { @drag_start is none }
+
     @pointers.press(event)
     can_measure = @closeup.scale == 1.0 and event.button == 0 and not event.touch
     @drag_start = if can_measure { point_at(pixel_of(event)) } else { none }
   }
 
   fn move(event: PointerEvent) {
+    claim if old @drag_start is none {
+      viewer.pin_ruler never called and viewer.put_ruler_away never called
+    }
+
     @aim = pixel_of(event)
     motion = @pointers.move(event) else return
     if @drag_start is some(start) {
@@ -64,6 +70,11 @@ pub view Glass() {
   }
 
   fn lift(event: PointerEvent) {
+    // Button 0 is the main one, a finger or a pen's tip.
+    claim if event.button != 0 {
+      viewer.pin_ruler never called and viewer.put_ruler_away never called
+    }
+
     is_tap = @pointers.lift(event)
     if @drag_start.take() is not none or is_tap { viewer.pin_ruler(point_at(pixel_of(event))) }
   }
