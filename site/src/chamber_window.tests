@@ -61,12 +61,34 @@ test "a right-click leaves a measurement and its tracing, and leaves a ruler tha
   tab.right_click(css("#ruler"))
   expect text_of(tab, "#reading") == "3 steps east, the length of the smallest motif."
   (x, y) = pixel_on(tab, :bench, 2.0, 0.5)
-  traced = tab.color_at(canvas_of(:bench), x, y)
+  expect tab.color_at(canvas_of(:bench), x, y).b > 150
 
   tab.click("Put away")
-  expect tab.color_at(canvas_of(:bench), x, y).a < traced.a - 60
+  expect tab.color_at(canvas_of(:bench), x, y).b < 100
   tab.right_click(css("#ruler"))
   expect text_of(tab, "#reading").starts_with("Click two points")
+}
+
+test "a finger pins the ruler, but a press that opens the browser's menu doesn't" {
+  tab = open_tab("/")
+  grow_shape(tab, "Line")
+  for q in [0.0, 3.0] {
+    (x, y) = player.pixel_of_fern(tab, q, 0.0)
+    tab.finger_down(css("#ruler"), x, y)
+    tab.finger_up()
+  }
+
+  for distance in [0.0, 50.0] {
+    tab.point_at(css("#ruler"), 100.0, 100.0)
+    tab.pointer_down()
+    tab.fire_event(css("#ruler"), "contextmenu")
+    tab.point_at(css("#ruler"), 100.0 + distance, 100.0)
+    tab.pointer_up()
+    expect text_of(tab, "#reading") == "3 steps east, the length of the smallest motif."
+  }
+
+  pin_on_fern(tab, 9.0, 0.0)
+  expect text_of(tab, "#reading") == "Now click its other end."
 }
 
 test "a drag measures while the whole crystal is showing" {

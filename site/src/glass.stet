@@ -76,7 +76,13 @@ pub view Glass() {
     }
 
     is_tap = @pointers.lift(event)
-    if @drag_start.take() is not none or is_tap { viewer.pin_ruler(point_at(pixel_of(event))) }
+    is_measuring = @drag_start.take() is not none or is_tap
+    if is_measuring and event.button == 0 { viewer.pin_ruler(point_at(pixel_of(event))) }
+  }
+
+  fn cancel(event: PointerEvent) {
+    @pointers.cancel(event)
+    @drag_start = none
   }
 
   // The keys move the crystal under a pin that stays in the middle.
@@ -120,10 +126,9 @@ pub view Glass() {
       on.pointermove={move(event)}
       on.pointerup={lift(event)}
       on.pointerleave={@aim = none}
-      on.pointercancel={
-        @pointers.cancel(event)
-        @drag_start = none
-      }
+      on.pointercancel={cancel(event)}
+      // On a Mac, Ctrl and the main button make a right-click, which only its menu gives away.
+      on.contextmenu={if not event.touch { cancel(event) }}
       on.wheel={
         event.prevent_default()
         follow(gestures.wheel(event, always_zooms: true))
