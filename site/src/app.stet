@@ -5,6 +5,7 @@ import ./bench_panel { BenchPanel }
 import ./blizzard { Blizzard }
 import ./chamber_window { ChamberWindow }
 import ./corridor { Corridor }
+import ./damage_notice { DamageNotice }
 import ./game
 import ./help { Help }
 import ./seed_panel { SeedPanel }
@@ -32,6 +33,7 @@ view Page() {
         <button on.click={@shows_help = true}><Icon name={icons.book_open}/>"How to play"</button>
       </nav>
     </header>
+    <DamageNotice/>
     <main key={game.number}>
       <SeedPanel/>
       <Shelf/>

@@ -78,3 +78,14 @@ test "whatever keeps a part of the save from being read, the player is told" {
     expect is_told(tab, "{sound_save[..at]}#{sound_save[at + 1..]}")
   }
 }
+
+test "the message fits a phone and covers nothing, and stays away once it's dismissed" {
+  tab = open_tab("/")
+  tab.resize(360, 740)
+  expect is_told(tab, "snow") and not tab.overflows_horizontally(css("html"))
+  box = tab.bounding_box(css("#damage"))
+  expect not tab.bounding_boxes(css(".masthead, main")).any(part => part.overlaps(box))
+  tab.click("Dismiss")
+  go_to_chamber(tab, 2)
+  expect not tab.is_visible(message)
+}

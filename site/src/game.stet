@@ -5,7 +5,9 @@ import ./notebooks { Notebook }
 import ./pads { Pad }
 import ./strokes { Color, Stroke }
 
-live saved = storage.slot("notebooks", Map<Number, Notebook>(), from_text: notebooks.read_saved)
+const save_key = "notebooks"
+
+live saved = storage.slot(save_key, Map<Number, Notebook>(), from_text: notebooks.read_saved)
 
 // A tab starts in the chamber that was entered last, and then goes its own way.
 live last_entered = storage.slot("chamber", Number(1))
@@ -18,6 +20,10 @@ pub live notebook = @all_notebooks.get(@number) else Notebook()
 
 // Another tab's changes don't count.
 pub var last_changed: Pad? = none
+
+pub fn is_save_damaged() -> Bool {
+  Storage.get(:local, save_key) is some(text) and notebooks.read_in_full(text) is none
+}
 
 pub fn move_to(chosen: Number) {
   @number = chosen

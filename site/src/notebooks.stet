@@ -99,8 +99,11 @@ pub fn Notebook.try_lock(edit self, chamber: Chamber) {
   @is_open = lock.wins(chamber.secret, @draft, chamber.colors)
 }
 
-pub fn read_saved(text: Str) -> Map<Number, Notebook>? {
-  json.decode_saved<Map<Number, Notebook>>(text) catch _ { return salvaged(text) }
+pub fn read_saved(text: Str) -> Map<Number, Notebook>? { read_in_full(text) else salvaged(text) }
+
+// This is none if any part of the text would be lost, even just a field that isn't known.
+pub fn read_in_full(text: Str) -> Map<Number, Notebook>? {
+  json.decode_saved<Map<Number, Notebook>>(text) catch _ { return none }
 }
 
 // This reads each notebook by itself, so that damage to one doesn't cost the player the others.
