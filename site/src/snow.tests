@@ -1,4 +1,5 @@
 import json
+import math
 import test_tabs { BoundingBox, BrowserTab, css, wait }
 import ./chambers { Number }
 import ./notebooks { Notebook }
@@ -28,7 +29,12 @@ fn blizzard_of(number: Number, seeds: [List<Stroke>]) -> BrowserTab {
   tab
 }
 
-// Whether the nearest flake of this kind has snow on lines from all over the seed's crystal.
+fn sky_of(tab: BrowserTab) -> Vector {
+  box = tab.bounding_box(css("#snow"))
+  Vector { x: box.width, y: box.height }
+}
+
+// Whether the nearest flake of this kind shows its crystal.
 // `seconds` is how long the wind has blown, unless the snow is still.
 fn is_falling(
   tab: BrowserTab,
@@ -37,8 +43,7 @@ fn is_falling(
   kind: Int,
   seconds: F64? = none,
 ) -> Bool {
-  box = tab.bounding_box(css("#snow"))
-  sky = Vector { x: box.width, y: box.height }
+  sky = sky_of(tab)
   poses = snowfall.scatter(kinds.size)
     .filter(flake => flake.kind == kind)
     .map(flake => if seconds is some(time) { flake.pose(time, sky) } else { flake.still_pose(sky) })
@@ -46,7 +51,12 @@ fn is_falling(
     it.width < it.center.x < sky.x - it.width and it.width < it.center.y < sky.y - it.width
   }) else panic("no flake of this kind is clear of the sky's edges")
 
-  crystal = crystals.finished(chambers.generate(number).secret, kinds[kind])
+  shows_crystal(tab, number, kinds[kind], pose)
+}
+
+// Whether a flake has snow on lines from all over the seed's crystal.
+fn shows_crystal(tab: BrowserTab, number: Number, seed: [Stroke], pose: Pose) -> Bool {
+  crystal = crystals.finished(chambers.generate(number).secret, seed)
   fit = Fit(crystal, Vector { x: pose.width, y: pose.width })
   (edges, cos, sin) = (crystal.keys(), pose.angle.cos(), pose.angle.sin())
   for i in 0..12 {
@@ -58,6 +68,41 @@ fn is_falling(
   }
 
   true
+}
+
+// Whether a still flake of this kind has snow of its own, and bare sky all the way around it.
+fn stands_alone(tab: BrowserTab, kinds: [List<Stroke>], kind: Int) -> Bool {
+  sky = sky_of(tab)
+  snowfall.scatter(kinds.size).filter(flake => flake.kind == kind).any(flake => {
+    pose = flake.still_pose(sky)
+
+    // This circle goes through the corners of the flake's picture.
+    is_bare = List.filled_by(24, i => F64(i) * math.tau / 24.0).all(angle => {
+      pixel = pose.center + Vector { x: angle.cos(), y: angle.sin() } * (pose.width * 0.707)
+      tab.color_at(css("#snow"), pixel.x, pixel.y).a == 0
+    })
+
+    is_bare and shows_crystal(tab, 1, kinds[kind], pose)
+  })
+}
+
+test "in a still blizzard, each crystal of a short shelf or of 20 has a flake that stands alone" {
+  set_time_limit(240s)
+  lines = Pad.seed.edges()
+    .map(edge => [Stroke { start: edge.start, direction: edge.direction, color: :ice }].list())
+  seeds: List<List<Stroke>> = match each("two shapes", "19 lines") {
+    "two shapes" => [Shape.ring.seed(:ice), Shape.triangle.seed(:ice)]
+    else => lines[..19]
+  }
+
+  tab = blizzard_of(1, seeds)
+  kinds = snowfall.kinds([shapes.sample] + seeds)
+  wait(11s)
+  for width in [1280, 390] {
+    tab.resize(width, 800)
+    wait(1s)
+    for kind in 0..=seeds.size { expect stands_alone(tab, kinds, kind) }
+  }
 }
 
 test "the crystal of every seed that was tried is in the sky" {
