@@ -46,10 +46,13 @@ fn blow(element: HTMLCanvasElement, take recipe: Recipe, take kinds: List<List<S
     sky = canvas.size_of(element)
     pen = canvas.cleared(element, sky) else return
     pen.global_composite_operation = :lighter
-    for flake in flakes {
-      pose = if is_still { flake.still_pose(sky) } else { flake.pose(seconds, sky) }
-      stamp(pen, sprites.get(flake.kind) else continue, pose)
+    poses = if is_still {
+      snowfall.still_flakes(kinds.size, sky)
+    } else {
+      flakes.map(flake => (flake.kind, flake.pose(seconds, sky)))
     }
+
+    for (kind, pose) in poses { stamp(pen, sprites.get(kind) else continue, pose) }
   }
 }
 

@@ -34,7 +34,11 @@ fn sky_of(tab: BrowserTab) -> Vector {
   Vector { x: box.width, y: box.height }
 }
 
-// Whether the nearest flake of this kind shows its crystal.
+fn still_poses(tab: BrowserTab, kind_count: Int, kind: Int) -> List<Pose> {
+  snowfall.still_flakes(kind_count, sky_of(tab)).filter(it => it.0 == kind).map(it => it.1)
+}
+
+// Whether the last flake of this kind shows its crystal.
 // `seconds` is how long the wind has blown, unless the snow is still.
 fn is_falling(
   tab: BrowserTab,
@@ -43,10 +47,15 @@ fn is_falling(
   kind: Int,
   seconds: F64? = none,
 ) -> Bool {
+  time = seconds else {
+    pose = still_poses(tab, kinds.size, kind).last() else panic("this kind has no flake")
+    return shows_crystal(tab, number, kinds[kind], pose)
+  }
+
   sky = sky_of(tab)
   poses = snowfall.scatter(kinds.size)
     .filter(flake => flake.kind == kind)
-    .map(flake => if seconds is some(time) { flake.pose(time, sky) } else { flake.still_pose(sky) })
+    .map(flake => flake.pose(time, sky))
   pose = poses.last_where(it => {
     it.width < it.center.x < sky.x - it.width and it.width < it.center.y < sky.y - it.width
   }) else panic("no flake of this kind is clear of the sky's edges")
@@ -72,10 +81,7 @@ fn shows_crystal(tab: BrowserTab, number: Number, seed: [Stroke], pose: Pose) ->
 
 // Whether a still flake of this kind has snow of its own, and bare sky all the way around it.
 fn stands_alone(tab: BrowserTab, kinds: [List<Stroke>], kind: Int) -> Bool {
-  sky = sky_of(tab)
-  snowfall.scatter(kinds.size).filter(flake => flake.kind == kind).any(flake => {
-    pose = flake.still_pose(sky)
-
+  still_poses(tab, kinds.size, kind).any(pose => {
     // This circle goes through the corners of the flake's picture.
     is_bare = List.filled_by(24, i => F64(i) * math.tau / 24.0).all(angle => {
       pixel = pose.center + Vector { x: angle.cos(), y: angle.sin() } * (pose.width * 0.707)
@@ -173,10 +179,10 @@ test "no seed's flakes are all behind the replay or the plaque, on a phone that 
   }
 
   for kind in 0..52 {
-    expect snowfall.scatter(52).any(flake => {
-      center = flake.still_pose(Vector { x: box.width, y: box.height }).center
+    expect still_poses(tab, 52, kind).any(pose => {
+      center = pose.center
       spot = BoundingBox { x: box.x + center.x, y: box.y + center.y, width: 1.0, height: 1.0 }
-      flake.kind == kind and not spot.overlaps(core) and not spot.overlaps(plaque)
+      not spot.overlaps(core) and not spot.overlaps(plaque)
     })
   }
 }
@@ -191,8 +197,7 @@ test "every still flake is in the open, in a window of any shape" {
     box = tab.bounding_box(css("#snow"))
     covers = tab.bounding_boxes(css(".replay, .plaque"))
     expect box.width * box.height > 0.4 * F64(width * height)
-    for flake in snowfall.scatter(500) {
-      pose = flake.still_pose(Vector { x: box.width, y: box.height })
+    for (_, pose) in snowfall.still_flakes(500, sky_of(tab)) {
       (x, y) = (box.x + pose.center.x - pose.width / 2.0, box.y + pose.center.y - pose.width / 2.0)
       spot = BoundingBox { x, y, width: pose.width, height: pose.width }
       expect not covers.any(cover => cover.overlaps(spot))

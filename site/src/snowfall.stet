@@ -69,9 +69,13 @@ pub fn Flake.pose(self, seconds: F64, sky: Vector) -> Pose {
   }
 }
 
-// This is for someone who has asked for less motion. It leaves out the wind, since a flake that had
-// been blown past the edge would never come back.
-pub fn Flake.still_pose(self, sky: Vector) -> Pose {
+// The kind and the pose of each flake, for someone who has asked for less motion.
+pub fn still_flakes(kind_count: Int, sky: Vector) -> List<(Int, Pose)> {
+  scatter(kind_count).map(flake => (flake.kind, flake.still_pose(sky)))
+}
+
+// This leaves out the wind, since a flake that had been blown past the edge would never come back.
+fn Flake.still_pose(self, sky: Vector) -> Pose {
   pose = @pose(still_seconds, sky)
   center = Vector {
     x: pose.width / 2.0 + @start.x * (sky.x - pose.width),
