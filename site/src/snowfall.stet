@@ -2,12 +2,12 @@
 import math { tau }
 import random { Rng }
 import ./plane { Vector }
+import ./plots { Patch }
 import ./shapes
 import ./strokes { Stroke }
 
 const usual_count = 340
 const burst_seconds = 2.5
-const still_seconds = 10.0
 
 // Every seed falls as it grew. One of just a stroke or two also falls as a six-armed flake.
 pub fn kinds(seeds: [List<Stroke>]) -> List<List<Stroke>> {
@@ -71,18 +71,21 @@ pub fn Flake.pose(self, seconds: F64, sky: Vector) -> Pose {
 
 // The kind and the pose of each flake, for someone who has asked for less motion.
 pub fn still_flakes(kind_count: Int, sky: Vector) -> List<(Int, Pose)> {
-  scatter(kind_count).map(flake => (flake.kind, flake.still_pose(sky)))
+  claim result.size >= kind_count and every kind in 0..kind_count { result[kind].0 == kind }
+
+  (some(width), some(height)) = (sky.x.to_int(), sky.y.to_int()) else panic("a sky has a size")
+  plots.share_out(kind_count, width, height).map(plot => (plot.kind, still_pose(plot.patch)))
 }
 
-// This leaves out the wind, since a flake that had been blown past the edge would never come back.
-fn Flake.still_pose(self, sky: Vector) -> Pose {
-  pose = @pose(still_seconds, sky)
-  center = Vector {
-    x: pose.width / 2.0 + @start.x * (sky.x - pose.width),
-    y: pose.width / 2.0 + @start.y * (sky.y - pose.width),
+// The flake's picture has the square's side as its diagonal, so it fits at any angle.
+fn still_pose(square: Patch) -> Pose {
+  (corner, side) = (Vector { x: F64(square.left), y: F64(square.top) }, F64(square.width))
+  Pose {
+    center: corner + Vector { x: side, y: side } / 2.0,
+    width: side / 2.0.sqrt(),
+    angle: corner.x + corner.y,  // Any angle will do, so long as the flakes don't share one.
+    opacity: 1.0,
   }
-
-  Pose { ..pose, center }
 }
 
 // A position on a loop that overhangs each end of `length` by `margin`.
