@@ -29,9 +29,10 @@ fn blizzard_of(number: Number, seeds: [List<Stroke>]) -> BrowserTab {
   tab
 }
 
+// The page measures its sky in whole pixels.
 fn sky_of(tab: BrowserTab) -> Vector {
   box = tab.bounding_box(css("#snow"))
-  Vector { x: box.width, y: box.height }
+  Vector { x: box.width.round(), y: box.height.round() }
 }
 
 fn still_poses(tab: BrowserTab, kind_count: Int, kind: Int) -> List<Pose> {
