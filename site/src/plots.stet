@@ -66,12 +66,11 @@ fn cells(count: Int, sky_width: Int, sky_height: Int) -> List<Patch> {
   var grid = List<Patch>()
   for row in 0..rows {
     invariant grid.size == row * columns
-    invariant every cell in grid { Patch { width: sky_width, height: sky_height }.holds(cell) }
-    invariant every cell in grid { cell.top + cell.height <= row * height }
 
     for column in 0..columns {
-      invariant grid.size == row * columns + column
       invariant every cell in grid { Patch { width: sky_width, height: sky_height }.holds(cell) }
+
+      // The cells so far are in the rows above, or to the left in this one.
       invariant every cell in grid {
         cell.top + cell.height <= row * height
           or (cell.top + cell.height <= (row + 1) * height
