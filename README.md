@@ -74,24 +74,29 @@ column is only tested.
 | Every chamber has ice, and hides no color: one stroke of any of its colors grows to show them all. Its secret fits on the workbench, and uses only those colors. A recipe with one of their patterns blank never wins. | chambers.stet | The generator checks every recipe that it makes up, and it's that check that is proved. Finding one that passes isn't, and nor is giving the player a pen for each color. |
 | Recording a seed adds just that seed, if it's new, and changes nothing else. The shelf has the sample and each recorded seed, and no others. | notebooks.stet | That Grow records the seed, and that it's saved. |
 | Each seed that is given to the blizzard gets at least one flake. Each frame makes the picture for one more kind of flake, until all have one. | snowfall.stet, snow.stet | Passing it the shelf, what's in a picture, and putting it in the sky. |
+| In a still blizzard, each kind of flake gets a square inside the sky, and no two squares overlap. | plots.stet | That a square is large enough to see, and that the flake is painted inside it. |
+| In the window, releasing any button but the main one leaves the ruler alone, and so does a drag that such a button began. | glass.stet | That the main button, a finger and Enter do pin it, and that the window calls these handlers. A pen hasn't been tried. |
 | The Crystal lens lights up just the crystal's lines, each in its own color. Motifs does so for the lines that its search finds, which are all in the crystal. | lenses.stet, layers.stet | The search itself, and which pattern it's given. For any lens, placing and painting the lines. |
 | Compare finds a fault on just those edges where two crystals differ, and its picture marks each one. | studies.stet, lenses.stet | That the picture marks nothing else, that it fits in the window, and the counts in the caption. |
 | No tap or drag gives a sketch more than 12 strokes, two on one edge or one off its pad. | pads.stet, tools.stet | Which strokes it draws or erases, and the pad's outline. |
 | A hint keeps each right stroke, adds no wrong one, and leaves a pattern that fits the workbench. | hints.stet | That a hint changes anything, and that hints lead from any sketch to the secret. |
 
-The claims in snow.stet also assume that views behave as Stet's experimental model says.
+The claims in snow.stet and glass.stet also assume that views behave as Stet's experimental model says.
 
 ### Checked at run time
 
 - A seed or a pattern has to fit its pad when it's written in a notebook, and when a gesture begins.
 - Saved notebooks have to pass the same check when they're read. If one fails, that chamber alone starts
   afresh. If the save isn't even a JSON list, they all do. The browser's storage keeps the damaged text.
+  Damage that leaves a sound notebook, such as a changed count or a missing field, can't be noticed.
 
 ### Only tested
 
 - Every stroke of all 999 secrets is pinned by a fingerprint. That test runs as native code, and the
   page tests check that the browser agrees on chambers 1, 2, 3, 7, 8 and 999.
 - What the clues say of colors, mirrors and arrows is checked against all 999 secrets.
+- Undo, Redo and their keys. Random steps on the page are compared with a plain model of both pads.
+- The message about a damaged save, on saves that are cut short or spoiled, and on sound ones.
 - The ruler, the tracing and the replay. The search for motifs is compared with trying every place.
 - All that the page draws, the handlers that call the rules, and saving, in one tab or two. The page
   tests read crystals back from the canvases line by line, and look for each seed's flake in the sky.
@@ -101,13 +106,15 @@ player but not from a debugger.
 
 ## The code
 
-Apart from snow.stet, the files in the table have no vars or views, and nor do the others that work
-out gestures and pictures. The state is in game.stet, bench.stet and viewer.stet, and the views start
-at app.stet. The one long proof is in site/src/proofs/lock.stet. A change to proposals.stet, to the
-levels or to Stet's random numbers would swap the puzzles under saved work, and fail the fingerprints.
+Apart from snow.stet and glass.stet, the files in the table have no vars or views, and nor do the
+others that work out gestures and pictures. The state is in game.stet, seed_pad.stet, bench.stet and
+viewer.stet, and the views start at app.stet. The one long proof is in site/src/proofs/lock.stet. A
+change to proposals.stet, to the levels or to Stet's random numbers would swap the puzzles under saved
+work, and fail the fingerprints.
 
 The page uses Stet's look, icons, dialog, tabs, toasts, tooltips, shortcuts, undo and gestures. It
 takes the rules and the buttons of extra/zoomable, but not the `Zoomable` view. That enlarges a
 picture that's already drawn and takes the drags, whereas the crystal has to be painted again at each
 scale and shares the pointer with the ruler. Chambers are chosen in a dialog and not from
-widgets/menus, to leave room for their pictures.
+widgets/menus, to leave room for their pictures. The message about a damaged save is the look's alert
+and not a toast, since a toast that stayed would cover the lock's button on a phone.
