@@ -117,4 +117,5 @@ takes the rules and the buttons of extra/zoomable, but not the `Zoomable` view. 
 picture that's already drawn and takes the drags, whereas the crystal has to be painted again at each
 scale and shares the pointer with the ruler. Chambers are chosen in a dialog and not from
 widgets/menus, to leave room for their pictures. The message about a damaged save is the look's alert
-and not a toast, since a toast that stayed would cover the lock's button on a phone.
+and not a toast, since a toast that stayed would cover the lock's button on a phone. The help gives its
+keys as plain text, since the shortcuts' `KeyCaps` would have the page ask what device it's on.

@@ -15,7 +15,7 @@ test "the help opens and closes" {
   tab = open_tab("/")
   tab.click("How to play")
   expect tab.is_visible("Once: the pattern")
-  expect tab.texts(css(".keys kbd kbd")) == ["Ctrl", "Z", "Ctrl", "Shift", "Z"]
+  expect tab.has_text(css(".help"), "Ctrl+Z undoes and Ctrl+Shift+Z redoes")
   tab.click("Close")
   expect not tab.is_visible("Once: the pattern")
 }

@@ -1,7 +1,6 @@
 // How to play.
 import icons
 import widgets/dialog { Dialog }
-import widgets/shortcuts { KeyCaps }
 import ./recipes { Recipe }
 import ./shapes { Shape }
 import ./controls { IconButton }
@@ -54,8 +53,8 @@ pub view Help(on.close) {
       "window, + and − zoom, the arrows pan, and Enter pins the ruler."
     </p>
     <p class="keys">
-      <KeyCaps keys="mod+z"/>" undoes, and "<KeyCaps keys="mod+shift+z"/>" redoes. They act on the "
-      "seed or the workbench if you’re in its panel, and elsewhere on the one that you changed last."
+      "Ctrl+Z undoes and Ctrl+Shift+Z redoes, with ⌘ for Ctrl on a Mac. They act on the seed or the "
+      "workbench if you’re in its panel, and elsewhere on the one that you changed last."
     </p>
   </Dialog>
 }
