@@ -46,7 +46,19 @@ The brief leaves these open, so they were decided here.
 - Ctrl+Z and Ctrl+Shift+Z act on the panel that has the focus, and anywhere else on the pad that this tab
   changed last, even by Undo or Redo. They never go on to the other pad, and rest while a dialog or the
   blizzard is showing.
-- Only the main button, a finger, a pen's tip or Enter pins the ruler. On a pad, a right-click erases.
+- Only the main button, a finger, a pen's tip or Enter pins the ruler or follows a line. On a pad, a
+  right-click erases.
+- Yours shows generation 1, 2 or 3 of the player's recipe over the faint crystal. It counts every line
+  that grew, and one visible line for each edge. A covered line's arrow is covered too.
+- An ancestry is true, and each line that grew on an edge is listed once: gold, rose, then ice, and
+  otherwise in the order in which they grew.
+- Yours and Follow depend only on the seed, the player's recipe and the finished crystal. Generation 3
+  is what Compare judges. Looking changes no recipe, Undo, shelf, score or lock, and isn't saved.
+- The generation and the switch keep their settings until the player leaves the chamber. Compare always
+  follows generation 3, and Crystal and Motifs always measure.
+- Escape drops the pick wherever the focus is. In the window it puts the ruler away only if there's no
+  pick and a click would measure. Switching to Measure keeps the pick, and showing a crystal again drops it.
+- The crystal's part of the window keeps its size whatever the lens, the generation or the pick.
 - If the page opens on notebooks that it can't read in full, it says so until that's dismissed. That
   includes a field that it doesn't know. It says so at each opening, until something has been saved.
 - The ruler's pin jumps to a nearby point of a coarser grid, but never from one motif's end to another.
