@@ -55,6 +55,16 @@ test "the seed's controls and the window's fit without overlap, in a chamber of 
   }
 }
 
+test "no button lies over the crystal, on a phone or a laptop" {
+  tab = open_tab("/")
+  for width in [360, 1366] {
+    tab.resize(width, 800)
+    crystal = tab.bounding_box(css("#crystal"))
+    expect tab.is_visible("Zoom in")
+    expect not tab.bounding_boxes(css("button")).any(button => button.overlaps(crystal))
+  }
+}
+
 test "clicking at random never breaks the page" {
   set_time_limit(120s)
   open_tab("/").run_random_steps(80)

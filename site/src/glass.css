@@ -1,15 +1,20 @@
-.glass {
+.glass { display: flex; flex: 1; flex-direction: column; outline-offset: -2px }
+
+.pane {
   position: relative;
   flex: 1;
   min-height: min(22rem, 80vw);
-  outline-offset: -2px;
   cursor: crosshair;
   touch-action: pan-y;
   user-select: none;
 }
 
+/* The buttons have a strip below the crystal, so that they never cover it. */
+.sill { display: flex; flex-wrap: wrap; align-items: center; gap: 0.3rem; padding: 0.2rem 0.5rem }
+.sill :global(.zoomable-buttons) { position: static; margin-inline-start: auto }
+
 /* A finger scrolls the page until there's something to pan. */
-.glass.zoomed { touch-action: none }
+.glass.zoomed .pane { touch-action: none }
 
 /* The crystal is uncovered from its middle, which gives away nothing about earlier generations. */
 .crystal { animation: freeze 0.9s ease-out }

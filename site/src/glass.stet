@@ -107,37 +107,41 @@ pub view Glass() {
     tabindex="0"
     on.keydown={press_key(event)}
   >
-    <Canvas layers={@backdrop} camera={@camera} size={edit @size}/>
-    <Canvas
-      id="crystal"
-      class="crystal"
-      role="img"
-      aria-label="The finished crystal"
-      layers={viewer.sight.picture}
-      camera={@camera}
-      size={edit @size}
-    />
-    <Canvas
-      id="ruler"
-      layers={@next_ruler.picture(opacity: 0.5) + viewer.ruler.picture()}
-      camera={@camera}
-      size={edit @size}
-      on.pointerdown={press(event)}
-      on.pointermove={move(event)}
-      on.pointerup={lift(event)}
-      on.pointerleave={@aim = none}
-      on.pointercancel={cancel(event)}
-      // On a Mac, Ctrl and the main button make a right-click, which only its menu gives away.
-      on.contextmenu={if not event.touch { cancel(event) }}
-      on.wheel={
-        event.prevent_default()
-        follow(gestures.wheel(event, always_zooms: true))
-      }
-    />
-    <buttons.Buttons
-      can_zoom_in={@closeup.scale < max_zoom}
-      can_zoom_out={@closeup.scale > 1.0}
-      on.zoom={follow(Motion { x: @size.x / 2.0, y: @size.y / 2.0, scale: value })}
-    />
+    <div class="pane">
+      <Canvas layers={@backdrop} camera={@camera} size={edit @size}/>
+      <Canvas
+        id="crystal"
+        class="crystal"
+        role="img"
+        aria-label="The finished crystal"
+        layers={viewer.sight.picture}
+        camera={@camera}
+        size={edit @size}
+      />
+      <Canvas
+        id="ruler"
+        layers={@next_ruler.picture(opacity: 0.5) + viewer.ruler.picture()}
+        camera={@camera}
+        size={edit @size}
+        on.pointerdown={press(event)}
+        on.pointermove={move(event)}
+        on.pointerup={lift(event)}
+        on.pointerleave={@aim = none}
+        on.pointercancel={cancel(event)}
+        // On a Mac, Ctrl and the main button make a right-click, which only its menu gives away.
+        on.contextmenu={if not event.touch { cancel(event) }}
+        on.wheel={
+          event.prevent_default()
+          follow(gestures.wheel(event, always_zooms: true))
+        }
+      />
+    </div>
+    <div class="sill">
+      <buttons.Buttons
+        can_zoom_in={@closeup.scale < max_zoom}
+        can_zoom_out={@closeup.scale > 1.0}
+        on.zoom={follow(Motion { x: @size.x / 2.0, y: @size.y / 2.0, scale: value })}
+      />
+    </div>
   </div>
 }
