@@ -25,6 +25,9 @@ button:not(.primary, .plain, .ghost, .link, [role="tab"], [aria-pressed]) {
   &:hover:enabled { background: #9be4ff26 }
 }
 
+.segmented { flex: none; align-items: center; border: 1px solid var(--edge); background: none }
+.segmented button[aria-pressed="true"] { background: #9be4ff2e }
+
 .app {
   display: flex;
   flex-direction: column;

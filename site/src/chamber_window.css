@@ -27,8 +27,11 @@ header {
 header small { color: var(--mist) }
 #source { position: relative; flex: none; width: 3rem; height: 2.6rem }
 
-.lenses { flex: none; margin-inline-start: auto; border: 1px solid var(--edge); background: none }
-.lenses button[aria-pressed="true"] { background: #9be4ff2e }
+.lenses { max-width: 100%; margin-inline-start: auto }
+
+@media (width < 24rem) {
+  .lenses button { padding-inline: 0.4rem }
+}
 
 figcaption {
   display: grid;

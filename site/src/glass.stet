@@ -4,6 +4,7 @@ import extra/zoomable/buttons
 import extra/zoomable/zoom { Extent, Zoom }
 import ./canvas { Canvas, pixel_of }
 import ./grid { Point }
+import ./lens_controls { LensControls }
 import ./plane { Camera, Vector }
 import ./rulers
 import ./viewer
@@ -113,7 +114,7 @@ pub view Glass() {
         id="crystal"
         class="crystal"
         role="img"
-        aria-label="The finished crystal"
+        aria-label={if viewer.lens == :yours { "What your recipe grows" } else { "The finished crystal" }}
         layers={viewer.sight.picture}
         camera={@camera}
         size={edit @size}
@@ -137,6 +138,7 @@ pub view Glass() {
       />
     </div>
     <div class="sill">
+      <LensControls/>
       <buttons.Buttons
         can_zoom_in={@closeup.scale < max_zoom}
         can_zoom_out={@closeup.scale > 1.0}

@@ -90,8 +90,15 @@ fn lines_of(crystal: Crystal, color: Color) -> List<Line> {
 
 pub fn crystal_frame(crystal: Crystal) -> Frame { frame_around(crystal.keys()) }
 
-pub fn frame_around(edges: [Edge]) -> Frame {
-  tight = Frame.around(edges.flat_map(edge => [edge.start, edge.end()]), 1.0)
+pub fn frame_around(edges: [Edge]) -> Frame { roomy_frame(ends_of(edges, 1)) }
+
+// The ends of edges that are each `length` of the finished crystal's steps.
+pub fn ends_of(edges: [Edge], length: Int) -> List<Point> {
+  edges.flat_map(edge => [edge.start.times(length), edge.end().times(length)])
+}
+
+pub fn roomy_frame(points: [Point]) -> Frame {
+  tight = Frame.around(points, 1.0)
   Frame { ..tight, size: tight.size * 1.08 }
 }
 

@@ -2,6 +2,7 @@
 import ./crystals { Crystal }
 import ./layers { Ink, Layer, Line, crystal_frame, crystal_layers, is_lit, tint }
 import ./plane { Frame }
+import ./recipes { Generation, Recipe, generations, line_lengths }
 import ./strokes { Color, Stroke }
 import ./studies
 
@@ -9,6 +10,7 @@ pub table Lens | label: Str | tip: Str {
   crystal      | "Crystal"  | "The crystal as it came out"
   motifs       | "Motifs"   | "Light up each copy of your pattern"
   compare      | "Compare"  | "Light up what your recipe gets wrong"
+  yours        | "Yours"    | "Watch your own recipe grow"
 }
 
 // `frame` is what the window shows until it's zoomed.
@@ -76,6 +78,48 @@ pub fn comparison(wanted: Crystal, grown: Crystal) -> Sight {
       + "{found.miscolored.size.with_commas()} miscolored (beads) and "
       + "{found.extra.size.with_commas()} extra (dashed).",
   }
+}
+
+pub fn yours(wanted: Crystal, recipe: Recipe, seed: [Stroke], generation: Generation) -> Sight {
+  // The last generation is the very crystal that Compare judges.
+  claim if generation == generations {
+    layers.depicts(result.picture, crystals.finished(recipe, seed))
+  }
+
+  lines = recipe.grow_to(seed, generation)
+  visible = crystals.flatten(lines)
+  own_layers = if generation == generations {
+    crystal_layers(visible)
+  } else {
+    arrows(lines.filter(line => visible.get(line.edge()) == line.color), line_lengths[generation])
+  }
+
+  Sight {
+    picture: dimmed(wanted) + own_layers,
+    frame: frame_of_growth(wanted, recipe, seed),
+    caption: "Generation {generation} of your recipe: {lines.size.with_noun("line", "lines")}, "
+      + "{visible.size.with_commas()} visible.",
+  }
+}
+
+// One frame holds every generation, so that the window stays still between them.
+fn frame_of_growth(wanted: Crystal, recipe: Recipe, seed: [Stroke]) -> Frame {
+  var ends = layers.ends_of(wanted.keys(), 1)
+  for generation in 1..=generations {
+    edges = recipe.grow_to(seed, generation).map(line => line.edge())
+    ends.append(layers.ends_of(edges, line_lengths[generation]))
+  }
+
+  layers.roomy_frame(ends)
+}
+
+fn arrows(lines: [Stroke], length: Int) -> List<Layer> {
+  Color.all.map(color => Layer {
+    lines: lines
+      .filter(line => line.color == color)
+      .flat_map(line => layers.arrow(Line.of_stroke(line, length), 0.4 + 0.1 * F64(length))),
+    ink: Ink { color: tint(color), max_pixels: 3.5, glows: true },
+  })
 }
 
 fn dimmed(crystal: Crystal) -> List<Layer> {

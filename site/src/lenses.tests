@@ -2,7 +2,7 @@ import ./crystals { flatten }
 import ./grid { Edge }
 import ./pictures { as_crystal }
 import ./plane
-import ./samples { Few, peak, straight, strokes_of }
+import ./samples { AnyRecipe, Few, fern, peak, straight, strokes_of }
 
 // What can be seen at the middle of an edge, from the bottom layer up.
 fn marks_on(sight: Sight, edge: Edge) -> List<Text> {
@@ -74,6 +74,57 @@ test "all that a lens draws is inside its frame" (lines: Few, others: Few) {
     comparison(crystal, flatten(other)),
   ] {
     frame = sight.frame
+    for end in sight.picture.flat_map(layer => layer.lines.flat_map(line => [line.from, line.to])) {
+      offset = end - frame.center
+      expect offset.x.abs() < frame.size.x / 2.0 and offset.y.abs() < frame.size.y / 2.0
+    }
+  }
+}
+
+const line_seed: List<Stroke> = [Stroke(0, 0, :east, :ice)]
+
+fn captions(recipe: Recipe, seed: [Stroke]) -> List<Text> {
+  [1, 2, 3].map(generation => yours(Map(), recipe, seed, generation).caption)
+}
+
+fn counted(counts: [(Int, Int)]) -> List<Text> {
+  List.filled_by(3, i => {
+    "Generation {i + 1} of your recipe: {counts[i].0} lines, {counts[i].1} visible."
+  })
+}
+
+test "Yours counts covered lines, which still grow" {
+  expect captions(samples.overlapping_recipe(), samples.ice_then_rose())
+    == counted([(3, 2), (5, 4), (9, 8)])
+}
+
+test "in Yours, a line whose color has no pattern grows into nothing" {
+  twigs = [Stroke(2, 0, :northwest, :rose), Stroke(2, 0, :southwest, :rose)]
+  recipe = Recipe { ice: straight(:ice) + twigs }
+  expect captions(recipe, line_seed) == counted([(5, 5), (15, 15), (45, 45)])
+  expect captions(recipe, [Stroke(0, 0, :east, :rose)]) == counted([(0, 0), (0, 0), (0, 0)])
+}
+
+fn bright(sight: Sight) -> List<Layer> { sight.picture.filter(layer => layer.ink.opacity == 1.0) }
+
+test "Yours draws an arrow on each line of generations 1 and 2, unless the line is covered" {
+  recipe = Recipe { ice: [Stroke(3, 0, :west, :ice)], rose: [Stroke(0, 0, :east, :rose)] }
+  seed = [Stroke(0, 0, :east, :ice), Stroke(1, 0, :west, :rose)]
+  line_counts = [1, 2, 3].map(it => bright(yours(Map(), recipe, seed, it)).map(l => l.lines.size))
+  expect line_counts == [[0, 3, 0], [3, 3, 0], [1, 1, 0]]
+}
+
+test "Yours has one frame, which holds all that it draws" (
+  sample: AnyRecipe,
+  seed: Few,
+  lines: Few,
+) {
+  wanted = flatten(strokes_of(lines))
+  sights = [1, 2, 3].map(generation => yours(wanted, sample.recipe(), strokes_of(seed), generation))
+  frame = sights[0].frame
+  for sight in sights {
+    expect sight.frame == frame
+    expect as_crystal(sight.picture.filter(layer => layer.ink.opacity < 0.5)) == wanted
     for end in sight.picture.flat_map(layer => layer.lines.flat_map(line => [line.from, line.to])) {
       offset = end - frame.center
       expect offset.x.abs() < frame.size.x / 2.0 and offset.y.abs() < frame.size.y / 2.0

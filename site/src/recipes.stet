@@ -4,6 +4,7 @@ import ./grid { Point, origin }
 import ./strokes { Color, Stroke }
 
 pub const generations = 3
+pub type Generation = Int where 1 <= it <= generations
 
 // Each generation is on a grid that is this many times finer than the last.
 pub const stretch = 3
@@ -91,4 +92,17 @@ pub fn Recipe.grow(self, seed: [Stroke]) -> List<Stroke> {
   for _ in 0..generations { lines = @next_generation(lines) }
 
   lines
+}
+
+// The lines that there are after growing for this many generations, covered or not.
+pub fn Recipe.grow_to(self, seed: [Stroke], generation: Generation) -> List<Stroke> {
+  claim if generation == 1 { result == @next_generation(seed) }
+  claim if generation == 2 { result == @next_generation(@next_generation(seed)) }
+  claim if generation == 3 { result == @grow(seed) }
+
+  match generation {
+    1 => @next_generation(seed)
+    2 => @next_generation(@next_generation(seed))
+    else => @grow(seed)
+  }
 }

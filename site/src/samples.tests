@@ -33,3 +33,13 @@ pub fn AnyRecipe.recipe(self) -> Recipe {
 pub fn fern() -> List<Stroke> {
   straight(:ice) + [Stroke(2, 0, :northeast, :ice), Stroke(2, 0, :southeast, :ice)]
 }
+
+// From `ice_then_rose`, this grows an ice line under a rose one in every generation.
+pub fn overlapping_recipe() -> Recipe {
+  Recipe {
+    ice: [Stroke(0, 0, :east, :ice), Stroke(3, 0, :east, :ice)],
+    rose: [Stroke(0, 0, :east, :rose)],
+  }
+}
+
+pub fn ice_then_rose() -> List<Stroke> { [Stroke(0, 0, :east, :ice), Stroke(1, 0, :east, :rose)] }

@@ -5,6 +5,7 @@ import ./game
 import ./grid { Point }
 import ./layers { Layer }
 import ./lenses { Lens }
+import ./recipes { Generation, generations }
 import ./rulers { Ruler }
 import ./seed_pad
 import ./shapes
@@ -15,10 +16,14 @@ pub live crystal = crystals.finished(game.chamber.secret, @seed)
 
 pub var lens = Lens.crystal
 
+// The generation that the Yours lens shows.
+pub var generation: Generation = generations
+
 pub live sight = match @lens {
   :crystal => lenses.plain(@crystal, @seed)
   :motifs => lenses.motifs(@crystal, bench.color, bench.pattern)
   :compare => lenses.comparison(@crystal, crystals.finished(game.notebook.draft, @seed))
+  :yours => lenses.yours(@crystal, game.notebook.draft, @seed, @generation)
 }
 
 pub var ruler = Ruler.away
@@ -35,6 +40,7 @@ pub var showing_count = 0
 pub fn reset() {
   show(shapes.sample)
   @lens = :crystal
+  @generation = generations
 }
 
 pub fn grow(strokes: [Stroke]) {
@@ -57,5 +63,6 @@ pub fn edit_seed() {
 }
 
 pub fn look_through(chosen: Lens) { @lens = chosen }
+pub fn choose_generation(chosen: Generation) { @generation = chosen }
 pub fn pin_ruler(point: Point) { @ruler = @ruler.with_pin(point) }
 pub fn put_ruler_away() { @ruler = :away }

@@ -1,0 +1,1 @@
+small { padding-inline: 0.4rem; color: var(--mist) }
