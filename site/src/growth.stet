@@ -1,6 +1,5 @@
 // A picture of growth in progress, which can be seen only once the chamber is open.
 import ./layers { Ink, Layer, Line }
-import ./plane { Vector }
 import ./recipes { Recipe, generations, line_lengths }
 import ./strokes { Color, Stroke }
 
@@ -21,8 +20,8 @@ pub fn picture(recipe: Recipe, seed: [Stroke], age: F64) -> List<Layer> {
       goal = Line.of_stroke(child, line_lengths[generation + 1])
       color = if share == 0.0 { parent.color } else { child.color }
       sheets[Int(color)].lines.push(Line {
-        from: closest_on(stem, goal.from).toward(goal.from, share),
-        to: closest_on(stem, goal.to).toward(goal.to, share),
+        from: stem.closest_to(goal.from).toward(goal.from, share),
+        to: stem.closest_to(goal.to).toward(goal.to, share),
       })
     }
   }
@@ -34,9 +33,4 @@ pub fn picture(recipe: Recipe, seed: [Stroke], age: F64) -> List<Layer> {
 fn eased(time: F64) -> F64 {
   share = (time * 1.5 - 0.25).clamp(0.0, 1.0)
   share * share * (3.0 - 2.0 * share)
-}
-
-fn closest_on(line: Line, place: Vector) -> Vector {
-  span = line.to - line.from
-  line.from.toward(line.to, ((place - line.from).dot(span) / span.dot(span)).clamp(0.0, 1.0))
 }

@@ -17,6 +17,15 @@ pub fn Line.of_stroke(stroke: Stroke, length: Int) -> Line {
   Line.between(stroke.start.times(length), stroke.end().times(length))
 }
 
+pub fn Line.of_edge(edge: Edge, length: Int) -> Line {
+  Line.between(edge.start.times(length), edge.end().times(length))
+}
+
+pub fn Line.closest_to(self, place: Vector) -> Vector {
+  span = @to - @from
+  @from.toward(@to, ((place - @from).dot(span) / span.dot(span)).clamp(0.0, 1.0))
+}
+
 // Lines have round ends, so one that is very short is a dot.
 pub fn Line.dot_at(place: Vector) -> Line { Line { from: place, to: place + Vector { x: 0.001 } } }
 pub fn Line.dot(point: Point) -> Line { Line.dot_at(position(point)) }
