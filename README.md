@@ -56,8 +56,9 @@ The brief leaves these open, so they were decided here.
   is what Compare judges. Looking changes no recipe, Undo, shelf, score or lock, and isn't saved.
 - The generation and the switch keep their settings until the player leaves the chamber. Compare always
   follows generation 3, and Crystal and Motifs always measure.
-- Escape drops the pick wherever the focus is. In the window it puts the ruler away only if there's no
-  pick and a click would measure. Switching to Measure keeps the pick, and showing a crystal again drops it.
+- Escape drops the pick wherever the focus is, once any dialog or tooltip has closed. In the window it
+  puts the ruler away only if there's no pick and a click would measure.
+- Switching to Measure keeps the pick. Showing a crystal again drops it, as it does the ruler.
 - The crystal's part of the window keeps its size whatever the lens, the generation or the pick.
 - If the page opens on notebooks that it can't read in full, it says so until that's dismissed. That
   includes a field that it doesn't know. It says so at each opening, until something has been saved.

@@ -6,6 +6,7 @@ import ./blizzard { Blizzard }
 import ./chamber_window { ChamberWindow }
 import ./corridor { Corridor }
 import ./damage_notice { DamageNotice }
+import ./follower
 import ./game
 import ./help { Help }
 import ./seed_panel { SeedPanel }
@@ -18,7 +19,12 @@ view Page() {
   var shows_help = false
 
   // This hears no keys while a dialog is open, and the blizzard is one.
-  <div class="app dark" on.keydown={undo_keys.press(event, game.last_changed else return)}>
+  fn press_key(event: KeyEvent) {
+    if event.key == "Escape" { follower.drop_pick() }
+    undo_keys.press(event, game.last_changed else return)
+  }
+
+  <div class="app dark" on.keydown={press_key(event)}>
     <header class="masthead">
       <h1>"The Snowflake’s Recipe"</h1>
       <hgroup>

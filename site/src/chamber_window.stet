@@ -1,8 +1,10 @@
 // The window in which a finished crystal is studied.
 import icons { Icon }
+import ./follower
 import ./glass { Glass }
 import ./lenses { Lens }
 import ./thumbnail { SketchThumbnail }
+import ./trail { Trail }
 import ./viewer
 
 pub view ChamberWindow() {
@@ -18,7 +20,8 @@ pub view ChamberWindow() {
     <Glass key={viewer.showing_count}/>
     <figcaption>
       <p id="caption" role="status">{viewer.sight.caption}</p>
-      <RulerReading/>
+      if viewer.ruler is not :away or not follower.is_following { <RulerReading/> }
+      <Trail/>
     </figcaption>
   </figure>
 }

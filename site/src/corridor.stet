@@ -3,6 +3,7 @@ import icons { Icon }
 import widgets/dialog { Dialog }
 import ./bench
 import ./chambers { Number, last_number }
+import ./follower
 import ./game
 import ./seed_pad
 import ./shapes
@@ -16,6 +17,7 @@ pub fn enter(number: Number) {
   seed_pad.reset()
   bench.reset()
   viewer.reset()
+  follower.reset()
 }
 
 pub view Corridor(on.close) {

@@ -1,10 +1,13 @@
-// The glass of the chamber's window, where a crystal is zoomed, panned and measured.
+// The glass of the chamber's window, where a crystal is zoomed, panned, measured and followed.
 import extra/gestures { Motion }
 import extra/zoomable/buttons
 import extra/zoomable/zoom { Extent, Zoom }
 import ./canvas { Canvas, pixel_of }
+import ./follower
 import ./grid { Point }
+import ./layers { Layer }
 import ./lens_controls { LensControls }
+import ./pick_pictures
 import ./plane { Camera, Vector }
 import ./rulers
 import ./viewer
@@ -12,13 +15,14 @@ import ./window_pictures { meshes, seed_shadow }
 
 const max_zoom = 16.0
 const snap_pixels = 16.0
+const pick_pixels = 16.0
 
 pub view Glass() {
   var size = canvas.unmeasured
   var closeup = Zoom()
   var pointers = gestures.Pointers()
 
-  // The pixel where the ruler would be pinned next.
+  // The pixel where the ruler would be pinned next, or a line picked.
   var aim: Vector? = none
 
   // Where the press began, if dragging it will pull the ruler out.
@@ -31,14 +35,24 @@ pub view Glass() {
   live focus = Vector { x: @closeup.x * @size.x, y: @closeup.y * @size.y }
   live camera = Camera.fitting(@frame, @size).zoomed(@closeup.scale, @focus, @size)
   live backdrop = meshes(@camera, @size) + seed_shadow(viewer.seed)
-  live next_ruler: rulers.Ruler = if @aim is some(pixel) {
-    viewer.ruler.with_pin(point_at(pixel))
-  } else {
-    :away
+  live outlines = follower.pick.map(pick => pick_pictures.outlines(pick, @camera.scale)) else []
+  live aim_picture: List<Layer> = match @aim {
+    some(pixel) if follower.is_following => pick_pictures.aim(@camera.place(pixel))
+    some(pixel) => viewer.ruler.with_pin(point_at(pixel)).picture(opacity: 0.5)
+    none => []
   }
 
   fn point_at(pixel: Vector) -> Point {
     rulers.snap(@camera.place(pixel), snap_pixels / @camera.scale)
+  }
+
+  // A click, a tap and Enter all come here.
+  fn point_out(pixel: Vector) {
+    if follower.is_following {
+      follower.pick_near(@camera.place(pixel), pick_pixels / @camera.scale)
+    } else {
+      viewer.pin_ruler(point_at(pixel))
+    }
   }
 
   fn follow(motion: Motion) {
@@ -56,13 +70,13 @@ pub view Glass() {
   }
 
   fn move(event: PointerEvent) {
-    claim if old @drag_start is none {
+    claim if old @drag_start is none or old follower.is_following {
       viewer.pin_ruler never called and viewer.put_ruler_away never called
     }
 
     @aim = pixel_of(event)
     motion = @pointers.move(event) else return
-    if @drag_start is some(start) {
+    if @drag_start is some(start) and not follower.is_following {
       viewer.put_ruler_away()
       viewer.pin_ruler(start)
     } else {
@@ -72,13 +86,14 @@ pub view Glass() {
 
   fn lift(event: PointerEvent) {
     // Button 0 is the main one, a finger or a pen's tip.
-    claim if event.button != 0 {
+    claim if event.button != 0 { follower.pick_near never called }
+    claim if event.button != 0 or old follower.is_following {
       viewer.pin_ruler never called and viewer.put_ruler_away never called
     }
 
     is_tap = @pointers.lift(event)
-    is_measuring = @drag_start.take() is not none or is_tap
-    if is_measuring and event.button == 0 { viewer.pin_ruler(point_at(pixel_of(event))) }
+    is_measuring = @drag_start.take() is not none and not follower.is_following
+    if (is_tap or is_measuring) and event.button == 0 { point_out(pixel_of(event)) }
   }
 
   fn cancel(event: PointerEvent) {
@@ -88,9 +103,14 @@ pub view Glass() {
 
   // The keys move the crystal under a pin that stays in the middle.
   fn press_key(event: KeyEvent) {
+    claim if old follower.is_following {
+      viewer.pin_ruler never called and viewer.put_ruler_away never called
+    }
+
     match event.key {
+      "Escape" if follower.is_following or follower.pick is not none => follower.drop_pick()
       "Escape" => viewer.put_ruler_away()
-      "Enter" if event.target_is_self => viewer.pin_ruler(point_at(@aim else (@size / 2.0)))
+      "Enter" if event.target_is_self => point_out(@aim else (@size / 2.0))
       else => {
         follow(gestures.key(event, @size.x, @size.y) else return)
         @aim = @size / 2.0
@@ -119,9 +139,10 @@ pub view Glass() {
         camera={@camera}
         size={edit @size}
       />
+      <Canvas id="outlines" layers={@outlines} camera={@camera} size={edit @size}/>
       <Canvas
         id="ruler"
-        layers={@next_ruler.picture(opacity: 0.5) + viewer.ruler.picture()}
+        layers={@aim_picture + viewer.ruler.picture()}
         camera={@camera}
         size={edit @size}
         on.pointerdown={press(event)}

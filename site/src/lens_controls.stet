@@ -1,9 +1,21 @@
 // The buttons that come with some of the window's lenses.
+import ./follower { Mode }
 import ./recipes { generations }
 import ./viewer
 
 pub view LensControls() {
+  if follower.can_follow { <ModeButtons/> }
   if viewer.lens == :yours { <GenerationButtons/> }
+}
+
+view ModeButtons() {
+  <div class="segmented" role="group" aria-label="What a click does">
+    for mode in Mode.all {
+      <button class="small" aria-pressed={follower.mode == mode} on.click={follower.switch_to(mode)}>
+        {mode.label}
+      </button>
+    }
+  </div>
 }
 
 view GenerationButtons() {

@@ -1,0 +1,37 @@
+// The state of following a line back to the seed. None of it is saved.
+import ./game
+import ./picks { Pick }
+import ./plane { Vector }
+import ./recipes { generations }
+import ./viewer
+
+// What a click, a tap or Enter does in the window.
+pub table Mode | label: Str {
+  measure      | "Measure"
+  follow       | "Follow"
+}
+
+pub var mode = Mode.measure
+pub live can_follow = viewer.lens is :compare | :yours
+pub live is_following = @can_follow and @mode == :follow
+
+pub var pick: Pick? = none
+
+task drop_stale_pick {
+  restart on game.notebook.draft, viewer.showing_count, viewer.lens, viewer.generation
+
+  drop_pick()
+}
+
+pub fn reset() { @mode = :measure }
+pub fn switch_to(chosen: Mode) { @mode = chosen }
+pub fn drop_pick() { @pick = none }
+
+pub fn pick_near(place: Vector, reach: F64) {
+  (draft, seed) = (game.notebook.draft, viewer.seed)
+  @pick = if viewer.lens == :compare {
+    picks.pick_near(place, reach, draft, seed, generations, viewer.crystal.keys())
+  } else {
+    picks.pick_near(place, reach, draft, seed, viewer.generation, [])
+  }
+}
