@@ -5,9 +5,12 @@ import widgets/toasts
 import ./bench
 import ./blizzard
 import ./controls { IconButton, Swatch, Toolbar }
+import ./follower
 import ./game
+import ./layers { Layer }
 import ./lock
 import ./pad_pictures
+import ./pick_pictures
 import ./recipes { Recipe }
 import ./sketch_pad { SketchPad }
 import ./strokes { Color }
@@ -61,6 +64,10 @@ pub view BenchPanel() {
 
 view PatternEditor() {
   var tool = Tool.pen(:ice)
+  live marks: List<Layer> = match follower.chosen_stroke {
+    some(stroke) if stroke.pattern == bench.color => [pick_pictures.mark(stroke.part)]
+    else => []
+  }
 
   <SketchPad
     key={bench.color}
@@ -68,7 +75,7 @@ view PatternEditor() {
     label="The {bench.color.name} pattern"
     sketch={bench.pattern}
     tool={@tool}
-    underlay={[pad_pictures.parent_line(bench.color)] + viewer.tracing}
+    underlay={[pad_pictures.parent_line(bench.color)] + @marks + viewer.tracing}
     on.draw={bench.draw(value)}
   />
   <Toolbar colors={game.chamber.colors} tool={edit @tool}>

@@ -1,8 +1,13 @@
 // The state of following a line back to the seed. None of it is saved.
+import ./ancestries { PatternStroke }
+import ./bench
+import ./crystals
 import ./game
 import ./picks { Pick }
 import ./plane { Vector }
 import ./recipes { generations }
+import ./strokes { Stroke }
+import ./studies
 import ./viewer
 
 // What a click, a tap or Enter does in the window.
@@ -16,6 +21,21 @@ pub live can_follow = viewer.lens is :compare | :yours
 pub live is_following = @can_follow and @mode == :follow
 
 pub var pick: Pick? = none
+pub live chosen_stroke: PatternStroke? = if @pick is some(pick) { pick.chosen_stroke() } else { none }
+
+// The lines that the chosen stroke leads to.
+pub live lit_lines: List<Stroke> = match (@pick, @chosen_stroke) {
+  (some(pick), some(stroke)) => {
+    ancestries.descendants(ancestries.all(game.notebook.draft, viewer.seed, pick.generation), stroke)
+  }
+  else => []
+}
+
+pub live wrong_count: Int? = if @chosen_stroke is not none and viewer.lens == :compare {
+  studies.count_wrong(@lit_lines, viewer.crystal, crystals.finished(game.notebook.draft, viewer.seed))
+} else {
+  none
+}
 
 task drop_stale_pick {
   restart on game.notebook.draft, viewer.showing_count, viewer.lens, viewer.generation
@@ -34,4 +54,13 @@ pub fn pick_near(place: Vector, reach: F64) {
   } else {
     picks.pick_near(place, reach, draft, seed, viewer.generation, [])
   }
+}
+
+pub fn choose(step: Size) {
+  if edit @pick is some(pick) { pick.choose(step) }
+  if @chosen_stroke is some(stroke) { bench.choose(stroke.pattern) }
+}
+
+pub fn next() {
+  if edit @pick is some(pick) { pick.next() }
 }

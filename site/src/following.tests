@@ -1,5 +1,9 @@
 // Following a line, on the page.
-import test_tabs { BrowserTab, css, open_tab }
+import test_tabs { BrowserTab, TestColor, css, open_tab }
+import ./chambers
+import ./crystals
+import ./plane { Vector }
+import ./samples
 import ./player { drag_on, draw_fern, grow_shape, pin_on_fern, text_of }
 
 with test_tabs
@@ -148,4 +152,152 @@ test "no click, drag or Escape moves the ruler while following" {
   expect not has_pick(tab) and text_of(tab, "#reading") == three_steps
   tab.press("escape")
   expect text_of(tab, "#reading").starts_with("Click two points")
+}
+
+fn ancestry(tab: BrowserTab) -> List<Text> {
+  List.filled_by(tab.count(css("#ancestry button")), i => {
+    name = tab.name_of(step_button(i))
+    name.strip_prefix("Generation {i + 1}: the ") else panic("the steps are out of order")
+  })
+}
+
+fn step_button(i: Int) -> Text { css("#ancestry button:nth-child({i + 1})") }
+fn of_ice(ends: Str) -> Text { "ice pattern’s stroke from {ends}" }
+
+// No crystal, pad or tracing is green.
+fn is_green(pixel: TestColor) -> Bool { pixel.a > 200 and pixel.g > max(pixel.r, pixel.b) + 25 }
+
+fn is_lit(tab: BrowserTab, q: F64, r: F64) -> Bool {
+  (x, y) = player.pixel_of_fern(tab, q, r)
+  is_green(tab.color_at(css("#halos"), x, y))
+}
+
+// A mark shows to either side of its stroke.
+fn is_marked(tab: BrowserTab, q: F64, r: F64) -> Bool {
+  (x, y) = player.pixel_on(tab, :bench, q, r)
+  is_green(tab.color_at(player.canvas_of(:bench), x, y + 9.0))
+}
+
+// Which of the three strokes along the fern's stem is marked in a step's picture.
+fn marked_on_stem(tab: BrowserTab, i: Int) -> List<Int> {
+  picture = css("#ancestry button:nth-child({i + 1}) canvas")
+  box = tab.bounding_box(picture)
+  [0, 1, 2].filter(q => {
+    x = box.width * (F64(q) + 0.55) / 3.6
+    is_green(tab.color_at(picture, x, box.height / 2.0 + 2.5))
+  })
+}
+
+test "a line's ancestry is shown, and a stroke that's chosen is marked and lights its lines" {
+  set_time_limit(120s)
+  tab = following_fern("Yours")
+  tab.click("Generation 2")
+  click_on(tab, 18.0, 7.5)
+  expect ancestry(tab) == ["(2, 0) to (2, 1)", "(2, 0) to (3, 0)"].map(of_ice)
+  expect marked_on_stem(tab, 1) == [2] and not tab.is_visible("Next")
+  tab.click(step_button(1))
+  expect text_of(tab, "#finding") == "This stroke leads to 9 lines."
+  expect is_marked(tab, 2.8, 0.0) and not is_marked(tab, 0.2, 0.0)
+  expect [1.5, 7.5, 13.5, 16.5, 19.5, 25.5].map(q => is_lit(tab, q, 0.0))
+    == [false, true, false, true, true, true]
+
+  tab.click("Generation 3")
+  expect ancestry(tab).is_empty() and not is_lit(tab, 7.5, 0.0) and not is_marked(tab, 2.8, 0.0)
+  click_on(tab, 0.5, 0.0)
+  expect ancestry(tab) == List.filled(3, of_ice("(0, 0) to (1, 0)"))
+  for i in 0..3 {
+    tab.click(step_button(i))
+    expect text_of(tab, "#finding") == "This stroke leads to 61 lines."
+    expect marked_on_stem(tab, i) == [0] and tab.count(css("#ancestry [aria-pressed=true]")) == 1
+  }
+}
+
+test "in Compare, the stroke whose arrow is wrong leads to the most faults" {
+  set_time_limit(120s)
+  tab = following_fern("Compare")
+  drag_on(tab, :bench, [(2, 1), (2, 0)])
+  expect text_of(tab, "#caption")
+    == "Yours has 23 missing (bright), 0 miscolored (beads) and 23 extra (dashed)."
+  click_on(tab, 20.5, 6.0)
+  expect text_of(tab, "#finding") == "Your recipe grew no line here." and ancestry(tab).is_empty()
+
+  click_on(tab, 5.5, 1.0)
+  expect ancestry(tab) == ["(0, 0) to (1, 0)", "(2, 1) to (2, 0)", "(2, 0) to (3, -1)"].map(of_ice)
+  for i, count in [6, 23, 14] {
+    tab.click(step_button(i))
+    expect text_of(tab, "#finding")
+      == "This stroke leads to 61 lines. {count} of them are on edges marked wrong."
+  }
+
+  expect is_lit(tab, 5.5, 1.0) and is_marked(tab, 2.8, -0.8)
+  drag_on(tab, :bench, [(2, 0), (2, 1)])
+  expect text_of(tab, "#caption") == "Your recipe grows exactly this crystal." and not has_pick(tab)
+  expect not is_lit(tab, 5.5, 1.0) and not is_marked(tab, 2.8, -0.8)
+  expect outlines_below(tab, 0.5, 0.0) == 0
+}
+
+test "Next goes round the lines that share an edge, and a stroke opens its own pattern" {
+  set_time_limit(120s)
+  tab = open_tab("/")
+  player.go_to_chamber(tab, 3)
+  drag_on(tab, :seed, [(0, 0), (1, 0)])
+  player.pick_pen(tab, :seed, "Rose")
+  drag_on(tab, :seed, [(1, 0), (2, 0)])
+  tab.click("Grow")
+  for q in [0, 3] { drag_on(tab, :bench, [(q, 0), (q + 1, 0)]) }
+  tab.click("Rose")
+  player.pick_pen(tab, :bench, "Rose")
+  drag_on(tab, :bench, [(0, 0), (1, 0)])
+  for button in ["Yours", "Follow"] { tab.click(button) }
+  expect text_of(tab, "#caption") == "Generation 3 of your recipe: 9 lines, 8 visible."
+
+  // The player's lines all lie within the chamber's crystal, so that alone fills the window.
+  wanted = crystals.finished(chambers.generate(3).secret, samples.ice_then_rose())
+  box = tab.bounding_box(css("#ruler"))
+  pixel = player.Fit(wanted, Vector { x: box.width, y: box.height }).pixel(Vector { x: 27.5 })
+  tab.point_at(css("#ruler"), pixel.x, pixel.y)
+  tab.pointer_down()
+  tab.pointer_up()
+  rose_steps = List<Text>.filled(3, "rose pattern’s stroke from (0, 0) to (1, 0)")
+  expect text_of(tab, "#turn") == "1 of 2" and ancestry(tab) == rose_steps
+
+  tab.click("Next")
+  expect text_of(tab, "#turn") == "2 of 2" and text_of(tab, "#finding").contains("this ice line")
+  expect ancestry(tab) == ["(3, 0) to (4, 0)", "(0, 0) to (1, 0)", "(0, 0) to (1, 0)"].map(of_ice)
+  tab.click(step_button(0))
+  expect text_of(tab, "#finding") == "This stroke leads to 7 lines."
+  expect player.bench_label(tab) == "The ice pattern, with 2 strokes" and is_marked(tab, 3.8, 0.0)
+  tab.click("Rose")
+  expect not is_marked(tab, 3.8, 0.0)
+
+  tab.click("Next")
+  expect text_of(tab, "#turn") == "1 of 2" and ancestry(tab) == rose_steps
+  expect tab.count(css("#ancestry [aria-pressed=true]")) == 0
+  expect text_of(tab, "#finding") == "These strokes grew this rose line. Choose one."
+}
+
+test "looking changes neither the ruler, the saved work nor what Ctrl+Z undoes" {
+  set_time_limit(120s)
+  tab = open_tab("/")
+  grow_shape(tab, "Line")
+  draw_fern(tab)
+  for q in [0.0, 3.0] { pin_on_fern(tab, q, 0.0) }
+  saved = tab.stored_keys(:local).map(key => tab.stored(:local, key))
+
+  for button in ["Yours", "Follow"] { tab.click(button) }
+  tab.press_in("The chamber’s window", "enter")
+  tab.click(step_button(0))
+  tab.press_in("The chamber’s window", "escape")
+  expect not has_pick(tab) and text_of(tab, "#reading") == three_steps
+  expect tab.stored_keys(:local).map(key => tab.stored(:local, key)) == saved
+
+  // Undo takes away the last stroke, and shows the tracing that was under it.
+  tab.press("ctrl+z")
+  expect player.saved_notebook(tab, 1).draft.ice == samples.fern()[..4]
+  (x, y) = player.pixel_on(tab, :bench, 2.5, -0.5)
+  expect tab.color_at(player.canvas_of(:bench), x, y).b > 150
+
+  tab.click("Crystal")
+  pin_on_fern(tab, 9.0, 0.0)
+  expect text_of(tab, "#reading") == "Now click its other end."
 }

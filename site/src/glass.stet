@@ -9,6 +9,7 @@ import ./layers { Layer }
 import ./lens_controls { LensControls }
 import ./pick_pictures
 import ./plane { Camera, Vector }
+import ./recipes { line_lengths }
 import ./rulers
 import ./viewer
 import ./window_pictures { meshes, seed_shadow }
@@ -36,6 +37,9 @@ pub view Glass() {
   live camera = Camera.fitting(@frame, @size).zoomed(@closeup.scale, @focus, @size)
   live backdrop = meshes(@camera, @size) + seed_shadow(viewer.seed)
   live outlines = follower.pick.map(pick => pick_pictures.outlines(pick, @camera.scale)) else []
+  live halos = follower.pick.map(pick => {
+    pick_pictures.halos(follower.lit_lines, line_lengths[pick.generation])
+  }) else []
   live aim_picture: List<Layer> = match @aim {
     some(pixel) if follower.is_following => pick_pictures.aim(@camera.place(pixel))
     some(pixel) => viewer.ruler.with_pin(point_at(pixel)).picture(opacity: 0.5)
@@ -130,6 +134,7 @@ pub view Glass() {
   >
     <div class="pane">
       <Canvas layers={@backdrop} camera={@camera} size={edit @size}/>
+      <Canvas id="halos" layers={@halos} camera={@camera} size={edit @size}/>
       <Canvas
         id="crystal"
         class="crystal"

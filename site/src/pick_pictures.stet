@@ -4,6 +4,10 @@ import ./layers { Ink, Layer, Line }
 import ./picks { Pick }
 import ./plane { Vector }
 import ./recipes { line_lengths }
+import ./strokes { Stroke }
+
+// This is dark enough for a dim line or a dashed one to show on it.
+const halo_color = "#1f9447"
 
 // These are in pixels. Each ancestor's outline stands further off, so that they nest.
 const first_gap = 5.0
@@ -40,6 +44,17 @@ fn outline(line: Line, gap: F64) -> List<Line> {
 
   corners = arc.map(offset => line.to + offset) + arc.map(offset => line.from - offset)
   List.filled_by(corners.size, i => Line { from: corners[i], to: corners[(i + 1) % corners.size] })
+}
+
+// A light that goes behind lines, and so hides neither their colors nor Compare's marks.
+pub fn halos(lines: [Stroke], length: Int) -> List<Layer> {
+  ink = Ink { color: halo_color, width: 0.8, max_pixels: 11.0 }
+  [Layer { lines: lines.map(line => Line.of_stroke(line, length)), ink }]
+}
+
+// The same light, behind one stroke of a pattern.
+pub fn mark(part: Stroke) -> Layer {
+  Layer { lines: [Line.of_stroke(part, 1)], ink: Ink { color: halo_color, width: 0.42, max_pixels: 22.0 } }
 }
 
 // Where Enter would look for a line.

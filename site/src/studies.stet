@@ -32,6 +32,16 @@ pub fn difference(wanted: Crystal, grown: Crystal) -> Difference {
   }
 }
 
+// How many of the player's lines are on edges that Compare marks, whether or not they're covered.
+pub fn count_wrong(lines: [Stroke], wanted: Crystal, grown: Crystal) -> Int {
+  claim result == lines.count(line => wanted.get(line.edge()) != grown.get(line.edge()))
+
+  found = difference(wanted, grown)
+  lines.map(line => line.edge()).count(edge => {
+    found.miscolored.has(edge) or found.missing.has(edge) or found.extra.has(edge)
+  })
+}
+
 // The lines of a crystal that belong to an exact copy of `pattern`. A copy counts only where the
 // last generation could have put it, which is on a line of the grid before.
 pub fn motif_lines(crystal: Crystal, pattern: [Stroke]) -> Crystal {
