@@ -59,7 +59,8 @@ The brief leaves these open, so they were decided here.
 - Escape drops the pick wherever the focus is, once any dialog or tooltip has closed. In the window it
   puts the ruler away only if there's no pick and a click would measure.
 - Switching to Measure keeps the pick. Showing a crystal again drops it, as it does the ruler.
-- The crystal's part of the window keeps its size whatever the lens, the generation or the pick.
+- No generation or pick changes the size of the crystal's part of the window. A lens does so only on a
+  screen from about 1,050 to 1,200 pixels wide, where Yours and Compare need more rows below it.
 - If the page opens on notebooks that it can't read in full, it says so until that's dismissed. That
   includes a field that it doesn't know. It says so at each opening, until something has been saved.
 - The ruler's pin jumps to a nearby point of a coarser grid, but never from one motif's end to another.

@@ -100,3 +100,9 @@ dialog {
   main { gap: 0.6rem }
   .masthead nav { justify-content: center }
 }
+
+/* On a short screen, everything draws closer so that the window and the lock need no scrolling. */
+@media (width >= 66rem) and (height < 50rem) {
+  .app { gap: 0.5rem; padding-block: 0.5rem }
+  .panel { gap: 0.45rem; padding-block: 0.7rem }
+}

@@ -1,5 +1,5 @@
-import test_tabs { BoundingBox, BrowserTab, css, open_tab }
-import ./player { bench_label, drag_on, go_to_chamber, grow_shape }
+import test_tabs { BrowserTab, css, open_tab }
+import ./player { bench_label, drag_on, go_to_chamber, grow_shape, is_inside }
 
 with test_tabs
 
@@ -28,11 +28,6 @@ test "the page fits a phone and a small laptop" {
     tab.resize(width, 700)
     expect not tab.overflows_horizontally(css("html, .panel"))
   }
-}
-
-fn is_inside(inner: BoundingBox, outer: BoundingBox) -> Bool {
-  outer.x <= inner.x <= outer.x + outer.width - inner.width
-    and outer.y <= inner.y <= outer.y + outer.height - inner.height
 }
 
 test "the seed's controls and the window's fit without overlap, in a chamber of three colors" {

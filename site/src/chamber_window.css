@@ -1,4 +1,5 @@
 figure {
+  container-type: inline-size;
   position: relative;
   display: flex;
   flex-direction: column;
@@ -36,14 +37,25 @@ header small { color: var(--mist) }
 figcaption {
   display: grid;
   align-content: center;
+  gap: 0.25rem;
   min-height: 3.75rem;
   margin: 0;
-  padding: 0.4rem 1rem;
+  padding: 0.3rem 1rem;
   border-top: 1px solid var(--edge);
   background: #060c1ccc;
   color: var(--foreground);
   font-size: 0.875rem;
+  line-height: 1.25;
   text-align: center;
+}
+
+/* Here the crystal gets what height is left, so room is kept for an ancestry, lest a pick move it. */
+@media (width >= 66rem) {
+  figcaption { min-height: 6.6rem }
+
+  @container (width < 33rem) {
+    figcaption.roomy { min-height: 11.25rem }
+  }
 }
 
 .ruler { color: var(--mist) }

@@ -18,7 +18,7 @@ pub view ChamberWindow() {
       <LensButtons/>
     </header>
     <Glass key={viewer.showing_count}/>
-    <figcaption>
+    <figcaption class.roomy={follower.can_follow}>
       <p id="caption" role="status">{viewer.sight.caption}</p>
       if viewer.ruler is not :away or not follower.is_following { <RulerReading/> }
       <Trail/>

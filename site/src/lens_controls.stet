@@ -4,8 +4,8 @@ import ./recipes { generations }
 import ./viewer
 
 pub view LensControls() {
+  if viewer.lens == :yours { <div class="generations"><GenerationButtons/></div> }
   if follower.can_follow { <ModeButtons/> }
-  if viewer.lens == :yours { <GenerationButtons/> }
 }
 
 view ModeButtons() {

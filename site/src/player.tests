@@ -1,6 +1,6 @@
 // The things that a player does, for the page tests.
 import json
-import test_tabs { BrowserTab, TestColor, css }
+import test_tabs { BoundingBox, BrowserTab, TestColor, css }
 import ./chambers { Number }
 import ./crystals { Crystal }
 import ./grid { Edge }
@@ -10,6 +10,11 @@ import ./plane { Vector }
 import ./strokes { Color }
 
 pub fn text_of(tab: BrowserTab, selector: Str) -> Text { tab.texts(css(selector)).join(" | ") }
+
+pub fn is_inside(inner: BoundingBox, outer: BoundingBox) -> Bool {
+  outer.x <= inner.x <= outer.x + outer.width - inner.width
+    and outer.y <= inner.y <= outer.y + outer.height - inner.height
+}
 
 pub fn grow_shape(tab: BrowserTab, shape: Str) {
   tab.click(shape)

@@ -1,6 +1,6 @@
 #trail { display: flex; flex-wrap: wrap; align-items: center; justify-content: center; gap: 0.2rem 0.75rem }
 #ancestry { display: flex; gap: 0.3rem }
-#ancestry + p { flex: 1 1 12rem; text-align: start }
+#ancestry + p { flex: 1; font-size: 0.8125rem; line-height: 1.2; text-align: start }
 
 #ancestry button {
   position: relative;
@@ -15,3 +15,7 @@
 #ancestry button[aria-pressed="true"] { border-color: #b6ff9e; box-shadow: 0 0 0 1px #b6ff9e }
 
 .turns { display: flex; align-items: center; gap: 0.4rem; white-space: nowrap }
+
+@container (width < 33rem) {
+  #ancestry + p { flex-basis: 100%; order: 1; text-align: center }
+}
