@@ -183,7 +183,7 @@ fn marked_on_stem(tab: BrowserTab, i: Int) -> List<Int> {
   picture = css("#ancestry button:nth-child({i + 1}) canvas")
   box = tab.bounding_box(picture)
   [0, 1, 2].filter(q => {
-    x = box.width * (F64(q) + 0.55) / 3.6
+    x = box.width * (F64(q) + 0.6) / 3.6
     is_green(tab.color_at(picture, x, box.height / 2.0 + 2.5))
   })
 }

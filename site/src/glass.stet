@@ -38,7 +38,7 @@ pub view Glass() {
   live backdrop = meshes(@camera, @size) + seed_shadow(viewer.seed)
   live outlines = follower.pick.map(pick => pick_pictures.outlines(pick, @camera.scale)) else []
   live halos = follower.pick.map(pick => {
-    pick_pictures.halos(follower.lit_lines, line_lengths[pick.generation])
+    pick_pictures.halos(follower.lit_lines, line_lengths[pick.generation], @camera.scale)
   }) else []
   live aim_picture: List<Layer> = match @aim {
     some(pixel) if follower.is_following => pick_pictures.aim(@camera.place(pixel))

@@ -9,6 +9,9 @@ import ./strokes { Stroke }
 // This is dark enough for a dim line or a dashed one to show on it.
 const halo_color = "#1f9447"
 
+// A halo is at least this many pixels wide, so that it shows round a tiny line.
+const thinnest_halo = 5.0
+
 // These are in pixels. Each ancestor's outline stands further off, so that they nest.
 const first_gap = 5.0
 const gap_growth = 3.5
@@ -47,14 +50,14 @@ fn outline(line: Line, gap: F64) -> List<Line> {
 }
 
 // A light that goes behind lines, and so hides neither their colors nor Compare's marks.
-pub fn halos(lines: [Stroke], length: Int) -> List<Layer> {
-  ink = Ink { color: halo_color, width: 0.8, max_pixels: 11.0 }
+pub fn halos(lines: [Stroke], length: Int, scale: F64) -> List<Layer> {
+  ink = Ink { color: halo_color, width: max(0.8, thinnest_halo / scale), max_pixels: 11.0 }
   [Layer { lines: lines.map(line => Line.of_stroke(line, length)), ink }]
 }
 
 // The same light, behind one stroke of a pattern.
 pub fn mark(part: Stroke) -> Layer {
-  Layer { lines: [Line.of_stroke(part, 1)], ink: Ink { color: halo_color, width: 0.42, max_pixels: 22.0 } }
+  Layer { lines: [Line.of_stroke(part, 1)], ink: Ink { color: halo_color, width: 0.6, max_pixels: 22.0 } }
 }
 
 // Where Enter would look for a line.
