@@ -22,6 +22,17 @@ test "the window draws the branches of all three generations where they belong" 
   }
 }
 
+test "the arrowhead of the seed's shadow is a thin, clear line" {
+  tab = open_tab("/")
+  grow_shape(tab, "Line")
+
+  // This goes up through the upper barb, from just outside the shadow's shaft.
+  (x, y) = player.pixel_of_fern(tab, 13.0, 0.0)
+  column = List.filled_by(30, i => tab.color_at(css("#backdrop"), x, y - 15.0 - F64(i)).a)
+  expect column.any(alpha => alpha > 120) and column.count(alpha => alpha > 60) <= 3
+  expect column.count(alpha => alpha == 0) > 20
+}
+
 test "zooming doubles the crystal about its middle, until another is grown" {
   tab = open_tab("/")
   grow_shape(tab, "Line")

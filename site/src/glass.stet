@@ -133,7 +133,7 @@ pub view Glass() {
     on.keydown={press_key(event)}
   >
     <div class="pane">
-      <Canvas layers={@backdrop} camera={@camera} size={edit @size}/>
+      <Canvas id="backdrop" layers={@backdrop} camera={@camera} size={edit @size}/>
       <Canvas id="halos" layers={@halos} camera={@camera} size={edit @size}/>
       <Canvas
         id="crystal"

@@ -112,12 +112,15 @@ pub fn roomy_frame(points: [Point]) -> Frame {
 }
 
 // A line with an arrowhead just past its middle, whose barbs are `barb` steps long.
-pub fn arrow(line: Line, barb: F64) -> List<Line> {
+pub fn arrow(line: Line, barb: F64) -> List<Line> { [line] + arrowhead(line, barb, 0.75) }
+
+// The barbs reach out to the side by `spread` of their length.
+pub fn arrowhead(line: Line, barb: F64, spread: F64) -> List<Line> {
   span = line.to - line.from
   back = span * (-barb / span.length())
-  side = Vector { x: -back.y, y: back.x } * 0.75
+  side = Vector { x: -back.y, y: back.x } * spread
   tip = line.from + span / 2.0 - back * 0.7
-  [line, Line { from: tip, to: tip + back + side }, Line { from: tip, to: tip + back - side }]
+  [Line { from: tip, to: tip + back + side }, Line { from: tip, to: tip + back - side }]
 }
 
 // The strokes of a seed or a pattern, with their arrows.

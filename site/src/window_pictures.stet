@@ -33,12 +33,16 @@ fn mesh(camera: Camera, size: Vector, spacing: Int) -> List<Line> {
 
 // A shadow of the seed, at the size of its crystal.
 pub fn seed_shadow(seed: [Stroke]) -> List<Layer> {
-  arrows = seed.flat_map(stroke => layers.arrow(Line.of_stroke(stroke, line_lengths[0]), 2.7))
+  shafts = seed.map(stroke => Line.of_stroke(stroke, line_lengths[0]))
 
   [
     Layer {
-      lines: arrows,
+      lines: shafts,
       ink: Ink { color: "#7fa6e8", width: 2.0, max_pixels: 28.0, opacity: 0.08 },
+    },
+    Layer {
+      lines: shafts.flat_map(shaft => layers.arrowhead(shaft, 2.7, 0.45)),
+      ink: Ink { color: "#7fa6e8", width: 2.0, max_pixels: 1.5, opacity: 0.75 },
     },
   ]
 }
