@@ -36,6 +36,8 @@ The brief leaves these open, so they were decided here.
 - The blizzard has every seed that was tried, even one that another tab grows while it's blowing.
   For someone who asks for less motion, it's a still picture, and the replay and the plaque stand aside
   so that they hide no flake. No still flake touches another, so they shrink as the shelf grows.
+- A flake under 110 pixels wide is painted in just one of its crystal's colors, since they'd blur into gray.
+  The flakes take the colors in turn.
 - Compare widens the window to take in the player's crystal too. A close-up holds still meanwhile.
 - Each chamber keeps the seed that was left on its pad, grown or not. Two open tabs each have their own,
   and the one that was changed last is saved.

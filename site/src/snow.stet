@@ -6,10 +6,13 @@ import ./layers
 import ./plane { Camera, Vector }
 import ./recipes { Recipe }
 import ./snowfall { Pose }
-import ./strokes { Stroke }
+import ./strokes { Color, Stroke }
 
-// This is in the screen's own pixels, so a long shelf costs no more memory on a sharp screen.
+// These are in the screen's own pixels, so a long shelf costs no more memory on a sharp screen.
 const sprite_pixels = 280.0
+const dyed_pixels = 128.0
+
+const small_flake_pixels = 110.0
 
 pub fn prefers_stillness() -> Bool { Window.matches_media("(prefers-reduced-motion: reduce)") }
 
@@ -32,7 +35,7 @@ fn blow(element: HTMLCanvasElement, take recipe: Recipe, take kinds: List<List<S
   }
 
   flakes = snowfall.scatter(kinds.size)
-  var sprites = List<HTMLCanvasElement>()
+  var sprites = List<Sprite>()
   start = await Window.next_frame()
   loop {
     invariant sprites.size == sprite.calls.size
@@ -52,23 +55,60 @@ fn blow(element: HTMLCanvasElement, take recipe: Recipe, take kinds: List<List<S
       flakes.map(flake => (flake.kind, flake.pose(seconds, sky)))
     }
 
-    for (kind, pose) in poses { stamp(pen, sprites.get(kind) else continue, pose) }
+    for i, (kind, pose) in poses {
+      made = sprites.get(kind) else continue
+      stamp(pen, made.picture_for(pose.width, kind + i / kinds.size), pose)
+    }
   }
 }
 
-fn sprite(recipe: Recipe, seed: [Stroke]) -> HTMLCanvasElement {
-  element = document.create_element("canvas")
+// The colors of a small flake would blur into gray, so it's painted in just one of them.
+data Sprite { picture: HTMLCanvasElement, dyed: List<HTMLCanvasElement> = [] }
+
+// Small flakes take the colors in turn.
+fn Sprite.picture_for(self, width: F64, turn: Int) -> HTMLCanvasElement {
+  if width >= small_flake_pixels or @dyed.is_empty() { @picture } else { @dyed[turn % @dyed.size] }
+}
+
+fn sprite(recipe: Recipe, seed: [Stroke]) -> Sprite {
+  picture = document.create_element("canvas")
   sprite_size = Vector { x: sprite_pixels, y: sprite_pixels } / window.device_pixel_ratio
-  pen = canvas.cleared(element, sprite_size) else return element
+  pen = canvas.cleared(picture, sprite_size) else return Sprite { picture }
   crystal = crystals.finished(recipe, seed)
   camera = Camera.fitting(layers.crystal_frame(crystal), sprite_size)
   canvas.paint(pen, layers.crystal_layers(crystal), camera)
 
-  // Without a coat of frost, the colors of a small flake would blur into gray.
+  colors = Color.all.filter(color => crystals.shows(crystal, color))
+  if colors.size > 1 {
+    return Sprite { picture, dyed: colors.map(color => dyed(picture, color)) }
+  }
+
+  // A flake of one color has a coat of frost.
   pen.global_composite_operation = :source_atop
   pen.fill_style = "rgb(225 245 255 / 0.4)"
   pen.fill_rect(0, 0, sprite_size.x, sprite_size.y)
+  Sprite { picture }
+}
+
+fn dyed(picture: HTMLCanvasElement, color: Color) -> HTMLCanvasElement {
+  element = document.create_element("canvas")
+  side = dyed_pixels / window.device_pixel_ratio
+  pen = canvas.cleared(element, Vector { x: side, y: side }) else return element
+
+  // It takes two coats for such thin lines to hold their color against the sky.
+  pen.image_smoothing_quality = :high
+  for _ in 0..2 { pen.draw_image(picture, 0, 0, side, side) }
+  pen.global_composite_operation = :source_in
+  pen.fill_style = dye(color)
+  pen.fill_rect(0, 0, side, side)
   element
+}
+
+// These are deeper than the lines' own tints, which the sky's blue would wash out.
+table dye(color: Color) -> Literal {
+  :ice  => "#6fd6ff"
+  :rose => "#ff5ca6"
+  :gold => "#ffc529"
 }
 
 fn stamp(pen: CanvasRenderingContext2D, picture: HTMLCanvasElement, pose: Pose) {

@@ -212,3 +212,48 @@ test "every still flake is in the open, in a window of any shape" {
     }
   }
 }
+
+// The color of a flake from a distance, unless that's gray. Its lines count by how solid they are.
+fn hue_from_afar(tab: BrowserTab, pose: Pose) -> Color? {
+  pixels = List.filled_by(25, i => {
+    spot = pose.center + Vector { x: F64(i % 5 - 2), y: F64(i / 5 - 2) } * (pose.width / 7.0)
+    tab.color_at(css("#snow"), spot.x, spot.y)
+  })
+
+  weight = pixels.sum(it => it.a)
+  r = pixels.sum(it => it.r * it.a) / weight
+  g = pixels.sum(it => it.g * it.a) / weight
+  b = pixels.sum(it => it.b * it.a) / weight
+  if max(r, max(g, b)) - min(r, min(g, b)) < 120 { return none }
+  player.hue_of(test_tabs.TestColor { r, g, b })
+}
+
+test "in a blizzard of three colors, small flakes are ice, rose or gold, and none is gray" {
+  set_time_limit(120s)
+  tab = blizzard_of(9, [])
+  tab.resize(390, 800)
+  wait(2s)
+  var small = still_poses(tab, 1, 0).filter(pose => pose.width < 50.0)
+  if each("still", "blowing") == "blowing" {
+    tab.set_reduced_motion(false)
+    tab.resize(1280, 800)
+    wait(4s)
+    seconds = [5.5, 5.75, 6.0].first_where(time => {
+      is_falling(tab, 9, [shapes.sample], 0, seconds: time)
+    }) else panic("the flakes aren't where they should be")
+
+    // Flakes that overlap mix their colors, so these are the ones that stand clear.
+    sky = sky_of(tab)
+    poses = snowfall.scatter(1).map(flake => flake.pose(seconds, sky))
+    small = poses.filter(pose => {
+      pose.width < 50.0
+        and 50.0 < pose.center.x < sky.x - 50.0
+        and 50.0 < pose.center.y < sky.y - 50.0
+        and poses.count(it => (it.center - pose.center).length() < (it.width + pose.width) / 2.0)
+          == 1
+    })
+  }
+
+  hues = small[..9].map(pose => hue_from_afar(tab, pose))
+  expect not hues.has(none) and Set.of(hues).size == 3
+}
