@@ -19,7 +19,10 @@ It's a web page written in Stet, whose pages are experimental. It has been tried
    you to trace. The Motifs lens lights up the copies of your pattern, and Compare lights up what
    your recipe gets wrong.
 3. **Sketch a pattern** for each color. Arrows matter: click a stroke with its own color to turn it.
-4. **Try the lock.** A matching recipe opens the chamber on a blizzard of every seed that you tried.
+4. **Find the stroke at fault.** The Yours lens shows each generation of your own recipe. There or in
+   Compare, switch to Follow and click a line to see the strokes that grew it. Choose one of those to
+   mark it on the workbench and light every line that it leads to.
+5. **Try the lock.** A matching recipe opens the chamber on a blizzard of every seed that you tried.
 
 Nine chambers bring in the ideas one at a time, and the hardest kinds then repeat up to number 999.
 A number is the same puzzle for everyone. The browser keeps your work, and "How to play" has the keys.

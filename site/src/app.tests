@@ -16,6 +16,8 @@ test "the help opens and closes" {
   tab.click("How to play")
   expect tab.is_visible("Once: the pattern")
   expect tab.has_text(css(".help"), "Ctrl+Z undoes and Ctrl+Shift+Z redoes")
+  expect tab.has_text(css(".help"), "The Yours lens shows generation 1, 2 or 3")
+  expect tab.has_text(css(".help"), "switch from Measure to Follow and click a line")
   tab.click("Close")
   expect not tab.is_visible("Once: the pattern")
 }

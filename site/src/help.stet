@@ -43,6 +43,16 @@ pub view Help(on.close) {
         "Drag from dot to dot. Click a stroke with its own color to turn its arrow around."
       </li>
       <li>
+        <b>"Watch your recipe grow. "</b>
+        "The Yours lens shows generation 1, 2 or 3 of your recipe over the faint crystal."
+      </li>
+      <li>
+        <b>"Follow a line. "</b>
+        "In Yours or Compare, switch from Measure to Follow and click a line. The small pictures "
+        "are the strokes that grew it, oldest first. Choose one to mark it on the workbench and "
+        "light every line that it leads to. Next goes round the lines that share an edge."
+      </li>
+      <li>
         <b>"Try the lock. "</b>
         "It opens if your recipe grows the same crystal as the chamber from a stroke of each color."
       </li>
@@ -50,7 +60,8 @@ pub view Help(on.close) {
     <p>"Where lines overlap, gold covers rose, and both cover ice. A covered line still grows."</p>
     <p class="keys">
       "With a keyboard, ← and → turn the cursor on a pad, ↑ and ↓ move it, and Enter draws. In the "
-      "window, + and − zoom, the arrows pan, and Enter pins the ruler."
+      "window, + and − zoom, the arrows pan, and Enter pins the ruler or follows a line. Escape "
+      "lets the line go."
     </p>
     <p class="keys">
       "Ctrl+Z undoes and Ctrl+Shift+Z redoes, with ⌘ for Ctrl on a Mac. They act on the seed or the "
