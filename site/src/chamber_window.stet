@@ -18,9 +18,9 @@ pub view ChamberWindow() {
       <LensButtons/>
     </header>
     <Glass key={viewer.showing_count}/>
-    <figcaption class.roomy={follower.can_follow}>
+    <figcaption class.roomy={follower.can_follow()}>
       <p id="caption" role="status">{viewer.sight.caption}</p>
-      if viewer.ruler is not :away or not follower.is_following { <RulerReading/> }
+      if viewer.ruler is not :away or not follower.is_following() { <RulerReading/> }
       <Trail/>
     </figcaption>
   </figure>

@@ -17,22 +17,34 @@ pub table Mode | label: Str {
 }
 
 pub var mode = Mode.measure
-pub live can_follow = viewer.lens is :compare | :yours
-pub live is_following = @can_follow and @mode == :follow
+pub fn can_follow() -> Bool { viewer.lens is :compare | :yours }
+pub fn is_following() -> Bool { can_follow() and @mode == :follow }
 
 pub var pick: Pick? = none
-pub live chosen_stroke: PatternStroke? = if @pick is some(pick) { pick.chosen_stroke() } else { none }
+
+pub live chosen_stroke: PatternStroke? = if @pick is some(pick) {
+  pick.chosen_stroke()
+} else {
+  none
+}
 
 // The lines that the chosen stroke leads to.
 pub live lit_lines: List<Stroke> = match (@pick, @chosen_stroke) {
   (some(pick), some(stroke)) => {
-    ancestries.descendants(ancestries.all(game.notebook.draft, viewer.seed, pick.generation), stroke)
+    ancestries.descendants(
+      ancestries.all(game.notebook.draft, viewer.seed, pick.generation),
+      stroke,
+    )
   }
   else => []
 }
 
 pub live wrong_count: Int? = if @chosen_stroke is not none and viewer.lens == :compare {
-  studies.count_wrong(@lit_lines, viewer.crystal, crystals.finished(game.notebook.draft, viewer.seed))
+  studies.count_wrong(
+    @lit_lines,
+    viewer.crystal,
+    crystals.finished(game.notebook.draft, viewer.seed),
+  )
 } else {
   none
 }

@@ -3,10 +3,11 @@ import extra/gestures { Motion }
 import extra/zoomable/buttons
 import extra/zoomable/zoom { Extent, Zoom }
 import ./canvas { Canvas, pixel_of }
-import ./follower
+import ./follower { Mode }
 import ./grid { Point }
 import ./layers { Layer }
 import ./lens_controls { LensControls }
+import ./lenses { Lens }
 import ./pick_pictures
 import ./plane { Camera, Vector }
 import ./recipes { line_lengths }
@@ -17,6 +18,8 @@ import ./window_pictures { meshes, seed_shadow }
 const max_zoom = 16.0
 const snap_pixels = 16.0
 const pick_pixels = 16.0
+
+spec fn follows(mode: Mode, lens: Lens) -> Bool { mode == :follow and lens is :compare | :yours }
 
 pub view Glass() {
   var size = canvas.unmeasured
@@ -40,8 +43,9 @@ pub view Glass() {
   live halos = follower.pick.map(pick => {
     pick_pictures.halos(follower.lit_lines, line_lengths[pick.generation], @camera.scale)
   }) else []
+
   live aim_picture: List<Layer> = match @aim {
-    some(pixel) if follower.is_following => pick_pictures.aim(@camera.place(pixel))
+    some(pixel) if follower.is_following() => pick_pictures.aim(@camera.place(pixel))
     some(pixel) => viewer.ruler.with_pin(point_at(pixel)).picture(opacity: 0.5)
     none => []
   }
@@ -52,7 +56,7 @@ pub view Glass() {
 
   // A click, a tap and Enter all come here.
   fn point_out(pixel: Vector) {
-    if follower.is_following {
+    if follower.is_following() {
       follower.pick_near(@camera.place(pixel), pick_pixels / @camera.scale)
     } else {
       viewer.pin_ruler(point_at(pixel))
@@ -74,13 +78,13 @@ pub view Glass() {
   }
 
   fn move(event: PointerEvent) {
-    claim if old @drag_start is none or old follower.is_following {
+    claim if old @drag_start is none or follows(old follower.mode, old viewer.lens) {
       viewer.pin_ruler never called and viewer.put_ruler_away never called
     }
 
     @aim = pixel_of(event)
     motion = @pointers.move(event) else return
-    if @drag_start is some(start) and not follower.is_following {
+    if @drag_start is some(start) and not follower.is_following() {
       viewer.put_ruler_away()
       viewer.pin_ruler(start)
     } else {
@@ -91,12 +95,12 @@ pub view Glass() {
   fn lift(event: PointerEvent) {
     // Button 0 is the main one, a finger or a pen's tip.
     claim if event.button != 0 { follower.pick_near never called }
-    claim if event.button != 0 or old follower.is_following {
+    claim if event.button != 0 or follows(old follower.mode, old viewer.lens) {
       viewer.pin_ruler never called and viewer.put_ruler_away never called
     }
 
     is_tap = @pointers.lift(event)
-    is_measuring = @drag_start.take() is not none and not follower.is_following
+    is_measuring = @drag_start.take() is not none and not follower.is_following()
     if (is_tap or is_measuring) and event.button == 0 { point_out(pixel_of(event)) }
   }
 
@@ -107,12 +111,12 @@ pub view Glass() {
 
   // The keys move the crystal under a pin that stays in the middle.
   fn press_key(event: KeyEvent) {
-    claim if old follower.is_following {
+    claim if follows(old follower.mode, old viewer.lens) {
       viewer.pin_ruler never called and viewer.put_ruler_away never called
     }
 
     match event.key {
-      "Escape" if follower.is_following or follower.pick is not none => follower.drop_pick()
+      "Escape" if follower.is_following() or follower.pick is not none => follower.drop_pick()
       "Escape" => viewer.put_ruler_away()
       "Enter" if event.target_is_self => point_out(@aim else (@size / 2.0))
       else => {
@@ -139,7 +143,9 @@ pub view Glass() {
         id="crystal"
         class="crystal"
         role="img"
-        aria-label={if viewer.lens == :yours { "What your recipe grows" } else { "The finished crystal" }}
+        aria-label={
+          if viewer.lens == :yours { "What your recipe grows" } else { "The finished crystal" }
+        }
         layers={viewer.sight.picture}
         camera={@camera}
         size={edit @size}

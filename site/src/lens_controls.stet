@@ -5,13 +5,17 @@ import ./viewer
 
 pub view LensControls() {
   if viewer.lens == :yours { <div class="generations"><GenerationButtons/></div> }
-  if follower.can_follow { <ModeButtons/> }
+  if follower.can_follow() { <ModeButtons/> }
 }
 
 view ModeButtons() {
   <div class="segmented" role="group" aria-label="What a click does">
     for mode in Mode.all {
-      <button class="small" aria-pressed={follower.mode == mode} on.click={follower.switch_to(mode)}>
+      <button
+        class="small"
+        aria-pressed={follower.mode == mode}
+        on.click={follower.switch_to(mode)}
+      >
         {mode.label}
       </button>
     }

@@ -28,7 +28,10 @@ pub fn outlines(pick: Pick, scale: F64) -> List<Layer> {
   }
 
   [
-    Layer { lines: ancestors, ink: Ink { color: "white", width: 9.0, max_pixels: 1.2, opacity: 0.8 } },
+    Layer {
+      lines: ancestors,
+      ink: Ink { color: "white", width: 9.0, max_pixels: 1.2, opacity: 0.8 },
+    },
     Layer {
       lines: outline(picked, first_gap / scale),
       ink: Ink { color: "white", width: 9.0, max_pixels: 2.2 },
@@ -57,7 +60,10 @@ pub fn halos(lines: [Stroke], length: Int, scale: F64) -> List<Layer> {
 
 // The same light, behind one stroke of a pattern.
 pub fn mark(part: Stroke) -> Layer {
-  Layer { lines: [Line.of_stroke(part, 1)], ink: Ink { color: halo_color, width: 0.6, max_pixels: 22.0 } }
+  Layer {
+    lines: [Line.of_stroke(part, 1)],
+    ink: Ink { color: halo_color, width: 0.6, max_pixels: 22.0 },
+  }
 }
 
 // Where Enter would look for a line.

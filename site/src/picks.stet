@@ -32,6 +32,10 @@ pub fn pick_near(
       and (pick.generation, pick.turn, pick.chosen) == (generation, 0, none)
   }
 
+  claim if result is some(pick) {
+    every it in pick.lines { it.is_true(recipe, seed) and it.line.edge() == pick.edge }
+  }
+
   grown = ancestries.all(recipe, seed, generation)
   edges = grown.map(it => it.line.edge()) + others
   edge = try nearest(edges, line_lengths[generation], place, reach)

@@ -64,7 +64,7 @@ fn description(stroke: PatternStroke) -> Text {
 
 view Finding() {
   match follower.pick {
-    none => if follower.is_following { "Click a line to see which strokes grew it." }
+    none => if follower.is_following() { "Click a line to see which strokes grew it." }
     some(pick) if pick.chosen is not none => {
       "This stroke leads to {follower.lit_lines.size.with_noun("line", "lines")}."
       match follower.wrong_count {
