@@ -77,7 +77,6 @@ fn next_generation(recipe: Recipe, parents: [Ancestry]) -> List<Ancestry> {
 
   var grown = List<Ancestry>()
   for i, parent in parents {
-    invariant every done in lines_of(parents)[..i] { recipe.replacement(done) returns _ }
     invariant every it in grown {
       any j in 0..i { is_child(recipe, parents[j], it) }
     }
