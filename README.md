@@ -75,6 +75,8 @@ The brief leaves these open, so they were decided here.
 
 - In chambers 109, 284, 583 and 917, overlaps cover part of every smallest copy of one pattern, so it
   can't be traced in its true colors as the help says. Every color still shows, and Compare and Hint work.
+- Compare frames the two finished crystals, so the outline of an ancestor that strays outside both can be
+  cut off. Yours has room for every generation.
 - The list of chambers isn't split into pages. It draws every one that has been worked on, which takes
   about a second for 200 and six for 999.
 
@@ -97,6 +99,10 @@ column is only tested.
 | In the window, releasing any button but the main one leaves the ruler alone, and so does a drag that such a button began. | glass.stet | That the main button, a finger and Enter do pin it, and that the window calls these handlers. A pen hasn't been tried. |
 | The Crystal lens lights up just the crystal's lines, each in its own color. Motifs does so for the lines that its search finds, which are all in the crystal. | lenses.stet, layers.stet | The search itself, and which pattern it's given. For any lens, placing and painting the lines. |
 | Compare finds a fault on just those edges where two crystals differ, and its picture marks each one. | studies.stet, lenses.stet | That the picture marks nothing else, that it fits in the window, and the counts in the caption. |
+| Generation 3 of Yours lights up just the lines of the player's finished crystal, each in its own color. | lenses.stet | That Yours and Compare are given the same recipe and seed. The pictures of generations 1 and 2, the caption and the frame. |
+| An ancestry is true: growing a stroke of the seed through just its strokes gives exactly its line. A pick lists each line that grew on its edge once, with gold before rose before ice. Next goes round them, and clears the chosen stroke. | ancestries.stet, picks.stet | Finding the nearest line, the order of ties, the outlines and buttons, and dropping the pick when the recipe changes. |
+| A stroke leads to just the lines that have it in their ancestry, each counted once. Of those, Compare counts the ones on edges where the two crystals differ. | ancestries.stet, studies.stet | Passing them the chosen stroke and the crystals, and lighting the lines. |
+| While the switch is on Follow in Yours or Compare, no click, drag or key on the crystal moves the ruler. Releasing any button but the main one picks no line. | glass.stet | That a click or Enter does pick one, and that the window calls these handlers. |
 | No tap or drag gives a sketch more than 12 strokes, two on one edge or one off its pad. | pads.stet, tools.stet | Which strokes it draws or erases, and the pad's outline. |
 | A hint keeps each right stroke, adds no wrong one, and leaves a pattern that fits the workbench. | hints.stet | That a hint changes anything, and that hints lead from any sketch to the secret. |
 
@@ -116,6 +122,9 @@ The claims in snow.stet and glass.stet also assume that views behave as Stet's e
 - What the clues say of colors, mirrors and arrows is checked against all 999 secrets.
 - Undo, Redo and their keys. Random steps on the page are compared with a plain model of both pads.
 - The message about a damaged save, on saves that are cut short or spoiled, and on sound ones.
+- That looking changes nothing that's saved and no Undo, and that Yours gives the same counts in two
+  chambers. The files that work out Yours and a pick are never given a chamber or its secret.
+- The layout at 1366 by 650 and at 360 wide, the shadow's arrowheads, and the small flakes' colors.
 - The ruler, the tracing and the replay. The search for motifs is compared with trying every place.
 - All that the page draws, the handlers that call the rules, and saving, in one tab or two. The page
   tests read crystals back from the canvases line by line, and look for each seed's flake in the sky.
@@ -125,16 +134,17 @@ player but not from a debugger.
 
 ## The code
 
-Apart from snow.stet and glass.stet, the files in the table have no vars or views, and nor do the
-others that work out gestures and pictures. The state is in game.stet, seed_pad.stet, bench.stet and
-viewer.stet, and the views start at app.stet. The one long proof is in site/src/proofs/lock.stet. A
-change to proposals.stet, to the levels or to Stet's random numbers would swap the puzzles under saved
+Apart from snow.stet and glass.stet, the files in the table have no vars or views, and nor do the others
+that work out gestures and pictures. The state is in game.stet, seed_pad.stet, bench.stet, viewer.stet
+and follower.stet, and the views start at app.stet. The one long proof is in site/src/proofs/lock.stet.
+A change to proposals.stet, to the levels or to Stet's random numbers would swap the puzzles under saved
 work, and fail the fingerprints.
 
-The page uses Stet's look, icons, dialog, tabs, toasts, tooltips, shortcuts, undo and gestures. It
-takes the rules and the buttons of extra/zoomable, but not the `Zoomable` view. That enlarges a
-picture that's already drawn and takes the drags, whereas the crystal has to be painted again at each
-scale and shares the pointer with the ruler. Chambers are chosen in a dialog and not from
-widgets/menus, to leave room for their pictures. The message about a damaged save is the look's alert
-and not a toast, since a toast that stayed would cover the lock's button on a phone. The help gives its
-keys as plain text, since the shortcuts' `KeyCaps` would have the page ask what device it's on.
+The page uses Stet's look, icons, dialog, tabs, toasts, tooltips, shortcuts, undo and gestures. It takes
+the rules and the buttons of extra/zoomable, but not the `Zoomable` view. That enlarges a picture that's
+already drawn and takes the drags, whereas the crystal has to be painted again at each scale and shares
+the pointer with the ruler. An ancestry is a plain row of buttons and not an extra/tree_view, since it
+never branches. Chambers are chosen in a dialog and not from widgets/menus, to leave room for their
+pictures. The message about a damaged save is the look's alert and not a toast, since a toast that
+stayed would cover the lock's button on a phone. The help gives its keys as plain text, since the
+shortcuts' `KeyCaps` would have the page ask what device it's on.
