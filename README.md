@@ -14,7 +14,8 @@ It's a web page written in Stet, whose pages are experimental. It has been tried
 ## How to play
 
 1. **Grow a seed** of up to 12 strokes. Drag from dot to dot, or pick a ready-made shape.
-   "Edit this seed" puts the window's seed back on the pad.
+   "Edit this seed" puts the window's seed back on the pad. "Take off the shelf" clears its tile away,
+   and "Put back" returns it.
 2. **Measure a motif** by clicking its two ends. It appears on the workbench, turned and scaled for
    you to trace. The Motifs lens lights up the copies of your pattern, and Compare lights up what
    your recipe gets wrong.
@@ -36,9 +37,18 @@ The brief leaves these open, so they were decided here.
 - A finished crystal is the color that shows on each edge, with no arrows.
 - The lock's "single-color seed" is one stroke of that color.
 - Each chamber comes with one sample crystal, a star, which also falls in its blizzard.
-- The blizzard has every seed that was tried, even one that another tab grows while it's blowing.
+- Only the crystal that's showing leaves the shelf, and never the sample. It stays off after a reload and
+  in other tabs. "Put back", Grow and "Show where" return it to the end, and move none that's still there.
+- No crystal is on the shelf twice. A tile stands for a seed, in whatever order its strokes were drawn,
+  so two seeds that happen to grow alike have a tile each.
+- Taking off and putting back change nothing but the shelf: not the window, either pad, their Undo and
+  Redo, the lock's verdict, the score or the blizzard. They aren't steps for Ctrl+Z.
+- Growing a seed or putting one back scrolls this tab's shelf just far enough to show its tile, even if
+  it was there already. That never scrolls the page, though growing still brings the window into view.
+- The blizzard has every seed that was tried, even one that was taken off the shelf, or that another tab
+  grows while it's blowing. The replay takes them in the order in which they were first grown.
   For someone who asks for less motion, it's a still picture, and the replay and the plaque stand aside
-  so that they hide no flake. No still flake touches another, so they shrink as the shelf grows.
+  so that they hide no flake. No still flake touches another, so they shrink as more seeds are tried.
 - A flake under 110 pixels wide is painted in just one of its crystal's colors, since they'd blur into gray.
   The flakes take the colors in turn.
 - Compare widens the window to take in the player's crystal too. A close-up holds still meanwhile.
@@ -63,6 +73,7 @@ The brief leaves these open, so they were decided here.
   follows generation 3, and Crystal and Motifs always measure.
 - Escape drops the pick wherever the focus is, once any dialog or tooltip has closed. In the window it
   puts the ruler away only if there's no pick and a click would measure.
+- A chosen stroke and the lines that it leads to are lit in violet. The ruler and the cursor are green.
 - Switching to Measure keeps the pick. Showing a crystal again drops it, as it does the ruler.
 - No generation or pick changes the size of the crystal's part of the window. A lens does so only on a
   screen from about 1,050 to 1,200 pixels wide, where Yours and Compare need more rows below it.
