@@ -18,8 +18,8 @@ fn leave_for(number: Number) {
 
 pub view Blizzard() {
   <Dialog class="blizzard" aria-label="The chamber is open" on.close={@is_blowing = false}>
-    <Snow recipe={game.chamber.secret} seeds={game.notebook.shelf()}/>
-    <Replay class="replay" recipe={game.chamber.secret} seeds={game.notebook.shelf()}/>
+    <Snow recipe={game.chamber.secret} seeds={game.notebook.blizzard_seeds()}/>
+    <Replay class="replay" recipe={game.chamber.secret} seeds={game.notebook.blizzard_seeds()}/>
     <div class="plaque">
       <h2>"Chamber {game.number} is open"</h2>
       <p id="score">

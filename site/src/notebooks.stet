@@ -8,7 +8,11 @@ import ./shapes
 import ./strokes { Color, Stroke }
 
 pub type Notebook {
+  // Every seed that has been tried, whether or not it's still on the shelf.
   pub readonly seeds: List<List<Stroke>> = [],
+  // Those that are on the shelf, in its order. Until one is taken off, this is none and they all
+  // are.
+  tidied: List<List<Stroke>>? = none,
   // The seed that was left on the pad, whether or not it has been grown.
   pub readonly seed_sketch: List<Stroke> = [],
   pub readonly draft: Recipe = Recipe {},
@@ -17,6 +21,10 @@ pub type Notebook {
   pub readonly is_open: Bool = false,
 }
   claim every seed in @seeds { not seed.is_empty() and Pad.seed.allows(seed) }
+  claim if @tidied is some(tidied) {
+    every seed in tidied { Pad.seed.allows(seed) and has_sketch(@seeds, seed) }
+  }
+
   claim @seed_sketch.is_empty() or Pad.seed.allows(@seed_sketch)
   claim every color in Color.all {
     @draft.pattern(color).is_empty() or Pad.bench.allows(@draft.pattern(color))
@@ -39,6 +47,7 @@ pub fn Notebook.sketch_seed(edit self, seed: [Stroke]) {
   @seed_sketch = seed
 }
 
+// This also returns a seed that was taken off to the end of the shelf.
 pub fn Notebook.record_seed(edit self, seed: [Stroke]) {
   require not seed.is_empty() and Pad.seed.allows(seed)
 
@@ -50,13 +59,21 @@ pub fn Notebook.record_seed(edit self, seed: [Stroke]) {
   spec is_new = every kept in old @seeds { not is_same_sketch(kept, seed) }
   claim @seeds.size == (old @seeds).size + if is_new { 1 } else { 0 }
   claim if is_new { @seeds.last() == seed }
-  claim identical(self, Notebook { ..old self, seeds: @seeds })
+  claim identical(self, Notebook { ..old self, seeds: @seeds, tidied: @tidied })
 
-  if not @seeds.any(kept => is_same_sketch(kept, seed)) { @seeds.push(seed) }
+  if not has_sketch(@seeds, seed) { @seeds.push(seed) }
+  if edit @tidied is some(tidied) and not has_sketch(tidied, seed) { tidied.push(seed) }
 }
 
+pub fn Notebook.take_off(edit self, seed: [Stroke]) {
+  @tidied = (@tidied else @seeds).filter(kept => not is_same_sketch(kept, seed))
+}
+
+pub fn Notebook.shelf(self) -> List<List<Stroke>> { led_by_sample(@tidied else @seeds) }
+pub fn Notebook.is_on_shelf(self, seed: [Stroke]) -> Bool { has_sketch(@shelf(), seed) }
+
 // The chamber's sample, and then every other seed that has been tried.
-pub fn Notebook.shelf(self) -> List<List<Stroke>> {
+pub fn Notebook.blizzard_seeds(self) -> List<List<Stroke>> {
   claim result.first() == shapes.sample
   claim every seed in @seeds {
     any kept in result { is_same_sketch(kept, seed) }
@@ -66,7 +83,15 @@ pub fn Notebook.shelf(self) -> List<List<Stroke>> {
   claim every kept in result[1..] { @seeds.has(kept) and not is_same_sketch(shapes.sample, kept) }
   claim result.size == 1 + @seeds.count(seed => not is_same_sketch(shapes.sample, seed))
 
-  [shapes.sample] + @seeds.filter(seed => not is_same_sketch(shapes.sample, seed))
+  led_by_sample(@seeds)
+}
+
+fn led_by_sample(seeds: [List<Stroke>]) -> List<List<Stroke>> {
+  [shapes.sample] + seeds.filter(seed => not is_same_sketch(shapes.sample, seed))
+}
+
+fn has_sketch(seeds: [List<Stroke>], seed: [Stroke]) -> Bool {
+  seeds.any(kept => is_same_sketch(kept, seed))
 }
 
 pub fn Notebook.sketch(edit self, color: Color, pattern: [Stroke]) {
