@@ -41,7 +41,7 @@ test "the seed's controls and the window's fit without overlap, in a chamber of 
   for width in [340, 360, 390, 1060, 1280] {
     tab.resize(width, 800)
     expect not tab.overflows_horizontally(css("html"))
-    for (holder, count) in [("#seed", 15), ("#window header", 7)] {
+    for (holder, count) in [("#seed", 15), ("#window header", 8)] {
       parts = tab.bounding_boxes(css("{holder} :is(button, canvas, small, h2)"))
       whole = tab.bounding_box(css(holder))
       expect parts.size == count

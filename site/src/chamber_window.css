@@ -20,17 +20,26 @@ header {
   align-items: center;
   gap: 0.3rem 0.6rem;
   margin: 0;
-  padding: 0.4rem 1rem;
+  padding: 0.225rem 1rem;
   border-bottom: 1px solid var(--edge);
   background: #060c1ccc;
 }
 
-header small { color: var(--mist) }
-#source { position: relative; flex: none; width: 3rem; height: 2.6rem }
+.seed { display: grid; flex: none; justify-items: center }
+.seed small { color: var(--mist); font-size: 0.7rem; line-height: 1 }
+#source { position: relative; width: 2.75rem; height: 2.25rem }
+
+/* Either label fits this width, so that a press can't wrap the header and move the crystal. */
+#tidy { width: 9.25em; padding-inline: 0 }
 
 .lenses { max-width: 100%; margin-inline-start: auto }
 
-@media (width < 24rem) {
+@container (width < 40rem) {
+  header { column-gap: 0.35rem; padding-inline: 0.6rem }
+  header .small { padding-inline: 0.5rem; font-size: 0.8125rem }
+}
+
+@container (width < 38rem) {
   .lenses button { padding-inline: 0.4rem }
 }
 

@@ -10,11 +10,14 @@ import ./viewer
 pub view ChamberWindow() {
   <figure id="window">
     <header>
-      <div id="source"><SketchThumbnail sketch={viewer.seed}/></div>
-      <small>"Its seed"</small>
+      <div class="seed">
+        <div id="source"><SketchThumbnail sketch={viewer.seed}/></div>
+        <small>"Its seed"</small>
+      </div>
       <button class="small" on.click={viewer.edit_seed()}>
         <Icon name={icons.pencil}/>"Edit this seed"
       </button>
+      <ShelfButton/>
       <LensButtons/>
     </header>
     <Glass key={viewer.showing_count}/>
@@ -24,6 +27,18 @@ pub view ChamberWindow() {
       <Trail/>
     </figcaption>
   </figure>
+}
+
+// One button does both jobs, so that it keeps the focus.
+view ShelfButton() {
+  <button
+    id="tidy"
+    class="small"
+    disabled={viewer.is_sample}
+    on.click={if viewer.is_on_shelf { viewer.take_off() } else { viewer.put_back() }}
+  >
+    if viewer.is_on_shelf { "Take off the shelf" } else { "Put back" }
+  </button>
 }
 
 view LensButtons() {

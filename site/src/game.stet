@@ -41,6 +41,7 @@ pub fn sketch(color: Color, pattern: [Stroke]) {
 }
 
 pub fn record_seed(seed: [Stroke]) { write(it => it.record_seed(seed)) }
+pub fn take_off(seed: [Stroke]) { write(it => it.take_off(seed)) }
 pub fn count_hint() { write(it => it.count_hint()) }
 
 pub fn try_lock() {

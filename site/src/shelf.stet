@@ -1,4 +1,4 @@
-// Every crystal that has come out of this chamber.
+// The crystals that have come out of this chamber, apart from those that were taken off.
 import ./game
 import ./pads
 import ./thumbnail { SketchThumbnail, Thumbnail }
@@ -6,7 +6,7 @@ import ./viewer
 
 pub view Shelf() {
   <div class="shelf" role="group" aria-label="Crystals so far">
-    for i, seed in game.notebook.shelf() key i {
+    for i, seed in game.notebook.shelf() key seed {
       <button
         class="plain"
         aria-label={if i == 0 { "Sample crystal" } else { "Crystal {i}" }}

@@ -5,6 +5,7 @@ import ./game
 import ./grid { Point }
 import ./layers { Layer }
 import ./lenses { Lens }
+import ./pads
 import ./recipes { Generation, generations }
 import ./rulers { Ruler }
 import ./seed_pad
@@ -13,6 +14,9 @@ import ./strokes { Stroke }
 
 pub var seed: List<Stroke> = shapes.sample
 pub live crystal = crystals.finished(game.chamber.secret, @seed)
+
+pub live is_sample = pads.is_same_sketch(@seed, shapes.sample)
+pub live is_on_shelf = game.notebook.is_on_shelf(@seed)
 
 pub var lens = Lens.crystal
 
@@ -56,6 +60,10 @@ pub fn show(strokes: [Stroke]) {
   @ruler = :away
   @showing_count += 1
 }
+
+// These leave the window as it is.
+pub fn take_off() { game.take_off(@seed) }
+pub fn put_back() { game.record_seed(@seed) }
 
 pub fn edit_seed() {
   seed_pad.draw(@seed)
