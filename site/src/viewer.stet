@@ -41,6 +41,9 @@ pub live tracing: List<Layer> = if @ruler is :laid(span) {
 // This goes up each time that a crystal is put in the window, which plays its entrance again.
 pub var showing_count = 0
 
+// This goes up each time that this tab shelves a crystal, which scrolls the shelf to its tile.
+pub var shelving_count = 0
+
 pub fn reset() {
   show(shapes.sample)
   @lens = :crystal
@@ -48,11 +51,16 @@ pub fn reset() {
 }
 
 pub fn grow(strokes: [Stroke]) {
-  game.record_seed(strokes)
+  shelve(strokes)
   show(strokes)
 
   // On a phone, the window may be off the screen.
   Window.scroll_into_view("window")
+}
+
+fn shelve(strokes: [Stroke]) {
+  game.record_seed(strokes)
+  @shelving_count += 1
 }
 
 pub fn show(strokes: [Stroke]) {
@@ -63,7 +71,7 @@ pub fn show(strokes: [Stroke]) {
 
 // These leave the window as it is.
 pub fn take_off() { game.take_off(@seed) }
-pub fn put_back() { game.record_seed(@seed) }
+pub fn put_back() { shelve(@seed) }
 
 pub fn edit_seed() {
   seed_pad.draw(@seed)
