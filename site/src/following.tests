@@ -164,18 +164,20 @@ fn ancestry(tab: BrowserTab) -> List<Text> {
 fn step_button(i: Int) -> Text { css("#ancestry button:nth-child({i + 1})") }
 fn of_ice(ends: Str) -> Text { "ice pattern’s stroke from {ends}" }
 
-// No crystal, pad or tracing is green.
-fn is_green(pixel: TestColor) -> Bool { pixel.a > 200 and pixel.g > max(pixel.r, pixel.b) + 25 }
+// No crystal, pad or tracing is violet. Ice has more green than red, and rose more red than blue.
+fn is_violet(pixel: TestColor) -> Bool {
+  pixel.a > 200 and pixel.b > pixel.r + 50 and pixel.r > pixel.g + 25
+}
 
 fn is_lit(tab: BrowserTab, q: F64, r: F64) -> Bool {
   (x, y) = player.pixel_of_fern(tab, q, r)
-  is_green(tab.color_at(css("#halos"), x, y))
+  is_violet(tab.color_at(css("#halos"), x, y))
 }
 
 // A mark shows to either side of its stroke.
 fn is_marked(tab: BrowserTab, q: F64, r: F64) -> Bool {
   (x, y) = player.pixel_on(tab, :bench, q, r)
-  is_green(tab.color_at(player.canvas_of(:bench), x, y + 9.0))
+  is_violet(tab.color_at(player.canvas_of(:bench), x, y + 9.0))
 }
 
 // Which of the three strokes along the fern's stem is marked in a step's picture.
@@ -184,7 +186,7 @@ fn marked_on_stem(tab: BrowserTab, i: Int) -> List<Int> {
   box = tab.bounding_box(picture)
   [0, 1, 2].filter(q => {
     x = box.width * (F64(q) + 0.6) / 3.6
-    is_green(tab.color_at(picture, x, box.height / 2.0 + 2.5))
+    is_violet(tab.color_at(picture, x, box.height / 2.0 + 2.5))
   })
 }
 

@@ -6,8 +6,9 @@ import ./plane { Vector }
 import ./recipes { line_lengths }
 import ./strokes { Stroke }
 
-// This is dark enough for a dim line or a dashed one to show on it.
-const halo_color = "#1f9447"
+// Violet is no crystal's color, and doesn't read as "correct", as green would. This one is dark
+// enough for a dim line or a dashed one to show on it.
+const halo_color = "#762cf0"
 
 // A halo is at least this many pixels wide, so that it shows round a tiny line.
 const thinnest_halo = 5.0

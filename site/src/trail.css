@@ -12,7 +12,7 @@
 }
 
 #ancestry button:hover { border-color: var(--frost) }
-#ancestry button[aria-pressed="true"] { border-color: #b6ff9e; box-shadow: 0 0 0 1px #b6ff9e }
+#ancestry button[aria-pressed="true"] { border-color: #9d6bff; box-shadow: 0 0 0 1px #9d6bff }
 
 .turns { display: flex; align-items: center; gap: 0.4rem; white-space: nowrap }
 
