@@ -18,6 +18,7 @@ test "the help opens and closes" {
   expect tab.has_text(css(".help"), "Ctrl+Z undoes and Ctrl+Shift+Z redoes")
   expect tab.has_text(css(".help"), "The Yours lens shows generation 1, 2 or 3")
   expect tab.has_text(css(".help"), "switch from Measure to Follow and click a line")
+  expect tab.has_text(css(".help"), "“Take off the shelf” clears away the tile")
   tab.click("Close")
   expect not tab.is_visible("Once: the pattern")
 }

@@ -57,6 +57,10 @@ pub view Help(on.close) {
         "It opens if your recipe grows the same crystal as the chamber from a stroke of each color."
       </li>
     </ol>
+    <p>
+      "“Take off the shelf” clears away the tile of the crystal in the window. “Put back” returns "
+      "it, and so does growing its seed again. It falls in the blizzard either way."
+    </p>
     <p>"Where lines overlap, gold covers rose, and both cover ice. A covered line still grows."</p>
     <p class="keys">
       "With a keyboard, ← and → turn the cursor on a pad, ↑ and ↓ move it, and Enter draws. In the "
