@@ -35,6 +35,7 @@ pub Notebook is Json
 pub fn Notebook.new() -> Notebook {
   claim not result.is_open and result.seeds.is_empty() and result.draft == (Recipe {})
   claim result.seed_sketch.is_empty() and result.try_count == 0 and result.hint_count == 0
+  claim result.shelf() == [shapes.sample]
 
   Notebook {}
 }
@@ -47,7 +48,6 @@ pub fn Notebook.sketch_seed(edit self, seed: [Stroke]) {
   @seed_sketch = seed
 }
 
-// This also returns a seed that was taken off to the end of the shelf.
 pub fn Notebook.record_seed(edit self, seed: [Stroke]) {
   require not seed.is_empty() and Pad.seed.allows(seed)
 
@@ -61,16 +61,47 @@ pub fn Notebook.record_seed(edit self, seed: [Stroke]) {
   claim if is_new { @seeds.last() == seed }
   claim identical(self, Notebook { ..old self, seeds: @seeds, tidied: @tidied })
 
+  // A seed that's on the shelf stays where it is. One that's new or was taken off goes at the end.
+  claim if old @is_on_shelf(seed) { @shelf() == old @shelf() }
+  claim if not old @is_on_shelf(seed) { @shelf() == old @shelf() + [seed] }
+  claim if has_none_twice(old @shelf()) { has_none_twice(@shelf()) }
+
   if not has_sketch(@seeds, seed) { @seeds.push(seed) }
   if edit @tidied is some(tidied) and not has_sketch(tidied, seed) { tidied.push(seed) }
 }
 
 pub fn Notebook.take_off(edit self, seed: [Stroke]) {
-  @tidied = (@tidied else @seeds).filter(kept => not is_same_sketch(kept, seed))
+  // The sample stays, and the others close up in their order.
+  claim @shelf()[1..] == (old @shelf())[1..].filter(kept => not is_same_sketch(kept, seed))
+  claim @is_on_shelf(seed) == is_same_sketch(shapes.sample, seed)
+
+  // No other crystal is lost, and nor is anything else that the player has done.
+  claim every other in old @shelf() { is_same_sketch(other, seed) or @shelf().has(other) }
+  claim identical(self, Notebook { ..old self, tidied: @tidied })
+  claim @blizzard_seeds() == old @blizzard_seeds()
+  claim if has_none_twice(old @shelf()) { has_none_twice(@shelf()) }
+
+  others = @shelf()[1..].filter(kept => not is_same_sketch(kept, seed))
+  proof filter_all(others, kept => not is_same_sketch(shapes.sample, kept))
+  @tidied = others
 }
 
-pub fn Notebook.shelf(self) -> List<List<Stroke>> { led_by_sample(@tidied else @seeds) }
-pub fn Notebook.is_on_shelf(self, seed: [Stroke]) -> Bool { has_sketch(@shelf(), seed) }
+pub fn Notebook.shelf(self) -> List<List<Stroke>> {
+  claim result.first() == shapes.sample
+  claim every kept in result[1..] {
+    has_sketch(@seeds, kept) and not is_same_sketch(shapes.sample, kept)
+  }
+
+  claim if @tidied is none { result == @blizzard_seeds() }
+
+  led_by_sample(@tidied else @seeds)
+}
+
+pub fn Notebook.is_on_shelf(self, seed: [Stroke]) -> Bool {
+  claim result == any kept in @shelf() { is_same_sketch(kept, seed) }
+
+  has_sketch(@shelf(), seed)
+}
 
 // The chamber's sample, and then every other seed that has been tried.
 pub fn Notebook.blizzard_seeds(self) -> List<List<Stroke>> {
@@ -92,6 +123,12 @@ fn led_by_sample(seeds: [List<Stroke>]) -> List<List<Stroke>> {
 
 fn has_sketch(seeds: [List<Stroke>], seed: [Stroke]) -> Bool {
   seeds.any(kept => is_same_sketch(kept, seed))
+}
+
+spec fn has_none_twice(seeds: [List<Stroke>]) -> Bool {
+  every later in 0..seeds.size {
+    every earlier in 0..later { not is_same_sketch(seeds[earlier], seeds[later]) }
+  }
 }
 
 pub fn Notebook.sketch(edit self, color: Color, pattern: [Stroke]) {
