@@ -1,7 +1,7 @@
 // Shares out the sky among the flakes of a still blizzard.
 import random { Rng }
 
-// The picture has at least this many flakes, however short the shelf is.
+// The picture has at least this many flakes, however few seeds were tried.
 const usual_count = 36
 
 // A rectangle of the sky, in whole pixels.

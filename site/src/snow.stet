@@ -8,7 +8,7 @@ import ./recipes { Recipe }
 import ./snowfall { Pose }
 import ./strokes { Color, Stroke }
 
-// These are in the screen's own pixels, so a long shelf costs no more memory on a sharp screen.
+// These are in the screen's own pixels, so many seeds cost no more memory on a sharp screen.
 const sprite_pixels = 280.0
 const dyed_pixels = 128.0
 
@@ -28,7 +28,7 @@ pub view Snow(recipe: Recipe, seeds: [List<Stroke>]) {
 }
 
 fn blow(element: HTMLCanvasElement, take recipe: Recipe, take kinds: List<List<Stroke>>) {
-  // However long the shelf is, each frame makes one more picture until every kind has its own.
+  // However many seeds there are, each frame makes one more picture until every kind has its own.
   claim before sprite(grower, seed) { grower == recipe and kinds.get(sprite.calls.size) == seed }
   claim before canvas.size_of(_) {
     sprite.calls.size == min(Window.next_frame.calls.size - 1, kinds.size)
@@ -43,7 +43,7 @@ fn blow(element: HTMLCanvasElement, take recipe: Recipe, take kinds: List<List<S
     now = await Window.next_frame()
     (seconds, is_still) = ((now - start) / 1000.0, prefers_stillness())
 
-    // One crystal is grown in each frame, so that a long shelf doesn't stall the page.
+    // One crystal is grown in each frame, so that many seeds don't stall the page.
     if kinds.get(sprites.size) is some(seed) { sprites.push(sprite(recipe, seed)) }
 
     sky = canvas.size_of(element)
