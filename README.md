@@ -104,8 +104,10 @@ column is only tested.
 | A recipe wins just when it gives the chamber's crystal for one stroke of each color. It then gives the chamber's crystal for every seed in those colors. | lock.stet | The verdict on the page. |
 | Trying the lock opens a chamber just when the recipe wins, and never closes one. A notebook starts shut, and seeds, sketches and hints don't open or close it. | notebooks.stet | Picking the right notebook and chamber, and starting the blizzard. |
 | Every chamber has ice, and hides no color: one stroke of any of its colors grows to show them all. Its secret fits on the workbench, and uses only those colors. A recipe with one of their patterns blank never wins. | chambers.stet | The generator checks every recipe that it makes up, and it's that check that is proved. Finding one that passes isn't, and nor is giving the player a pen for each color. |
-| Recording a seed adds just that seed, if it's new, and changes nothing else. The shelf has the sample and each recorded seed, and no others. | notebooks.stet | That Grow records the seed, and that it's saved. |
-| Each seed that is given to the blizzard gets at least one flake. Each frame makes the picture for one more kind of flake, until all have one. | snowfall.stet, snow.stet | Passing it the shelf, what's in a picture, and putting it in the sky. |
+| Recording a seed adds just that seed to those tried, if it's new. It goes at the end of the shelf unless it's there already, and nothing else changes. The blizzard's seeds are the sample and each recorded seed, and no others. | notebooks.stet | That Grow, "Show where" and "Put back" record the seed, and that it's saved. |
+| Taking a crystal off removes just that one, and never the sample. The others keep their order, and the rest of the notebook and the blizzard's seeds stay as they were. Until then the shelf has every seed. | notebooks.stet | That the button passes the window's seed, and the tiles and their numbers. |
+| A new shelf has only the sample, and neither recording nor taking off ever puts a crystal on it twice. | notebooks.stet | A save that was edited by hand to have one twice isn't noticed. |
+| Each seed that is given to the blizzard gets at least one flake. Each frame makes the picture for one more kind of flake, until all have one. | snowfall.stet, snow.stet | Passing it the seeds, what's in a picture, and putting it in the sky. |
 | In a still blizzard, each kind of flake gets a square inside the sky, and no two squares overlap. | plots.stet | That a square is large enough to see, and that the flake is painted inside it. |
 | In the window, releasing any button but the main one leaves the ruler alone, and so does a drag that such a button began. | glass.stet | That the main button, a finger and Enter do pin it, and that the window calls these handlers. A pen hasn't been tried. |
 | The Crystal lens lights up just the crystal's lines, each in its own color. Motifs does so for the lines that its search finds, which are all in the crystal. | lenses.stet, layers.stet | The search itself, and which pattern it's given. For any lens, placing and painting the lines. |
@@ -122,8 +124,9 @@ The claims in snow.stet and glass.stet also assume that views behave as Stet's e
 ### Checked at run time
 
 - A seed or a pattern has to fit its pad when it's written in a notebook, and when a gesture begins.
-- Saved notebooks have to pass the same check when they're read. If one fails, that chamber alone starts
-  afresh. If the save isn't even a JSON list, they all do. The browser's storage keeps the damaged text.
+- Saved notebooks have to pass the same check when they're read, and their shelves may only have seeds
+  that were tried. If one fails, that chamber alone starts afresh. If the save isn't even a JSON list,
+  they all do. The browser's storage keeps the damaged text.
   Damage that leaves a sound notebook, such as a changed count or a missing field, can't be noticed.
 
 ### Only tested
@@ -135,7 +138,10 @@ The claims in snow.stet and glass.stet also assume that views behave as Stet's e
 - The message about a damaged save, on saves that are cut short or spoiled, and on sound ones.
 - That looking changes nothing that's saved and no Undo, and that Yours gives the same counts in two
   chambers. The files that work out Yours and a pick are never given a chamber or its secret.
-- The layout at 1366 by 650 and at 360 wide, the shadow's arrowheads, and the small flakes' colors.
+- That tidying leaves the window, the focus, the pads, their Undo and Redo and the verdict alone, that two
+  tabs can tidy at once, and that older saves open whole.
+- The layout at 1366 by 650 and at 360 wide, the shelf's scrolling, the shadow's arrowheads, the violet
+  light, and the small flakes' colors.
 - The ruler, the tracing and the replay. The search for motifs is compared with trying every place.
 - All that the page draws, the handlers that call the rules, and saving, in one tab or two. The page
   tests read crystals back from the canvases line by line, and look for each seed's flake in the sky.
