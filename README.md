@@ -93,31 +93,32 @@ The brief leaves these open, so they were decided here.
 
 ### Proved
 
-These hold for every call that returns. It isn't proved that nothing panics. Whatever is in the last
-column is only tested.
+The proofs cover the game's rules, and hardly any of the page around them. It's only tested that the
+page gives each rule the right chamber, seed and recipe, and that the answer is shown, painted
+and saved. Nor is it proved that nothing panics. The last column gives any other part that isn't proved.
 
-| Rule | Where, in site/src | Where the proof stops |
+| Rule | Where, in site/src | Not proved |
 |-|-|-|
 | Every line is replaced exactly once in each generation, and there are three generations. | recipes.stet | |
-| The grid is exact. A pattern keeps its shape, and its line's ends land on its parent's ends. | grid.stet, recipes.stet | Adding, scaling and turning points, which the claims share with the code. A turn is proved to keep lengths, but not to go the right way. |
+| The grid is exact. A pattern keeps its shape, and its line's ends land on the ends of the line that it replaces. | grid.stet, recipes.stet | Adding, scaling and turning points, which the claims share with the code. A turn is proved to keep lengths, but not to go the right way. |
 | A crystal shows each line that isn't covered, and nothing that didn't grow. | crystals.stet | |
-| A recipe wins just when it gives the chamber's crystal for one stroke of each color. It then gives the chamber's crystal for every seed in those colors. | lock.stet | The verdict on the page. |
-| Trying the lock opens a chamber just when the recipe wins, and never closes one. A notebook starts shut, and seeds, sketches and hints don't open or close it. | notebooks.stet | Picking the right notebook and chamber, and starting the blizzard. |
-| Every chamber has ice, and hides no color: one stroke of any of its colors grows to show them all. Its secret fits on the workbench, and uses only those colors. A recipe with one of their patterns blank never wins. | chambers.stet | The generator checks every recipe that it makes up, and it's that check that is proved. Finding one that passes isn't, and nor is giving the player a pen for each color. |
-| Recording a seed adds just that seed to those tried, if it's new. It goes at the end of the shelf unless it's there already, and nothing else changes. The blizzard's seeds are the sample and each recorded seed, and no others. | notebooks.stet | That Grow, "Show where" and "Put back" record the seed, and that it's saved. |
-| Taking a crystal off removes just that one, and never the sample. The others keep their order, and the rest of the notebook and the blizzard's seeds stay as they were. Until then the shelf has every seed. | notebooks.stet | That the button passes the window's seed, and the tiles and their numbers. |
-| A new shelf has only the sample, and neither recording nor taking off ever puts a crystal on it twice. | notebooks.stet | A save that was edited by hand to have one twice isn't noticed. |
-| Each seed that is given to the blizzard gets at least one flake. Each frame makes the picture for one more kind of flake, until all have one. | snowfall.stet, snow.stet | Passing it the seeds, what's in a picture, and putting it in the sky. |
-| In a still blizzard, each kind of flake gets a square inside the sky, and no two squares overlap. | plots.stet | That a square is large enough to see, and that the flake is painted inside it. |
-| In the window, releasing any button but the main one leaves the ruler alone, and so does a drag that such a button began. | glass.stet | That the main button, a finger and Enter do pin it, and that the window calls these handlers. A pen hasn't been tried. |
-| The Crystal lens lights up just the crystal's lines, each in its own color. Motifs does so for the lines that its search finds, which are all in the crystal. | lenses.stet, layers.stet | The search itself, and which pattern it's given. For any lens, placing and painting the lines. |
+| A recipe wins if, and only if, it gives the chamber's crystal for one stroke of each color. It then gives the chamber's crystal for every seed in those colors. | lock.stet | |
+| Trying the lock opens a chamber if, and only if, the recipe wins. A chamber starts shut, nothing else that the player does opens it, and once open it stays open. | notebooks.stet | |
+| Every chamber has ice, and hides no color: one stroke of any of its colors grows to show them all. Its secret fits on the workbench, and uses only those colors. A recipe that leaves one of them blank never wins. | chambers.stet | That the generator finds such a recipe. It checks each one that it makes up, and that check is what's proved. |
+| Growing a seed or putting it back adds it to the seeds tried, if it's new. It goes at the end of the shelf unless it's there already. No other saved work changes. | notebooks.stet | |
+| Taking a crystal off removes just that one, and never the sample. The others keep their order, and no other saved work changes. | notebooks.stet | |
+| A new shelf has only the sample, and growing, taking off and putting back never leave a seed on it twice. Two seeds may still grow crystals that look the same. | notebooks.stet | A save that was edited by hand can have a seed twice, and that isn't noticed. |
+| The blizzard's seeds are the sample and every seed that was tried, on the shelf or off it. Each gets at least one flake. The only other flakes are six-armed copies of the seeds that have one or two strokes. | notebooks.stet, snowfall.stet, snow.stet | That a flake looks like its seed's crystal, and can be seen in the sky. |
+| In a still blizzard, each kind of flake gets a square inside the sky, and no two squares overlap. | plots.stet | That a square is large enough to see, and that the flake stays inside it. |
+| The Crystal lens lights up just the crystal's lines, each in its own color. Motifs lights up only lines of the crystal, in their own colors. | lenses.stet, layers.stet | That Motifs finds the copies of the pattern, and nothing else. |
 | Compare finds a fault on just those edges where two crystals differ, and its picture marks each one. | studies.stet, lenses.stet | That the picture marks nothing else, that it fits in the window, and the counts in the caption. |
-| Generation 3 of Yours lights up just the lines of the player's finished crystal, each in its own color. | lenses.stet | That Yours and Compare are given the same recipe and seed. The pictures of generations 1 and 2, the caption and the frame. |
-| An ancestry is true: growing a stroke of the seed through just its strokes gives exactly its line. A pick lists each line that grew on its edge once, with gold before rose before ice. Next goes round them, and clears the chosen stroke. | ancestries.stet, picks.stet | Finding the nearest line, the order of ties, the outlines and buttons, and dropping the pick when the recipe changes. |
-| A stroke leads to just the lines that have it in their ancestry, each counted once. Of those, Compare counts the ones on edges where the two crystals differ. | ancestries.stet, studies.stet | Passing them the chosen stroke and the crystals, and lighting the lines. |
-| While the switch is on Follow in Yours or Compare, no click, drag or key on the crystal moves the ruler. Releasing any button but the main one picks no line. | glass.stet | That a click or Enter does pick one, and that the window calls these handlers. |
+| Generation 3 of Yours lights up just the lines of the player's finished crystal, each in its own color. | lenses.stet | Generations 1 and 2, the caption, and that the picture fits in the window. |
+| The strokes in a line's ancestry really do grow that line from the seed. A pick lists each line that grew on its edge once, with gold before rose before ice. Next goes round them, and clears the chosen stroke. | ancestries.stet, picks.stet | That a click picks the nearest line, or any. The order of lines of one color, and dropping the pick when the recipe changes. |
+| A chosen stroke leads to just the lines that have it in their ancestry, each counted once. Of those, Compare counts the ones on edges where the two crystals differ. | ancestries.stet, studies.stet | |
+| Clicking or dragging in the window with any button but the main one leaves the ruler alone, and picks no line. | glass.stet | Pressing the button and dragging. What's proved is letting it go. A right-click is tested, but no such drag is. |
+| While the switch is on Follow in Yours or Compare, no click, drag or key on the crystal moves the ruler. | glass.stet | Pressing the button down. What's proved is dragging, letting go and the keys. |
 | No tap or drag gives a sketch more than 12 strokes, two on one edge or one off its pad. | pads.stet, tools.stet | Which strokes it draws or erases, and the pad's outline. |
-| A hint keeps each right stroke, adds no wrong one, and leaves a pattern that fits the workbench. | hints.stet | That a hint changes anything, and that hints lead from any sketch to the secret. |
+| A hint keeps each stroke that's in the secret, adds none that isn't, and leaves a pattern that fits the workbench. | hints.stet | That a hint changes anything, and that hints lead from any sketch to the secret. |
 
 The claims in snow.stet and glass.stet also assume that views behave as Stet's experimental model says.
 
@@ -142,7 +143,8 @@ The claims in snow.stet and glass.stet also assume that views behave as Stet's e
   tabs can tidy at once, and that older saves open whole.
 - The layout at 1366 by 650 and at 360 wide, the shelf's scrolling, the shadow's arrowheads, the violet
   light, and the small flakes' colors.
-- The ruler, the tracing and the replay. The search for motifs is compared with trying every place.
+- The ruler, the tracing and the replay. The ruler is tested with a mouse, a simulated finger and the keys,
+  but not with a pen. The search for motifs is compared with trying every place.
 - All that the page draws, the handlers that call the rules, and saving, in one tab or two. The page
   tests read crystals back from the canvases line by line, and look for each seed's flake in the sky.
 
