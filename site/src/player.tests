@@ -153,3 +153,33 @@ pub fn bright_lines(tab: BrowserTab, selector: Str, crystal: Crystal) -> Crystal
 
   seen
 }
+
+// A first visit on the screen that the tickets give their pixels for.
+pub fn open_laptop() -> BrowserTab {
+  tab = test_tabs.open_tab("/")
+  tab.resize(1366, 650)
+  tab
+}
+
+pub type Hand = mouse | finger
+
+// These are pixels of the screen. With only one, it's a click or a tap.
+pub fn press_along(tab: BrowserTab, hand: Hand, pixels: [(F64, F64)]) {
+  surface = css(if tab.count(css("dialog")) > 0 { "dialog" } else { "html" })
+  box = tab.bounding_box(surface)
+  for i, pixel in pixels {
+    (x, y) = (pixel.0 - box.x, pixel.1 - box.y)
+    match hand {
+      :mouse => {
+        tab.point_at(surface, x, y)
+        if i == 0 { tab.pointer_down() }
+      }
+      :finger if i == 0 => tab.finger_down(surface, x, y)
+      :finger => tab.finger_move(surface, x, y)
+    }
+  }
+
+  if hand == :mouse { tab.pointer_up() } else { tab.finger_up() }
+}
+
+pub fn click_at(tab: BrowserTab, x: F64, y: F64) { press_along(tab, :mouse, [(x, y)]) }
