@@ -61,6 +61,8 @@ The brief leaves these open, so they were decided here.
 - Ctrl+Z and Ctrl+Shift+Z act on the panel that has the focus, and anywhere else on the pad that this tab
   changed last, even by Undo or Redo. They never go on to the other pad, and rest while a dialog or the
   blizzard is showing.
+- Choosing a chamber, closing a dialog or leaving the page never changes a seed or a recipe. A double-click
+  or double tap on anything that closes a dialog or the blizzard does just what a single one does.
 - Only the main button, a finger, a pen's tip or Enter pins the ruler or follows a line. On a pad, a
   right-click erases.
 - Yours shows generation 1, 2 or 3 of the player's recipe over the faint crystal. It counts every line
@@ -84,6 +86,9 @@ The brief leaves these open, so they were decided here.
 
 ### Limits
 
+- After a press that closes a dialog or the blizzard, another within half a second and 20 pixels of it does
+  nothing, even if it was meant. Both are measured from where and when the first went down. Any other press
+  works at once.
 - In chambers 109, 284, 583 and 917, overlaps cover part of every smallest copy of one pattern, so it
   can't be traced in its true colors as the help says. Every color still shows, and Compare and Hint work.
 - Compare frames the two finished crystals, so the outline of an ancestor that strays outside both can be
@@ -136,6 +141,7 @@ The claims in snow.stet and glass.stet also assume that views behave as Stet's e
   page tests check that the browser agrees on chambers 1, 2, 3, 7, 8 and 999.
 - What the clues say of colors, mirrors and arrows is checked against all 999 secrets.
 - Undo, Redo and their keys. Random steps on the page are compared with a plain model of both pads.
+- That a second press does nothing, for each way to close a dialog, and on both sides of its limits.
 - The message about a damaged save, on saves that are cut short or spoiled, and on sound ones.
 - That looking changes nothing that's saved and no Undo, and that Yours gives the same counts in two
   chambers. The files that work out Yours and a pick are never given a chamber or its secret.
@@ -155,7 +161,8 @@ player but not from a debugger.
 
 Apart from snow.stet and glass.stet, the files in the table have no vars or views, and nor do the others
 that work out gestures and pictures. The state is in game.stet, seed_pad.stet, bench.stet, viewer.stet
-and follower.stet, and the views start at app.stet. The one long proof is in site/src/proofs/lock.stet.
+and follower.stet, and the views start at app.stet. Every dialog is a `Modal`, from double_presses.stet.
+The one long proof is in site/src/proofs/lock.stet.
 A change to proposals.stet, to the levels or to Stet's random numbers would swap the puzzles under saved
 work, and fail the fingerprints.
 

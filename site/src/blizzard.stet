@@ -1,8 +1,8 @@
 // The scene that plays when a chamber opens.
 import icons { Icon }
-import widgets/dialog { Dialog }
 import ./chambers { Number }
 import ./corridor
+import ./double_presses { Modal }
 import ./game
 import ./replay { Replay }
 import ./snow { Snow }
@@ -17,7 +17,7 @@ fn leave_for(number: Number) {
 }
 
 pub view Blizzard() {
-  <Dialog class="blizzard" aria-label="The chamber is open" on.close={@is_blowing = false}>
+  <Modal class="blizzard" aria-label="The chamber is open" on.close={@is_blowing = false}>
     <Snow recipe={game.chamber.secret} seeds={game.notebook.blizzard_seeds()}/>
     <Replay class="replay" recipe={game.chamber.secret} seeds={game.notebook.blizzard_seeds()}/>
     <div class="plaque">
@@ -38,5 +38,5 @@ pub view Blizzard() {
     </div>
     <div class="shutter"></div>
     <div class="shutter right"></div>
-  </Dialog>
+  </Modal>
 }

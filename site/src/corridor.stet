@@ -1,8 +1,8 @@
 // Choosing a chamber, and going into it.
 import icons { Icon }
-import widgets/dialog { Dialog }
 import ./bench
 import ./chambers { Number, last_number }
+import ./double_presses { Modal }
 import ./follower
 import ./game
 import ./seed_pad
@@ -33,7 +33,7 @@ pub view Corridor(on.close) {
     on.close()
   }
 
-  <Dialog class="corridor" aria-label="Choose a chamber" on.close={on.close()}>
+  <Modal class="corridor" aria-label="Choose a chamber" on.close={on.close()}>
     <header>
       <h2>"Choose a chamber"</h2>
       <IconButton label="Close" icon={icons.x} on.click={on.close()}/>
@@ -46,7 +46,7 @@ pub view Corridor(on.close) {
       <input id="chamber-number" inputmode="numeric" value={edit @typed}/>
       <button disabled={@typed is none}>"Go"</button>
     </form>
-  </Dialog>
+  </Modal>
 }
 
 view Door(number: Number, ...button) {

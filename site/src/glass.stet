@@ -3,6 +3,7 @@ import extra/gestures { Motion }
 import extra/zoomable/buttons
 import extra/zoomable/zoom { Extent, Zoom }
 import ./canvas { Canvas, pixel_of }
+import ./double_presses
 import ./follower { Mode }
 import ./grid { Point }
 import ./layers { Layer }
@@ -156,7 +157,7 @@ pub view Glass() {
         layers={@aim_picture + viewer.ruler.picture()}
         camera={@camera}
         size={edit @size}
-        on.pointerdown={press(event)}
+        on.pointerdown={if not double_presses.is_dropped(event) { press(event) }}
         on.pointermove={move(event)}
         on.pointerup={lift(event)}
         on.pointerleave={@aim = none}

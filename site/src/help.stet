@@ -1,6 +1,6 @@
 // How to play.
 import icons
-import widgets/dialog { Dialog }
+import ./double_presses { Modal }
 import ./recipes { Recipe }
 import ./shapes { Shape }
 import ./controls { IconButton }
@@ -18,7 +18,7 @@ const example = Recipe {
 }
 
 pub view Help(on.close) {
-  <Dialog class="help" aria-label="How to play" on.close={on.close()}>
+  <Modal class="help" aria-label="How to play" on.close={on.close()}>
     <header>
       <h2>"How to play"</h2>
       <IconButton label="Close" icon={icons.x} on.click={on.close()}/>
@@ -71,7 +71,7 @@ pub view Help(on.close) {
       "Ctrl+Z undoes and Ctrl+Shift+Z redoes, with ⌘ for Ctrl on a Mac. They act on the seed or the "
       "workbench if you’re in its panel, and elsewhere on the one that you changed last."
     </p>
-  </Dialog>
+  </Modal>
 }
 
 view Example() {

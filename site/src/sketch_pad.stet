@@ -3,6 +3,7 @@ import browser
 import widgets/toasts
 import ./canvas { Canvas }
 import ./cursors { Cursor }
+import ./double_presses
 import ./grid { Edge }
 import ./layers { Layer, sketch_layers }
 import ./pad_pictures
@@ -50,6 +51,7 @@ pub view SketchPad(
   fn place_of(event: PointerEvent) -> Vector { @camera.place(canvas.pixel_of(event)) }
 
   fn press(event: PointerEvent) {
+    if double_presses.is_dropped(event) { return }
     if @gesture is not none and event.id != @pointer_id { return }
 
     // Unlike a mouse's, a finger's drag would leave the focus, and so Ctrl+Z, on the other pad.
