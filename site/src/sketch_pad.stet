@@ -51,6 +51,9 @@ pub view SketchPad(
   fn place_of(event: PointerEvent) -> Vector { @camera.place(canvas.pixel_of(event)) }
 
   fn press(event: PointerEvent) {
+    // These are the main button, a finger or a pen's tip; the right button; and a pen's eraser.
+    claim if event.button is not 0 | 2 | 5 { Gesture.new never called }
+
     if double_presses.is_dropped(event) { return }
     if @gesture is not none and event.id != @pointer_id { return }
 

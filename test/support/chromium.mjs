@@ -179,13 +179,13 @@ class Tab {
   }
 
   // Clicks the button that has this label or text.
-  async click(name) {
-    const place = await this.run(name => {
-      const button = [...document.querySelectorAll("button")]
+  async click(name, within = "body") {
+    const place = await this.run((name, within) => {
+      const button = [...document.querySelectorAll(`${within} button`)]
         .find(it => (it.ariaLabel ?? it.textContent) == name)
       const { x, y, width, height } = button.getBoundingClientRect()
       return { x: x + width / 2, y: y + height / 2 }
-    }, name)
+    }, name, within)
 
     await this.drag([place])
     await this.nextFrame()
