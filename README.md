@@ -8,6 +8,7 @@ It's a web page written in Stet, whose pages are experimental. It has been tried
 
     stet run --watch    # serves the page, and prints its address
     stet test           # runs the tests, which need Node 22.15 or later and Chromium
+    stet test --scripts # also runs the scripts in test/, which drive the built page in Chromium
     stet prove          # proves the claims
     stet release        # writes the site to site/dist
 
@@ -64,7 +65,7 @@ The brief leaves these open, so they were decided here.
 - Choosing a chamber, closing a dialog or leaving the page never changes a seed or a recipe. A double-click
   or double tap on anything that closes a dialog or the blizzard does just what a single one does.
 - Only the main button, a finger, a pen's tip or Enter pins the ruler or follows a line. On a pad, a
-  right-click erases.
+  right-click erases. The middle, Back and Forward buttons change neither pad, and are left to the browser.
 - Yours shows generation 1, 2 or 3 of the player's recipe over the faint crystal. It counts every line
   that grew, and one visible line for each edge. A covered line's arrow is covered too.
 - An ancestry is true, and each line that grew on an edge is listed once: gold, rose, then ice, and
@@ -122,10 +123,11 @@ and saved. Nor is it proved that nothing panics. The last column gives any other
 | A chosen stroke leads to just the lines that have it in their ancestry, each counted once. Of those, Compare counts the ones on edges where the two crystals differ. | ancestries.stet, studies.stet | |
 | Clicking or dragging in the window with any button but the main one leaves the ruler alone, and picks no line. | glass.stet | Pressing the button and dragging. What's proved is letting it go. A right-click is tested, but no such drag is. |
 | While the switch is on Follow in Yours or Compare, no click, drag or key on the crystal moves the ruler. | glass.stet | Pressing the button down. What's proved is dragging, letting go and the keys. |
+| Pressing the middle, Back or Forward button begins no drawing or erasing on a pad. | sketch_pad.stet | That such a button doesn't carry on a drag that another began, and that the other buttons do draw and erase. |
 | No tap or drag gives a sketch more than 12 strokes, two on one edge or one off its pad. | pads.stet, tools.stet | Which strokes it draws or erases, and the pad's outline. |
 | A hint keeps each stroke that's in the secret, adds none that isn't, and leaves a pattern that fits the workbench. | hints.stet | That a hint changes anything, and that hints lead from any sketch to the secret. |
 
-The claims in snow.stet and glass.stet also assume that views behave as Stet's experimental model says.
+The claims in snow.stet, glass.stet and sketch_pad.stet also assume that views behave as Stet's experimental model says.
 
 ### Checked at run time
 
@@ -159,7 +161,7 @@ player but not from a debugger.
 
 ## The code
 
-Apart from snow.stet and glass.stet, the files in the table have no vars or views, and nor do the others
+Apart from snow.stet, glass.stet and sketch_pad.stet, the files in the table have no vars or views, and nor do the others
 that work out gestures and pictures. The state is in game.stet, seed_pad.stet, bench.stet, viewer.stet
 and follower.stet, and the views start at app.stet. Every dialog is a `Modal`, from double_presses.stet.
 The one long proof is in site/src/proofs/lock.stet.

@@ -12,6 +12,14 @@ import ./plane { Camera, Vector }
 import ./strokes { Stroke }
 import ./tools { Gesture, Tool }
 
+// These are the bits of the middle, Back and Forward buttons.
+const idle_buttons = 4 | 8 | 16
+
+fn holds_only_idle_buttons(event: PointerEvent) -> Bool {
+  held = browser.event_of(event.handle)?.as<MouseEvent>()?.buttons else return false
+  held != 0 and (held & ~idle_buttons) == 0
+}
+
 pub view SketchPad(
   pad: Pad,
   sketch: [Stroke],
@@ -51,7 +59,6 @@ pub view SketchPad(
   fn place_of(event: PointerEvent) -> Vector { @camera.place(canvas.pixel_of(event)) }
 
   fn press(event: PointerEvent) {
-    // These are the main button, a finger or a pen's tip; the right button; and a pen's eraser.
     claim if event.button is not 0 | 2 | 5 { Gesture.new never called }
 
     if double_presses.is_dropped(event) { return }
@@ -65,10 +72,20 @@ pub view SketchPad(
     @pointer_id = event.id
     @hovered = none
     @cursor = none
-    @gesture = Gesture(pad, if event.button == 0 { tool } else { :eraser }, sketch, place_of(event))
+    @gesture = match event.button {
+      // This is the main button, a finger or a pen's tip.
+      0 => Gesture(pad, tool, sketch, place_of(event))
+
+      // These are the right button and a pen's eraser.
+      2 | 5 => Gesture(pad, :eraser, sketch, place_of(event))
+      else => none
+    }
   }
 
   fn move(event: PointerEvent) {
+    // There's no pointerup until the last button is let go.
+    if holds_only_idle_buttons(event) { lift(event) }
+
     place = place_of(event)
     is_drawing = event.id == @pointer_id
     if edit @gesture is some(gesture) {
