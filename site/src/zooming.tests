@@ -1,8 +1,8 @@
 // Zooming in, and coming back to the window's first size.
+import random
 import test_tabs { BrowserTab, css }
 import ./crystals { finished }
 import ./plane { Vector }
-import ./recipes { Recipe }
 import ./strokes { Stroke }
 import ./player { press_along, text_of }
 import ./chambers
@@ -63,5 +63,93 @@ test "after five notches in and five out, a drag measures and Compare shows ever
       color = tab.color_at(css("#crystal"), pixel.x, pixel.y)
       color.r > 240 and color.a > 30
     })
+  }
+}
+
+// This is all that depends on whether the window is zoomed. A finger scrolls the page if it isn't.
+fn behavior(tab: BrowserTab) -> (List<Bool>, Int, Text, List<Int>) {
+  reading = reading_of_drag(tab)
+  tab.click("Compare")
+  row = List.filled_by(6, i => tab.color_at(css("#crystal"), 100.0 * F64(i) + 50.0, 180.0).a)
+  tab.click("Crystal")
+  (can_zoom_out(tab), tab.count(css(".glass.zoomed")), reading, row)
+}
+
+test "as many notches out as in leave the window as if it had never been zoomed" {
+  set_time_limit(240s)
+  delta = each(100.0, 120.0)
+  tab = outgrown_fern()
+  unzoomed = behavior(tab)
+  for notches in 1..=14 {
+    turn_wheel(tab, notches, -delta)
+    turn_wheel(tab, notches, delta)
+    expect behavior(tab) == unzoomed
+  }
+}
+
+// A wheel has its delta, and a pinch has how far each finger goes.
+type Way = wheel(F64) | pinch(F64) | keys | buttons
+
+fn Way.zoom(self, tab: BrowserTab, is_in: Bool) {
+  match self {
+    :wheel(delta) => turn_wheel(tab, 1, if is_in { -delta } else { delta })
+    :keys => tab.press_in("The chamber’s window", if is_in { "+" } else { "-" })
+    :buttons => tab.click(if is_in { "Zoom in" } else { "Zoom out" })
+    :pinch(travel) => {
+      (from, to) = if is_in { (100.0, 100.0 + travel) } else { (100.0 + travel, 100.0) }
+      fingers = [(1, -1.0), (2, 1.0)]
+      for (finger, side) in fingers {
+        tab.finger_down(css("#ruler"), 300.0 + side * from, 150.0, finger: finger)
+      }
+
+      for (finger, side) in fingers {
+        tab.finger_move(css("#ruler"), 300.0 + side * to, 150.0, finger: finger)
+      }
+
+      for (finger, _) in fingers { tab.finger_up(finger: finger) }
+    }
+  }
+}
+
+test "so does any mix of the wheel, pinches, keys and buttons, undone in any order" {
+  set_time_limit(240s)
+  tab = outgrown_fern()
+  unzoomed = behavior(tab)
+  var rng = random.new(1)
+  for _ in 0..12 {
+    var ways: List<Way> = List.filled_by(2 + rng.below(3), _ => match rng.below(4) {
+      0 => :wheel(F64(20 + rng.below(200)))
+      1 => :pinch(F64(30 + rng.below(60)))
+      2 => :keys
+      else => :buttons
+    })
+
+    for way in ways { way.zoom(tab, true) }
+    tab.press_in("The chamber’s window", "right")
+    rng.shuffle(edit ways)
+    for way in ways {
+      expect can_zoom_out(tab) == [true, true]
+      way.zoom(tab, false)
+    }
+
+    expect behavior(tab) == unzoomed
+  }
+}
+
+test "a trackpad's smallest steps add up to a close-up" {
+  tab = test_tabs.open_tab("/")
+  turn_wheel(tab, 20, -0.2)
+  expect can_zoom_out(tab) == [true, true]
+}
+
+test "a window that's back at its largest can't be zoomed in" {
+  set_time_limit(120s)
+  tab = test_tabs.open_tab("/")
+  for _ in 0..4 { tab.click("Zoom in") }
+  for deltas in [[100.0, 100.0], [1.0, 2.0], [3.0, 5.0]] {
+    for delta in deltas { turn_wheel(tab, 1, delta) }
+    expect tab.is_enabled("Zoom in")
+    for delta in deltas { turn_wheel(tab, 1, -delta) }
+    expect tab.is_disabled("Zoom in")
   }
 }
