@@ -53,6 +53,8 @@ The brief leaves these open, so they were decided here.
 - A flake under 110 pixels wide is painted in just one of its crystal's colors, since they'd blur into gray.
   The flakes take the colors in turn.
 - Compare widens the window to take in the player's crystal too. A close-up holds still meanwhile.
+- A window that shows the crystal at its first size, to within 0.1%, behaves as one that was never zoomed,
+  however it got there.
 - Each chamber keeps the seed that was left on its pad, grown or not. Two open tabs each have their own,
   and the one that was changed last is saved.
 - Each pad has its own Undo and Redo, which never change the other pad or the shelf. Whatever changes a
@@ -144,6 +146,7 @@ The claims in snow.stet, glass.stet and sketch_pad.stet also assume that views b
 - What the clues say of colors, mirrors and arrows is checked against all 999 secrets.
 - Undo, Redo and their keys. Random steps on the page are compared with a plain model of both pads.
 - That a second press does nothing, for each way to close a dialog, and on both sides of its limits.
+- That zooming in and back, by the wheel, pinches, the keys and the buttons, leaves the window as it began.
 - The message about a damaged save, on saves that are cut short or spoiled, and on sound ones.
 - That looking changes nothing that's saved and no Undo, and that Yours gives the same counts in two
   chambers. The files that work out Yours and a pick are never given a chamber or its secret.

@@ -17,6 +17,11 @@ import ./viewer
 import ./window_pictures { meshes, seed_shadow }
 
 const max_zoom = 16.0
+
+// Zooming in and back leaves a rounding error, so scales within this factor count as the same.
+// It moves the edge of a window 1,000 pixels wide by half a pixel.
+const unseen_zoom = 1.001
+
 const snap_pixels = 16.0
 const pick_pixels = 16.0
 
@@ -24,7 +29,7 @@ spec fn follows(mode: Mode, lens: Lens) -> Bool { mode == :follow and lens is :c
 
 pub view Glass() {
   var size = canvas.unmeasured
-  var closeup = Zoom()
+  var zoom = Zoom()
   var pointers = gestures.Pointers()
 
   // The pixel where the ruler would be pinned next, or a line picked.
@@ -36,6 +41,8 @@ pub view Glass() {
   // A close-up keeps the frame that it began with, so that a sketch or a lens doesn't shift it.
   var held_frame = viewer.sight.frame
 
+  // Only `follow` uses the zoom itself, so that steps too small to see still add up.
+  live closeup = if @zoom.scale > unseen_zoom { @zoom } else { Zoom() }
   live frame = if @closeup.scale > 1.0 { @held_frame } else { viewer.sight.frame }
   live focus = Vector { x: @closeup.x * @size.x, y: @closeup.y * @size.y }
   live camera = Camera.fitting(@frame, @size).zoomed(@closeup.scale, @focus, @size)
@@ -66,7 +73,7 @@ pub view Glass() {
 
   fn follow(motion: Motion) {
     @held_frame = @frame
-    @closeup.follow(motion, Extent(@size.x, @size.x), Extent(@size.y, @size.y), max_zoom)
+    @zoom.follow(motion, Extent(@size.x, @size.x), Extent(@size.y, @size.y), max_zoom)
   }
 
   // With nothing to pan, a drag measures. A finger's doesn't, since it may be scrolling the page.
@@ -173,7 +180,7 @@ pub view Glass() {
     <div class="sill">
       <LensControls/>
       <buttons.Buttons
-        can_zoom_in={@closeup.scale < max_zoom}
+        can_zoom_in={@closeup.scale * unseen_zoom < max_zoom}
         can_zoom_out={@closeup.scale > 1.0}
         on.zoom={follow(Motion { x: @size.x / 2.0, y: @size.y / 2.0, scale: value })}
       />
