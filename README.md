@@ -84,6 +84,9 @@ The brief leaves these open, so they were decided here.
   screen from about 1,050 to 1,200 pixels wide, where Yours and Compare need more rows below it.
 - If the page opens on notebooks that it can't read in full, it says so until that's dismissed. That
   includes a field that it doesn't know. It says so at each opening, until something has been saved.
+- In a window that isn't zoomed, a press that stays on the ruler's point where it began is a click on that
+  point, by a finger too. A mouse or a pen that leaves the point measures from it. In a close-up a drag
+  pans, and in Follow, where the ruler has no point, a drag picks nothing.
 - The ruler's pin jumps to a nearby point of a coarser grid, but never from one motif's end to another.
 - A number stays the same puzzle from one version to the next, since saved work is filed by number.
 
@@ -154,8 +157,8 @@ The claims in snow.stet, glass.stet and sketch_pad.stet also assume that views b
   tabs can tidy at once, and that older saves open whole.
 - The layout at 1366 by 650 and at 360 wide, the shelf's scrolling, the shadow's arrowheads, the violet
   light, and the small flakes' colors.
-- The ruler, the tracing and the replay. The ruler is tested with a mouse, a simulated finger and the keys,
-  but not with a pen. The search for motifs is compared with trying every place.
+- The ruler, the tracing and the replay. The ruler and its slipped clicks are tested with a mouse and a
+  simulated finger, and the ruler with the keys too, but neither with a pen. The search for motifs is compared with trying every place.
 - All that the page draws, the handlers that call the rules, and saving, in one tab or two. The page
   tests read crystals back from the canvases line by line, and look for each seed's flake in the sky.
 

@@ -38,6 +38,9 @@ pub view Glass() {
   // Where the press began, if dragging it will pull the ruler out.
   var drag_start: Point? = none
 
+  // The ruler's point under a press that hasn't left it. That's a click, even if it has slipped.
+  var held_point: Point? = none
+
   // A close-up keeps the frame that it began with, so that a sketch or a lens doesn't shift it.
   var held_frame = viewer.sight.frame
 
@@ -81,8 +84,10 @@ pub view Glass() {
     claim if event.button != 0 { @drag_start is none }
 
     @pointers.press(event)
-    can_measure = @closeup.scale == 1.0 and event.button == 0 and not event.touch
-    @drag_start = if can_measure { point_at(pixel_of(event)) } else { none }
+    can_measure = @closeup.scale == 1.0 and event.button == 0
+    point: Point? = if can_measure { point_at(pixel_of(event)) } else { none }
+    @drag_start = if event.touch { none } else { point }
+    @held_point = if @pointers.count() == 1 and not follower.is_following() { point } else { none }
   }
 
   fn move(event: PointerEvent) {
@@ -92,6 +97,8 @@ pub view Glass() {
 
     @aim = pixel_of(event)
     motion = @pointers.move(event) else return
+    if @held_point == point_at(pixel_of(event)) { return }
+    @held_point = none
     if @drag_start is some(start) and not follower.is_following() {
       viewer.put_ruler_away()
       viewer.pin_ruler(start)
@@ -108,12 +115,14 @@ pub view Glass() {
     }
 
     is_tap = @pointers.lift(event)
+    has_stayed = @held_point.take() is not none
     is_measuring = @drag_start.take() is not none and not follower.is_following()
-    if (is_tap or is_measuring) and event.button == 0 { point_out(pixel_of(event)) }
+    if (is_tap or has_stayed or is_measuring) and event.button == 0 { point_out(pixel_of(event)) }
   }
 
   fn cancel(event: PointerEvent) {
     @pointers.cancel(event)
+    @held_point = none
     @drag_start = none
   }
 
