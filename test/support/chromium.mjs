@@ -149,6 +149,25 @@ class Tab {
     return this.run(it => document.querySelector(it).ariaLabel, selector)
   }
 
+  // A PNG, in base 64, of the whole screen or of one box.
+  async screenshot(box) {
+    await this.nextFrame()
+    await this.waitUntil(() => document.getAnimations().every(it => it.playState != "running"))
+    return (await this.send("Page.captureScreenshot", { clip: box && { ...box, scale: 1 } })).data
+  }
+
+  // The red, green and blue of each pixel that the screen shows in a box.
+  async colorsIn(box) {
+    return this.run(async png => {
+      const bytes = Uint8Array.from(atob(png), letter => letter.charCodeAt(0))
+      const picture = await createImageBitmap(new Blob([bytes]))
+      const pen = new OffscreenCanvas(picture.width, picture.height).getContext("2d")
+      pen.drawImage(picture, 0, 0)
+      const { data } = pen.getImageData(0, 0, picture.width, picture.height)
+      return Array.from({ length: data.length / 4 }, (_, i) => [...data.slice(i * 4, i * 4 + 3)])
+    }, await this.screenshot(box))
+  }
+
   #mouse(type, fields) {
     const event = { type, ...this.#place, buttons: this.#buttons, ...fields }
     return this.send("Input.dispatchMouseEvent", event)
