@@ -53,6 +53,9 @@ class Browser {
 
   constructor() {
     const flags = ["--headless", "--remote-debugging-pipe", `--user-data-dir=${this.#profile}`]
+
+    // These keep screenshots alike. Scroll bars are the browser's, and follow its theme.
+    flags.push("--disable-partial-raster", "--hide-scrollbars")
     if (process.env.STET_NO_BROWSER_SANDBOX == "1") flags.push("--no-sandbox")
     this.#process = spawn(process.env.CHROME_PATH || process.env.CHROME || "chromium", flags, {
       stdio: ["ignore", "ignore", "ignore", "pipe", "pipe"],
@@ -149,10 +152,14 @@ class Tab {
     return this.run(it => document.querySelector(it).ariaLabel, selector)
   }
 
-  // A PNG, in base 64, of the whole screen or of one box.
-  async screenshot(box) {
+  async settle() {
     await this.nextFrame()
     await this.waitUntil(() => document.getAnimations().every(it => it.playState != "running"))
+  }
+
+  // A PNG, in base 64, of the whole screen or of one box.
+  async screenshot(box) {
+    await this.settle()
     return (await this.send("Page.captureScreenshot", { clip: box && { ...box, scale: 1 } })).data
   }
 
