@@ -88,6 +88,7 @@ The brief leaves these open, so they were decided here.
   point, by a finger too. A mouse or a pen that leaves the point measures from it. In a close-up a drag
   pans, and in Follow, where the ruler has no point, a drag picks nothing.
 - The ruler's pin jumps to a nearby point of a coarser grid, but never from one motif's end to another.
+- In a high-contrast theme, light or dark, the page keeps its own colors and looks as it usually does.
 - A number stays the same puzzle from one version to the next, since saved work is filed by number.
 
 ### Limits
@@ -150,6 +151,8 @@ The claims in snow.stet, glass.stet and sketch_pad.stet also assume that views b
 - Undo, Redo and their keys. Random steps on the page are compared with a plain model of both pads.
 - That a second press does nothing, for each way to close a dialog, and on both sides of its limits.
 - That zooming in and back, by the wheel, pinches, the keys and the buttons, leaves the window as it began.
+- High-contrast themes, as Chromium simulates them. Eight screens are compared with the usual look, pixel for
+  pixel. That and the mouse's other buttons are tested by the scripts in test/.
 - The message about a damaged save, on saves that are cut short or spoiled, and on sound ones.
 - That looking changes nothing that's saved and no Undo, and that Yours gives the same counts in two
   chambers. The files that work out Yours and a pick are never given a chamber or its secret.

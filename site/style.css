@@ -106,3 +106,12 @@ dialog {
   .app { gap: 0.5rem; padding-block: 0.5rem }
   .panel { gap: 0.45rem; padding-block: 0.7rem }
 }
+
+/* The colors are the puzzle, and its pictures need the night behind them, so the page keeps its own
+   in a high-contrast theme. The look still adds borders and the theme's highlight, which are undone. */
+@media (forced-colors: active) {
+  :root { forced-color-adjust: none }
+  button, .alert, [role="tooltip"] { border: 0 }
+  [aria-pressed="true"], [aria-selected="true"], [aria-current="true"] { color: var(--foreground) }
+  [role="tab"] { padding-inline: 0; background: none }
+}
