@@ -129,11 +129,13 @@ and saved. Nor is it proved that nothing panics. The last column gives any other
 | A chosen stroke leads to just the lines that have it in their ancestry, each counted once. Of those, Compare counts the ones on edges where the two crystals differ. | ancestries.stet, studies.stet | |
 | Clicking or dragging in the window with any button but the main one leaves the ruler alone, and picks no line. | glass.stet | Pressing the button and dragging. What's proved is letting it go. A right-click is tested, but no such drag is. |
 | While the switch is on Follow in Yours or Compare, no click, drag or key on the crystal moves the ruler. | glass.stet | Pressing the button down. What's proved is dragging, letting go and the keys. |
+| Going into a chamber writes in no notebook. | corridor.stet | That the press which chooses it does nothing else, and that closing a dialog or leaving the page changes no work. |
 | Pressing the middle, Back or Forward button begins no drawing or erasing on a pad. | sketch_pad.stet | That such a button doesn't carry on a drag that another began, and that the other buttons do draw and erase. |
 | No tap or drag gives a sketch more than 12 strokes, two on one edge or one off its pad. | pads.stet, tools.stet | Which strokes it draws or erases, and the pad's outline. |
 | A hint keeps each stroke that's in the secret, adds none that isn't, and leaves a pattern that fits the workbench. | hints.stet | That a hint changes anything, and that hints lead from any sketch to the secret. |
 
-The claims in snow.stet, glass.stet and sketch_pad.stet also assume that views behave as Stet's experimental model says.
+The claims in snow.stet, glass.stet, sketch_pad.stet and corridor.stet also assume that views behave as
+Stet's experimental model says.
 
 ### Checked at run time
 
@@ -170,10 +172,10 @@ player but not from a debugger.
 
 ## The code
 
-Apart from snow.stet, glass.stet and sketch_pad.stet, the files in the table have no vars or views, and nor do the others
-that work out gestures and pictures. The state is in game.stet, seed_pad.stet, bench.stet, viewer.stet
-and follower.stet, and the views start at app.stet. Every dialog is a `Modal`, from double_presses.stet.
-The one long proof is in site/src/proofs/lock.stet.
+Apart from snow.stet, glass.stet, sketch_pad.stet and corridor.stet, the files in the table have no vars
+or views, and nor do the others that work out gestures and pictures. The state is in game.stet,
+seed_pad.stet, bench.stet, viewer.stet and follower.stet, and the views start at app.stet. Every dialog is
+a `Modal`, from double_presses.stet. The one long proof is in site/src/proofs/lock.stet.
 A change to proposals.stet, to the levels or to Stet's random numbers would swap the puzzles under saved
 work, and fail the fingerprints.
 

@@ -12,6 +12,9 @@ import ./thumbnail { Thumbnail }
 import ./viewer
 
 pub fn enter(number: Number) {
+  // No saved seed or recipe changes, in this chamber or any other.
+  claim game.write never called
+
   if number == game.number { return }
   game.move_to(number)
   seed_pad.reset()
