@@ -96,6 +96,7 @@ The brief leaves these open, so they were decided here.
 - After a press that closes a dialog or the blizzard, another within half a second and 20 pixels of it does
   nothing, even if it was meant. Both are measured from where and when the first went down. Any other press
   works at once.
+- On a phone, a toast may cover the lock's button for a few seconds.
 - In chambers 109, 284, 583 and 917, overlaps cover part of every smallest copy of one pattern, so it
   can't be traced in its true colors as the help says. Every color still shows, and Compare and Hint work.
 - Compare frames the two finished crystals, so the outline of an ancestor that strays outside both can be

@@ -1,5 +1,7 @@
 # Reviews
 
+The bugs below have since been fixed, and the owner has settled the questions. README.md says what holds today.
+
 ## 2027-01-08, a second review, of 4d332b4
 
 Two small bugs were found, both with the mouse. The code hasn't changed since the review below, so its bug
