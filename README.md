@@ -153,6 +153,7 @@ Stet's experimental model says.
 - What the clues say of colors, mirrors and arrows is checked against all 999 secrets.
 - Undo, Redo and their keys. Random steps on the page are compared with a plain model of both pads.
 - That a second press does nothing, for each way to close a dialog, and on both sides of its limits.
+- That a click which slips, by a mouse or a finger, does what a still one does.
 - That zooming in and back, by the wheel, pinches, the keys and the buttons, leaves the window as it began.
 - High-contrast themes, as Chromium simulates them. Eight screens are compared with the usual look, pixel for
   pixel. That and the mouse's other buttons are tested by the scripts in test/.
@@ -163,8 +164,8 @@ Stet's experimental model says.
   tabs can tidy at once, and that older saves open whole.
 - The layout at 1366 by 650 and at 360 wide, the shelf's scrolling, the shadow's arrowheads, the violet
   light, and the small flakes' colors.
-- The ruler, the tracing and the replay. The ruler and its slipped clicks are tested with a mouse and a
-  simulated finger, and the ruler with the keys too, but neither with a pen. The search for motifs is compared with trying every place.
+- The ruler, the tracing and the replay. The ruler is tested with a mouse, a simulated finger and the keys,
+  but not with a pen. The search for motifs is compared with trying every place.
 - All that the page draws, the handlers that call the rules, and saving, in one tab or two. The page
   tests read crystals back from the canvases line by line, and look for each seed's flake in the sky.
 
