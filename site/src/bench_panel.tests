@@ -1,8 +1,9 @@
 import json
 import test_tabs { BrowserTab, css, open_tab, role }
+import ./canvases { color_name, color_on }
 import ./chambers { Number }
 import ./notebooks { Notebook }
-import ./player { bench_label, color_on, drag_on, draw_fern, grow_shape, point_on, text_of }
+import ./player { bench_label, drag_on, draw_fern, grow_shape, point_on, text_of }
 import ./samples { straight }
 
 with test_tabs
@@ -20,7 +21,8 @@ test "the right recipe outlasts a reload, and the lock accepts it" {
   tab = open_tab("/")
   draw_fern(tab)
   tab.reload()
-  expect color_on(tab, :bench, 2.0, 0.3) == "ice" and color_on(tab, :bench, 1.0, 0.3) == "nothing"
+  expect color_name(color_on(tab, :bench, 2.0, 0.3)) == "ice"
+    and color_name(color_on(tab, :bench, 1.0, 0.3)) == "nothing"
   tab.click("Try the lock")
   tab.click("Stay here")
   expect text_of(tab, "#verdict") == "The ice seed matches."
@@ -160,7 +162,8 @@ test "a recipe of two colors needs both of its patterns, and Undo turns to the o
   drag_on(tab, :bench, [(0, 0), (1, 0)])
   player.pick_pen(tab, :bench, "Ice")
   drag_on(tab, :bench, [(1, 0), (2, 0), (3, -1), (3, 0)])
-  expect color_on(tab, :bench, 0.2, 0.0) == "rose" and color_on(tab, :bench, 1.2, 0.0) == "ice"
+  expect color_name(color_on(tab, :bench, 0.2, 0.0)) == "rose"
+    and color_name(color_on(tab, :bench, 1.2, 0.0)) == "ice"
   tab.click("Clear the pattern")
   tab.click("Ice")
   tab.click("Undo")
@@ -202,7 +205,10 @@ test "a click draws an arrow to the right, and another turns it around" {
     tab.pointer_up()
 
     // An arrow's barbs trail behind its middle, so this looks just to each side of that.
-    expect [color_on(tab, :bench, 0.39, 1.13), color_on(tab, :bench, 0.48, 1.13)] == barbs
+    expect [
+      color_name(color_on(tab, :bench, 0.39, 1.13)),
+      color_name(color_on(tab, :bench, 0.48, 1.13)),
+    ] == barbs
   }
 }
 

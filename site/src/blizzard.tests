@@ -1,4 +1,5 @@
 import test_tabs { BrowserTab, css, open_tab, wait }
+import ./canvases { bright_lines, is_solid_in_middle }
 import ./chambers
 import ./crystals
 import ./player { draw_fern, go_to_chamber, grow_shape, text_of }
@@ -69,7 +70,7 @@ test "the seeds take turns to grow in the open" {
   tab.click("Try the lock")
   for turn in [1, 2, 3, 1] {
     expect tab.name_of(css(".replay")) == "Seed {turn} of 3, growing"
-    expect player.is_solid_in_middle(tab, ".replay canvas") == (turn == 1)
+    expect is_solid_in_middle(tab, ".replay canvas") == (turn == 1)
     wait(9s)
   }
 }
@@ -85,7 +86,7 @@ test "a still replay shows the chamber's finished sample, whatever is now on the
   for button in ["Try the lock", "Stay here", "Clear the pattern", "Blizzard"] { tab.click(button) }
 
   sample = crystals.finished(chambers.generate(3).secret, shapes.sample)
-  expect player.bright_lines(tab, ".replay canvas", sample) == sample
+  expect bright_lines(tab, ".replay canvas", sample) == sample
 }
 
 // Opens the first chamber in a browser of its own, having tried one shape.

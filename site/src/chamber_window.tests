@@ -1,24 +1,26 @@
 import test_tabs { BrowserTab, TestColor, css, open_tab }
+import ./canvases { bright_lines, color_in_window, color_name, color_on, dashed_lines, hue_of }
 import ./chambers
 import ./crystals { Crystal, finished }
-import ./plane
+import ./geometry { Bounds, long_fern_bounds, pixel_in_window }
 import ./recipes { Recipe }
 import ./samples { straight }
 import ./shapes
 import ./strokes { Color, Stroke }
 import ./studies
-import ./player {
-  bright_lines, canvas_of, color_name, color_of_fern, grow_shape, pin_on_fern, pixel_on, text_of,
-}
+import ./player { grow_shape, pin_on_fern, text_of }
 
 with test_tabs
 
 test "the window draws the branches of all three generations where they belong" {
   tab = open_tab("/")
   grow_shape(tab, "Line")
-  for (q, r) in [(18.0, 8.5), (6.0, 2.5), (2.0, 0.5)] { expect color_of_fern(tab, q, r) == "ice" }
+  for (q, r) in [(18.0, 8.5), (6.0, 2.5), (2.0, 0.5)] {
+    expect color_name(color_in_window(tab, q, r)) == "ice"
+  }
+
   for (q, r) in [(9.0, 4.5), (3.0, 2.5), (1.0, 0.5)] {
-    expect color_of_fern(tab, q, r) == "nothing"
+    expect color_name(color_in_window(tab, q, r)) == "nothing"
   }
 }
 
@@ -27,7 +29,7 @@ test "the arrowhead of the seed's shadow is a thin, clear line" {
   grow_shape(tab, "Line")
 
   // This goes up through the upper barb, from just outside the shadow's shaft.
-  (x, y) = player.pixel_of_fern(tab, 13.0, 0.0)
+  (x, y) = pixel_in_window(tab, 13.0, 0.0)
   column = List.filled_by(30, i => tab.color_at(css("#backdrop"), x, y - 15.0 - F64(i)).a)
   expect column.any(alpha => alpha > 120) and column.count(alpha => alpha > 60) <= 3
   expect column.count(alpha => alpha == 0) > 20
@@ -36,11 +38,11 @@ test "the arrowhead of the seed's shadow is a thin, clear line" {
 test "zooming doubles the crystal about its middle, until another is grown" {
   tab = open_tab("/")
   grow_shape(tab, "Line")
-  expect color_of_fern(tab, 22.5, 7.0) == "nothing"
+  expect color_name(color_in_window(tab, 22.5, 7.0)) == "nothing"
   tab.click("Zoom in")
-  expect color_of_fern(tab, 22.5, 7.0) == "ice"
+  expect color_name(color_in_window(tab, 22.5, 7.0)) == "ice"
   tab.click("Grow")
-  expect color_of_fern(tab, 22.5, 7.0) == "nothing"
+  expect color_name(color_in_window(tab, 22.5, 7.0)) == "nothing"
 }
 
 test "the wheel zooms" {
@@ -59,10 +61,10 @@ test "a branch that is measured is laid along the workbench's line, until the ru
   expect text_of(tab, "#reading") == "9 steps northeast, the length of a first-generation line."
 
   // This twig of the branch is inside one of the pad's triangles, where nothing else is drawn.
-  (x, y) = pixel_on(tab, :bench, 2.17, 0.667)
-  expect tab.color_at(canvas_of(:bench), x, y).a > 60
+  (q, r) = (2.17, 0.667)
+  expect color_on(tab, :bench, q, r).a > 60
   tab.click("Put away")
-  expect tab.color_at(canvas_of(:bench), x, y).a == 0
+  expect color_on(tab, :bench, q, r).a == 0
 }
 
 test "a right-click leaves a measurement and its tracing, and leaves a ruler that's away" {
@@ -71,11 +73,10 @@ test "a right-click leaves a measurement and its tracing, and leaves a ruler tha
   for q in [0.0, 3.0] { pin_on_fern(tab, q, 0.0) }
   tab.right_click(css("#ruler"))
   expect text_of(tab, "#reading") == "3 steps east, the length of the smallest motif."
-  (x, y) = pixel_on(tab, :bench, 2.0, 0.5)
-  expect tab.color_at(canvas_of(:bench), x, y).b > 150
+  expect color_on(tab, :bench, 2.0, 0.5).b > 150
 
   tab.click("Put away")
-  expect tab.color_at(canvas_of(:bench), x, y).b < 100
+  expect color_on(tab, :bench, 2.0, 0.5).b < 100
   tab.right_click(css("#ruler"))
   expect text_of(tab, "#reading").starts_with("Click two points")
 }
@@ -84,7 +85,7 @@ test "a finger pins the ruler, but a press that opens the browser's menu doesn't
   tab = open_tab("/")
   grow_shape(tab, "Line")
   for q in [0.0, 3.0] {
-    (x, y) = player.pixel_of_fern(tab, q, 0.0)
+    (x, y) = pixel_in_window(tab, q, 0.0)
     tab.finger_down(css("#ruler"), x, y)
     tab.finger_up()
   }
@@ -105,11 +106,11 @@ test "a finger pins the ruler, but a press that opens the browser's menu doesn't
 test "a drag measures while the whole crystal is showing" {
   tab = open_tab("/")
   grow_shape(tab, "Line")
-  (left, y) = player.pixel_of_fern(tab, 0.0, 0.0)
+  (left, y) = pixel_in_window(tab, 0.0, 0.0)
   tab.point_at(css("#ruler"), left, y)
   tab.pointer_down()
   for q in [9.0, 27.0] {
-    tab.point_at(css("#ruler"), player.pixel_of_fern(tab, q, 0.0).0, y)
+    tab.point_at(css("#ruler"), pixel_in_window(tab, q, 0.0).0, y)
   }
 
   tab.pointer_up()
@@ -120,10 +121,10 @@ test "a drag pans without pinning the ruler, which still measures true when zoom
   tab = open_tab("/")
   grow_shape(tab, "Line")
   tab.click("Zoom in")
-  (x, y) = player.pixel_of_fern(tab, 13.5, 0.0)
+  (x, y) = pixel_in_window(tab, 13.5, 0.0)
   tab.point_at(css("#ruler"), x, y)
   tab.pointer_down()
-  tab.point_at(css("#ruler"), player.pixel_of_fern(tab, 16.5, 0.0).0, y)
+  tab.point_at(css("#ruler"), pixel_in_window(tab, 16.5, 0.0).0, y)
   tab.pointer_up()
   expect text_of(tab, "#reading").starts_with("Click two points")
   pin_on_fern(tab, 13.5, 0.0)
@@ -135,11 +136,9 @@ test "a smallest motif measures 3 steps on a phone, where the sample is drawn sm
   tab = open_tab("/")
   tab.resize(360, 740)
   sample = finished(chambers.generate(1).secret, shapes.sample)
-  box = tab.bounding_box(css("#ruler"))
-  fit = player.Fit(sample, plane.Vector { x: box.width, y: box.height })
-  for x in [3.0, 6.0] {
-    pixel = fit.pixel(plane.Vector { x })
-    tab.point_at(css("#ruler"), pixel.x, pixel.y)
+  for q in [3.0, 6.0] {
+    (x, y) = pixel_in_window(tab, q, 0.0, bounds: Bounds(sample))
+    tab.point_at(css("#ruler"), x, y)
     tab.pointer_down()
     tab.pointer_up()
   }
@@ -163,15 +162,8 @@ test "the motif lens lights up the copies of the player's pattern" {
   expect text_of(tab, "#caption") == "Sketch the ice pattern, and its copies will light up here."
   player.drag_on(tab, :bench, [(0, 0), (3, 0)])
   expect text_of(tab, "#caption") == "Copies of your ice pattern make up 75 of 125 lines."
-  expect color_of_fern(tab, 18.0, 3.5) == "ice" and color_of_fern(tab, 2.0, 0.7) == "nothing"
-}
-
-// Reads the window while it has room for the first chamber's line and for one of 40 steps.
-fn color_of_long_fern(tab: BrowserTab, q: F64, r: F64) -> TestColor {
-  box = tab.bounding_box(css("#crystal"))
-  step = box.width / (42.0 * 1.08)
-  (x, y) = (box.width / 2.0 + (q + r / 2.0 - 20.0) * step, box.height / 2.0 - r * 0.866 * step)
-  tab.color_at(css("#crystal"), x, y)
+  expect color_name(color_in_window(tab, 18.0, 3.5)) == "ice"
+    and color_name(color_in_window(tab, 2.0, 0.7)) == "nothing"
 }
 
 test "a close-up holds still while a comparison outgrows it, until all is shown again" {
@@ -179,10 +171,10 @@ test "a close-up holds still while a comparison outgrows it, until all is shown 
   grow_shape(tab, "Line")
   for button in ["Zoom in", "Compare"] { tab.click(button) }
   player.drag_on(tab, :bench, [(0, 0), (4, 0)])
-  expect color_of_fern(tab, 22.5, 7.0) == "ice"
+  expect color_name(color_in_window(tab, 22.5, 7.0)) == "ice"
   tab.click("Show all")
-  expect color_name(color_of_long_fern(tab, 18.0, 3.5)) == "ice"
-  expect color_of_fern(tab, 22.5, 7.0) == "nothing"
+  expect color_name(color_in_window(tab, 18.0, 3.5, bounds: long_fern_bounds)) == "ice"
+  expect color_name(color_in_window(tab, 22.5, 7.0)) == "nothing"
 }
 
 test "a failed try leads to a comparison, which follows the sketch until it's right" {
@@ -194,12 +186,15 @@ test "a failed try leads to a comparison, which follows the sketch until it's ri
   // This recipe grows a straight line of 27 + 9 + 3 + 1 steps, and the first 27 are right.
   expect text_of(tab, "#caption")
     == "Yours has 98 missing (bright), 0 miscolored (beads) and 13 extra (dashed)."
-  expect color_name(color_of_long_fern(tab, 18.0, 3.5)) == "ice"
-  expect color_name(color_of_long_fern(tab, 0.5, 0.0)) == "nothing"
+  expect color_name(color_in_window(tab, 18.0, 3.5, bounds: long_fern_bounds)) == "ice"
+  expect color_name(color_in_window(tab, 0.5, 0.0, bounds: long_fern_bounds)) == "nothing"
 
   // The first and the last extra lines are white, with gaps.
   for start in [27.3, 39.2] {
-    pixels = List.filled_by(8, i => color_of_long_fern(tab, start + F64(i) * 0.08, 0.0))
+    pixels = List.filled_by(
+      8,
+      i => color_in_window(tab, start + F64(i) * 0.08, 0.0, bounds: long_fern_bounds),
+    )
     expect pixels.any(it => it.r > 240 and it.a > 150) and pixels.any(it => it.a < 50)
   }
 
@@ -280,17 +275,7 @@ test "Show where shows the faults, even if they all lie beyond the chamber's cry
   extra = studies.difference(finished(secret, seed), grown).extra
   expect text_of(tab, "#caption")
     == "Yours has 0 missing (bright), 0 miscolored (beads) and {extra.size} extra (dashed)."
-
-  // A dashed line is white somewhere along its length.
-  box = tab.bounding_box(css("#crystal"))
-  fit = player.Fit(grown, plane.Vector { x: box.width, y: box.height })
-  for edge, _ in extra {
-    expect [0.3, 0.4, 0.5, 0.6, 0.7].any(share => {
-      pixel = fit.pixel(player.along(edge, share))
-      color = tab.color_at(css("#crystal"), pixel.x, pixel.y)
-      color.r > 240 and color.b > 240 and color.a > 50
-    })
-  }
+  expect dashed_lines(tab, extra, Bounds(grown)) == extra
 }
 
 test "a smallest motif is traced on the workbench in all of its true colors" {
@@ -301,19 +286,16 @@ test "a smallest motif is traced on the workbench in all of its true colors" {
     line.color == :ice and secret.replacement(line).all(it => crystal.get(it.edge()) == it.color)
   }) else panic("every ice motif is partly covered")
 
-  box = tab.bounding_box(css("#ruler"))
-  fit = player.Fit(crystal, plane.Vector { x: box.width, y: box.height })
   for end in [motif.start, motif.end()] {
-    pixel = fit.pixel(plane.position(end.times(3)))
-    tab.point_at(css("#ruler"), pixel.x, pixel.y)
+    (x, y) = pixel_in_window(tab, F64(3 * end.q), F64(3 * end.r), bounds: Bounds(crystal))
+    tab.point_at(css("#ruler"), x, y)
     tab.pointer_down()
     tab.pointer_up()
   }
 
   for part in secret.ice {
     middle = part.start.plus(part.end())
-    (x, y) = pixel_on(tab, :bench, F64(middle.q) / 2.0, F64(middle.r) / 2.0)
-    pixel = tab.color_at(canvas_of(:bench), x, y)
-    expect pixel.a > 100 and player.hue_of(pixel) == part.color
+    pixel = color_on(tab, :bench, F64(middle.q) / 2.0, F64(middle.r) / 2.0)
+    expect pixel.a > 100 and hue_of(pixel) == part.color
   }
 }

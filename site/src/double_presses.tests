@@ -1,5 +1,6 @@
 // Pressing twice on something that closes a dialog.
 import test_tabs { BrowserTab, css, wait }
+import ./geometry { canvas_of, pixel_on }
 import ./player { Hand, click_at, go_to_chamber, press_along, saved_notebook, seed_label, text_of }
 import ./strokes { Stroke }
 import ./chambers
@@ -59,8 +60,8 @@ test "a double tap on a door draws nothing on the seed pad" {
 
 test "a drag that begins away from the tap on a door draws at once" {
   tab = third_door_tapped()
-  pad = tab.bounding_box(player.canvas_of(:seed))
-  dots = [1.0, 2.0].map(q => player.pixel_on(tab, :seed, q, 0.0))
+  pad = tab.bounding_box(canvas_of(:seed))
+  dots = [1.0, 2.0].map(q => pixel_on(tab, :seed, q, 0.0))
   press_along(tab, :finger, dots.map(((x, y)) => (pad.x + x, pad.y + y)))
   expect seed_label(tab) == "The seed, with 1 stroke"
 }

@@ -1,8 +1,9 @@
 // Following a line, on the page.
 import test_tabs { BrowserTab, TestColor, css, open_tab }
+import ./canvases { color_on }
 import ./chambers
 import ./crystals
-import ./plane { Vector }
+import ./geometry { Bounds, canvas_of, pixel_in_window, pixel_on }
 import ./samples
 import ./player { drag_on, draw_fern, grow_shape, pin_on_fern, text_of }
 
@@ -22,7 +23,7 @@ fn following_fern(lens: Str) -> BrowserTab {
 
 // This is `pixels` below a place on the fern.
 fn click_below(tab: BrowserTab, q: F64, r: F64, pixels: F64) {
-  (x, y) = player.pixel_of_fern(tab, q, r)
+  (x, y) = pixel_in_window(tab, q, r)
   tab.point_at(css("#ruler"), x, y + pixels)
   tab.pointer_down()
   tab.pointer_up()
@@ -32,7 +33,7 @@ fn click_on(tab: BrowserTab, q: F64, r: F64) { click_below(tab, q, r, 0.0) }
 
 // How many outlines there are just below a place on the fern.
 fn outlines_below(tab: BrowserTab, q: F64, r: F64) -> Int {
-  (x, y) = player.pixel_of_fern(tab, q, r)
+  (x, y) = pixel_in_window(tab, q, r)
   is_inked = List.filled_by(20, i => tab.color_at(css("#outlines"), x, y + F64(i)).a > 60)
   List.filled_by(19, i => is_inked[i + 1] and not is_inked[i]).count(it => it)
 }
@@ -138,7 +139,7 @@ test "no click, drag or Escape moves the ruler while following" {
   tab.click("Follow")
   tab.point_at(css("#ruler"), 100.0, 100.0)
   tab.pointer_down()
-  (x, y) = player.pixel_of_fern(tab, 9.0, 0.0)
+  (x, y) = pixel_in_window(tab, 9.0, 0.0)
   tab.point_at(css("#ruler"), x, y)
   tab.pointer_up()
   expect not has_pick(tab)
@@ -170,14 +171,14 @@ fn is_violet(pixel: TestColor) -> Bool {
 }
 
 fn is_lit(tab: BrowserTab, q: F64, r: F64) -> Bool {
-  (x, y) = player.pixel_of_fern(tab, q, r)
+  (x, y) = pixel_in_window(tab, q, r)
   is_violet(tab.color_at(css("#halos"), x, y))
 }
 
 // A mark shows to either side of its stroke.
 fn is_marked(tab: BrowserTab, q: F64, r: F64) -> Bool {
-  (x, y) = player.pixel_on(tab, :bench, q, r)
-  is_violet(tab.color_at(player.canvas_of(:bench), x, y + 9.0))
+  (x, y) = pixel_on(tab, :bench, q, r)
+  is_violet(tab.color_at(canvas_of(:bench), x, y + 9.0))
 }
 
 // Which of the three strokes along the fern's stem is marked in a step's picture.
@@ -255,9 +256,8 @@ test "Next goes round the lines that share an edge, and a stroke opens its own p
 
   // The player's lines all lie within the chamber's crystal, so that alone fills the window.
   wanted = crystals.finished(chambers.generate(3).secret, samples.ice_then_rose())
-  box = tab.bounding_box(css("#ruler"))
-  pixel = player.Fit(wanted, Vector { x: box.width, y: box.height }).pixel(Vector { x: 27.5 })
-  tab.point_at(css("#ruler"), pixel.x, pixel.y)
+  (x, y) = pixel_in_window(tab, 27.5, 0.0, bounds: Bounds(wanted))
+  tab.point_at(css("#ruler"), x, y)
   tab.pointer_down()
   tab.pointer_up()
   rose_steps = List<Text>.filled(3, "rose pattern’s stroke from (0, 0) to (1, 0)")
@@ -296,8 +296,7 @@ test "looking changes neither the ruler, the saved work nor what Ctrl+Z undoes" 
   // Undo takes away the last stroke, and shows the tracing that was under it.
   tab.press("ctrl+z")
   expect player.saved_notebook(tab, 1).draft.ice == samples.fern()[..4]
-  (x, y) = player.pixel_on(tab, :bench, 2.5, -0.5)
-  expect tab.color_at(player.canvas_of(:bench), x, y).b > 150
+  expect color_on(tab, :bench, 2.5, -0.5).b > 150
 
   tab.click("Crystal")
   pin_on_fern(tab, 9.0, 0.0)

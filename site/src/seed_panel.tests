@@ -1,7 +1,7 @@
 import test_tabs { css, open_tab }
-import ./player {
-  canvas_of, color_on, drag_on, pixel_on, point_on, saved_notebook, seed_label, text_of,
-}
+import ./canvases { color_name, color_on }
+import ./geometry { canvas_of, pixel_on }
+import ./player { drag_on, point_on, saved_notebook, seed_label, text_of }
 import ./shapes { Shape }
 import ./strokes { Stroke }
 
@@ -11,7 +11,8 @@ test "a seed that is drawn by hand shows on the pad, and grows" {
   tab = open_tab("/")
   drag_on(tab, :seed, [(0, 0), (0, 2)])
   expect text_of(tab, "#seed small") == "2 of 12 strokes"
-  expect color_on(tab, :seed, 0.0, 1.3) == "ice" and color_on(tab, :seed, 0.0, -1.3) == "nothing"
+  expect color_name(color_on(tab, :seed, 0.0, 1.3)) == "ice"
+    and color_name(color_on(tab, :seed, 0.0, -1.3)) == "nothing"
   tab.click("Grow")
   expect text_of(tab, "#caption") == "2 strokes grew into 250 visible lines."
 }
@@ -44,7 +45,7 @@ test "a second finger is ignored, and a touch that is interrupted draws nothing"
   tab.finger_down(pad, left, y)
   tab.finger_move(pad, middle, y)
   tab.cancel_touch()
-  expect color_on(tab, :seed, -0.7, 0.0) == "nothing"
+  expect color_name(color_on(tab, :seed, -0.7, 0.0)) == "nothing"
 
   tab.finger_down(pad, middle, y)
   tab.finger_down(pad, left, y, finger: 2)
@@ -63,7 +64,8 @@ test "each pen draws in its own color" {
     drag_on(tab, :seed, [(-1, r), (0, r)])
   }
 
-  expect [0.0, 1.0, 2.0].map(r => color_on(tab, :seed, -0.75, r)) == ["ice", "rose", "gold"]
+  expect [0.0, 1.0, 2.0].map(r => color_name(color_on(tab, :seed, -0.75, r)))
+    == ["ice", "rose", "gold"]
 }
 
 test "a seed that hasn't been grown yet outlasts a reload" {
@@ -71,7 +73,7 @@ test "a seed that hasn't been grown yet outlasts a reload" {
   drag_on(tab, :seed, [(0, 0), (0, 2)])
   tab.reload()
   expect text_of(tab, "#seed small") == "2 of 12 strokes"
-  expect color_on(tab, :seed, 0.0, 1.3) == "ice"
+  expect color_name(color_on(tab, :seed, 0.0, 1.3)) == "ice"
 }
 
 test "each change to the seed is one step, and what Undo and Redo leave is saved" {
@@ -89,7 +91,8 @@ test "each change to the seed is one step, and what Undo and Redo leave is saved
   tab.click("Redo the seed")
   expect seed_label(tab) == "The seed, with 4 strokes"
   tab.reload()
-  expect seed_label(tab) == "The seed, with 4 strokes" and color_on(tab, :seed, 1.3, 0.0) == "ice"
+  expect seed_label(tab) == "The seed, with 4 strokes"
+    and color_name(color_on(tab, :seed, 1.3, 0.0)) == "ice"
   expect tab.is_disabled("Undo the seed") and tab.is_disabled("Redo the seed")
 }
 
@@ -105,7 +108,7 @@ test "the same strokes in another order are no step, but another color is, and e
   tab.click("Triangle")
   expect tab.is_disabled("Redo the seed")
   tab.click("Undo the seed")
-  expect color_on(tab, :seed, 0.0, 0.2) == "ice"
+  expect color_name(color_on(tab, :seed, 0.0, 0.2)) == "ice"
   tab.click("Undo the seed")
   expect seed_label(tab) == "The seed, with 0 strokes"
 }
@@ -146,7 +149,8 @@ test "Edit this seed puts the window's seed on the pad as one step, and changes 
   for _ in 0..2 { tab.click("Edit this seed") }
   expect saved_notebook(tab, 9).seed_sketch
     == [Stroke(0, 0, :east, :rose), Stroke(0, 1, :west, :gold)]
-  expect color_on(tab, :seed, 0.2, 0.0) == "rose" and color_on(tab, :seed, -0.2, 1.0) == "gold"
+  expect color_name(color_on(tab, :seed, 0.2, 0.0)) == "rose"
+    and color_name(color_on(tab, :seed, -0.2, 1.0)) == "gold"
   expect text_of(tab, "figcaption") == window_text and tab.is_visible(css(".glass.zoomed"))
   expect tab.count(css(".shelf button")) == 3
 

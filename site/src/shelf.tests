@@ -1,4 +1,5 @@
 import test_tabs { BrowserTab, css, open_tab }
+import ./canvases { color_name, is_solid_in_middle }
 import ./player { grow_shape, text_of }
 
 with test_tabs
@@ -42,15 +43,15 @@ test "a crystal from the shelf is shown with the seed that it came from" {
   box = tab.bounding_box(source)
   for (crystal, color) in [("Crystal 1", "rose"), ("Crystal 2", "ice")] {
     tab.click(crystal)
-    expect player.color_name(tab.color_at(source, box.width / 2.0, box.height / 2.0)) == color
+    expect color_name(tab.color_at(source, box.width / 2.0, box.height / 2.0)) == color
   }
 }
 
 test "each tile of the shelf shows its own crystal" {
   tab = open_tab("/")
   grow_shape(tab, "Ring")
-  expect player.is_solid_in_middle(tab, "[aria-label='Sample crystal'] > canvas")
-  expect not player.is_solid_in_middle(tab, "[aria-label='Crystal 1'] > canvas")
+  expect is_solid_in_middle(tab, "[aria-label='Sample crystal'] > canvas")
+  expect not is_solid_in_middle(tab, "[aria-label='Crystal 1'] > canvas")
 }
 
 test "a seed of all 12 strokes goes on the shelf whole" {

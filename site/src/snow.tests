@@ -1,10 +1,12 @@
 import json
 import math
 import test_tabs { BoundingBox, BrowserTab, css, wait }
+import ./canvases { hue_of }
 import ./chambers { Number }
+import ./geometry { Bounds, Fit, along }
 import ./notebooks { Notebook }
 import ./pads { Pad }
-import ./player { Fit, along }
+import ./player
 import ./shapes { Shape }
 import ./strokes { Color }
 
@@ -67,7 +69,7 @@ fn is_falling(
 // Whether a flake has snow on lines from all over the seed's crystal.
 fn shows_crystal(tab: BrowserTab, number: Number, seed: [Stroke], pose: Pose) -> Bool {
   crystal = crystals.finished(chambers.generate(number).secret, seed)
-  fit = Fit(crystal, Vector { x: pose.width, y: pose.width })
+  fit = Fit(Bounds(crystal), Vector { x: pose.width, y: pose.width })
   (edges, cos, sin) = (crystal.keys(), pose.angle.cos(), pose.angle.sin())
   for i in 0..12 {
     arm = fit.pixel(along(edges[(edges.size - 1) * i / 11], 0.5)) - fit.size / 2.0
@@ -225,7 +227,7 @@ fn hue_from_afar(tab: BrowserTab, pose: Pose) -> Color? {
   g = pixels.sum(it => it.g * it.a) / weight
   b = pixels.sum(it => it.b * it.a) / weight
   if max(r, max(g, b)) - min(r, min(g, b)) < 120 { return none }
-  player.hue_of(test_tabs.TestColor { r, g, b })
+  hue_of(test_tabs.TestColor { r, g, b })
 }
 
 test "in a blizzard of three colors, small flakes are ice, rose or gold, and none is gray" {

@@ -1,6 +1,7 @@
 import test_tabs { open_tab }
+import ./canvases { bright_lines }
 import ./chambers
-import ./player { bright_lines, drag_on, pick_pen }
+import ./player { drag_on, pick_pen }
 import ./samples { peak }
 import ./shapes { Shape }
 

@@ -1,5 +1,6 @@
 import random
 import test_tabs { BrowserTab, css, open_tab }
+import ./geometry { canvas_of, pixel_on }
 import ./player { bench_label, drag_on, grow_shape, pin_on_fern, seed_label, text_of }
 import ./recipes { Recipe }
 import ./strokes { Stroke }
@@ -196,10 +197,10 @@ test "the keys follow a finger from one pad to the other" {
   tab.add_touch_screen()
   tab.visit("/")
   tab.tap("Ring")
-  pad = player.canvas_of(:bench)
-  (left, y) = player.pixel_on(tab, :bench, 0.0, 0.0)
+  pad = canvas_of(:bench)
+  (left, y) = pixel_on(tab, :bench, 0.0, 0.0)
   tab.finger_down(pad, left, y)
-  tab.finger_move(pad, player.pixel_on(tab, :bench, 3.0, 0.0).0, y)
+  tab.finger_move(pad, pixel_on(tab, :bench, 3.0, 0.0).0, y)
   tab.finger_up()
   expect has_strokes(tab, 6, 3)
   tab.press("ctrl+z")

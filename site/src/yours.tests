@@ -1,6 +1,8 @@
 // The Yours lens, on the page.
 import test_tabs { BrowserTab, TestColor, css, open_tab }
-import ./player { color_name, color_of_fern, drag_on, draw_fern, grow_shape, text_of }
+import ./canvases { color_in_window, color_name }
+import ./geometry { long_fern_bounds }
+import ./player { drag_on, draw_fern, grow_shape, text_of }
 
 with test_tabs
 
@@ -10,11 +12,6 @@ fn expect_counts(tab: BrowserTab, counts: [Int]) {
     expect text_of(tab, "#caption")
       == "Generation {i + 1} of your recipe: {count} lines, {count} visible."
   }
-}
-
-fn pixel_of_fern(tab: BrowserTab, q: F64, r: F64) -> TestColor {
-  (x, y) = player.pixel_of_fern(tab, q, r)
-  tab.color_at(css("#crystal"), x, y)
 }
 
 fn is_faint(pixel: TestColor) -> Bool { 30 < pixel.a < 100 }
@@ -45,28 +42,21 @@ test "each generation lies in place on the faint crystal, and the first has arro
   grow_shape(tab, "Line")
   tab.click("Yours")
   branches = [(18.0, 8.5), (6.0, 2.5), (2.0, 0.5)]
-  expect branches.all(((q, r)) => is_faint(pixel_of_fern(tab, q, r)))
+  expect branches.all(((q, r)) => is_faint(color_in_window(tab, q, r)))
 
   draw_fern(tab)
   for generation in 1..=3 {
     tab.click("Generation {generation}")
     for i, (q, r) in branches {
-      pixel = pixel_of_fern(tab, q, r)
+      pixel = color_in_window(tab, q, r)
       expect if i < generation { color_name(pixel) == "ice" } else { is_faint(pixel) }
     }
   }
 
   // The arrow from (18, 0) to (18, 9) has a barb that trails back through the first of these.
   tab.click("Generation 1")
-  expect color_of_fern(tab, 17.1, 4.82) == "ice" and color_of_fern(tab, 17.1, 5.08) == "nothing"
-}
-
-// Reads the window while it has room for the first chamber's line and for one of 40 steps.
-fn pixel_at(tab: BrowserTab, q: F64, r: F64, zoom: F64 = 1.0) -> TestColor {
-  box = tab.bounding_box(css("#crystal"))
-  step = zoom * box.width / (42.0 * 1.08)
-  (x, y) = (box.width / 2.0 + (q + r / 2.0 - 20.0) * step, box.height / 2.0 - r * 0.866 * step)
-  tab.color_at(css("#crystal"), x, y)
+  expect color_name(color_in_window(tab, 17.1, 4.82)) == "ice"
+    and color_name(color_in_window(tab, 17.1, 5.08)) == "nothing"
 }
 
 test "the window takes in every generation and holds still between them, even in a close-up" {
@@ -80,17 +70,19 @@ test "the window takes in every generation and holds still between them, even in
     tab.click("Generation {generation}")
     expect text_of(tab, "#caption") == "Generation {generation} of your recipe: 1 line, 1 visible."
     for i, (tail, head) in [(27.3, 35.7), (36.3, 38.7), (39.3, 39.7)] {
-      colors = [tail, head].map(q => color_name(pixel_at(tab, q, 0.0)))
+      colors =
+        [tail, head].map(q => color_name(color_in_window(tab, q, 0.0, bounds: long_fern_bounds)))
       expect colors.all(color => color == if i + 1 == generation { "ice" } else { "nothing" })
     }
 
-    expect is_faint(pixel_at(tab, 18.0, 8.5)) and tab.bounding_box(css("#crystal")) == box
+    expect is_faint(color_in_window(tab, 18.0, 8.5, bounds: long_fern_bounds))
+      and tab.bounding_box(css("#crystal")) == box
   }
 
   tab.click("Zoom in")
   for generation in 1..=3 {
     tab.click("Generation {generation}")
-    expect is_faint(pixel_at(tab, 18.0, 8.5, zoom: 2.0))
+    expect is_faint(color_in_window(tab, 18.0, 8.5, bounds: long_fern_bounds, zoom: 2.0))
     expect tab.bounding_box(css("#crystal")) == box
   }
 }

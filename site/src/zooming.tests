@@ -1,8 +1,9 @@
 // Zooming in, and coming back to the window's first size.
 import random
 import test_tabs { BrowserTab, css }
+import ./canvases { dashed_lines }
 import ./crystals { finished }
-import ./plane { Vector }
+import ./geometry { Bounds }
 import ./strokes { Stroke }
 import ./player { press_along, text_of }
 import ./chambers
@@ -54,16 +55,7 @@ test "after five notches in and five out, a drag measures and Compare shows ever
   expect extra.size == 216
   var both = copy wanted
   for edge, color in grown { both[edge] = color }
-
-  box = tab.bounding_box(css("#crystal"))
-  fit = player.Fit(both, Vector { x: box.width, y: box.height })
-  for edge, _ in extra {
-    expect [0.5, 0.3, 0.7, 0.4, 0.6].any(share => {
-      pixel = fit.pixel(player.along(edge, share))
-      color = tab.color_at(css("#crystal"), pixel.x, pixel.y)
-      color.r > 240 and color.a > 30
-    })
-  }
+  expect dashed_lines(tab, extra, Bounds(both)) == extra
 }
 
 // This is all that depends on whether the window is zoomed. A finger scrolls the page if it isn't.
