@@ -2,8 +2,9 @@ import json
 import test_tabs { BrowserTab, css, open_tab, role }
 import ./canvases { color_name, color_on }
 import ./chambers { Number }
+import ./geometry { canvas_of, pixel_on }
 import ./notebooks { Notebook }
-import ./player { bench_label, drag_on, draw_fern, grow_shape, point_on, text_of }
+import ./player { bench_label, drag_on, draw_fern, grow_shape, point_on, press_along, text_of }
 import ./samples { straight }
 
 with test_tabs
@@ -200,9 +201,7 @@ test "the first chamber can be solved with the keyboard" {
 test "a click draws an arrow to the right, and another turns it around" {
   tab = open_tab("/")
   for barbs in [["ice", "nothing"], ["nothing", "ice"]] {
-    point_on(tab, :bench, 0.5, 1.0)
-    tab.pointer_down()
-    tab.pointer_up()
+    press_along(tab, :mouse, canvas_of(:bench), [pixel_on(tab, :bench, 0.5, 1.0)])
 
     // An arrow's barbs trail behind its middle, so this looks just to each side of that.
     expect [

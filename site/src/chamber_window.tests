@@ -8,7 +8,7 @@ import ./samples { straight }
 import ./shapes
 import ./strokes { Color, Stroke }
 import ./studies
-import ./player { grow_shape, pin_on_fern, text_of }
+import ./player { click_in_window, grow_shape, press_along, text_of }
 
 with test_tabs
 
@@ -55,9 +55,9 @@ test "the wheel zooms" {
 test "a branch that is measured is laid along the workbench's line, until the ruler is put away" {
   tab = open_tab("/")
   grow_shape(tab, "Line")
-  pin_on_fern(tab, 18.6, 0.0)
+  click_in_window(tab, 18.6, 0.0)
   expect text_of(tab, "#reading") == "Now click its other end."
-  pin_on_fern(tab, 18.0, 8.4)
+  click_in_window(tab, 18.0, 8.4)
   expect text_of(tab, "#reading") == "9 steps northeast, the length of a first-generation line."
 
   // This twig of the branch is inside one of the pad's triangles, where nothing else is drawn.
@@ -70,7 +70,7 @@ test "a branch that is measured is laid along the workbench's line, until the ru
 test "a right-click leaves a measurement and its tracing, and leaves a ruler that's away" {
   tab = open_tab("/")
   grow_shape(tab, "Line")
-  for q in [0.0, 3.0] { pin_on_fern(tab, q, 0.0) }
+  for q in [0.0, 3.0] { click_in_window(tab, q, 0.0) }
   tab.right_click(css("#ruler"))
   expect text_of(tab, "#reading") == "3 steps east, the length of the smallest motif."
   expect color_on(tab, :bench, 2.0, 0.5).b > 150
@@ -85,9 +85,7 @@ test "a finger pins the ruler, but a press that opens the browser's menu doesn't
   tab = open_tab("/")
   grow_shape(tab, "Line")
   for q in [0.0, 3.0] {
-    (x, y) = pixel_in_window(tab, q, 0.0)
-    tab.finger_down(css("#ruler"), x, y)
-    tab.finger_up()
+    press_along(tab, :finger, css("#ruler"), [pixel_in_window(tab, q, 0.0)])
   }
 
   for distance in [0.0, 50.0] {
@@ -99,21 +97,14 @@ test "a finger pins the ruler, but a press that opens the browser's menu doesn't
     expect text_of(tab, "#reading") == "3 steps east, the length of the smallest motif."
   }
 
-  pin_on_fern(tab, 9.0, 0.0)
+  click_in_window(tab, 9.0, 0.0)
   expect text_of(tab, "#reading") == "Now click its other end."
 }
 
 test "a drag measures while the whole crystal is showing" {
   tab = open_tab("/")
   grow_shape(tab, "Line")
-  (left, y) = pixel_in_window(tab, 0.0, 0.0)
-  tab.point_at(css("#ruler"), left, y)
-  tab.pointer_down()
-  for q in [9.0, 27.0] {
-    tab.point_at(css("#ruler"), pixel_in_window(tab, q, 0.0).0, y)
-  }
-
-  tab.pointer_up()
+  press_along(tab, :mouse, css("#ruler"), [0.0, 9.0, 27.0].map(q => pixel_in_window(tab, q, 0.0)))
   expect text_of(tab, "#reading") == "27 steps east, the length of a seed’s stroke."
 }
 
@@ -121,14 +112,10 @@ test "a drag pans without pinning the ruler, which still measures true when zoom
   tab = open_tab("/")
   grow_shape(tab, "Line")
   tab.click("Zoom in")
-  (x, y) = pixel_in_window(tab, 13.5, 0.0)
-  tab.point_at(css("#ruler"), x, y)
-  tab.pointer_down()
-  tab.point_at(css("#ruler"), pixel_in_window(tab, 16.5, 0.0).0, y)
-  tab.pointer_up()
+  press_along(tab, :mouse, css("#ruler"), [13.5, 16.5].map(q => pixel_in_window(tab, q, 0.0)))
   expect text_of(tab, "#reading").starts_with("Click two points")
-  pin_on_fern(tab, 13.5, 0.0)
-  pin_on_fern(tab, 7.5, 0.0)
+  click_in_window(tab, 13.5, 0.0)
+  click_in_window(tab, 7.5, 0.0)
   expect text_of(tab, "#reading") == "3 steps west, the length of the smallest motif."
 }
 
@@ -136,13 +123,7 @@ test "a smallest motif measures 3 steps on a phone, where the sample is drawn sm
   tab = open_tab("/")
   tab.resize(360, 740)
   sample = finished(chambers.generate(1).secret, shapes.sample)
-  for q in [3.0, 6.0] {
-    (x, y) = pixel_in_window(tab, q, 0.0, bounds: Bounds(sample))
-    tab.point_at(css("#ruler"), x, y)
-    tab.pointer_down()
-    tab.pointer_up()
-  }
-
+  for q in [3.0, 6.0] { click_in_window(tab, q, 0.0, bounds: Bounds(sample)) }
   expect text_of(tab, "#reading") == "3 steps east, the length of the smallest motif."
 }
 
@@ -287,10 +268,7 @@ test "a smallest motif is traced on the workbench in all of its true colors" {
   }) else panic("every ice motif is partly covered")
 
   for end in [motif.start, motif.end()] {
-    (x, y) = pixel_in_window(tab, F64(3 * end.q), F64(3 * end.r), bounds: Bounds(crystal))
-    tab.point_at(css("#ruler"), x, y)
-    tab.pointer_down()
-    tab.pointer_up()
+    click_in_window(tab, F64(3 * end.q), F64(3 * end.r), bounds: Bounds(crystal))
   }
 
   for part in secret.ice {

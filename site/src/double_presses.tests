@@ -1,7 +1,8 @@
 // Pressing twice on something that closes a dialog.
 import test_tabs { BrowserTab, css, wait }
-import ./geometry { canvas_of, pixel_on }
-import ./player { Hand, click_at, go_to_chamber, press_along, saved_notebook, seed_label, text_of }
+import ./player {
+  Hand, click_at, drag_on, go_to_chamber, press_screen, saved_notebook, seed_label, text_of,
+}
 import ./strokes { Stroke }
 import ./chambers
 
@@ -46,7 +47,7 @@ fn third_door_tapped() -> BrowserTab {
   tab.visit("/")
   tab.resize(360, 800)
   tab.tap("Chambers")
-  press_along(tab, :finger, [(106.0, 342.0)])
+  press_screen(tab, :finger, [(106.0, 342.0)])
   expect text_of(tab, "hgroup h2").starts_with("Chamber 3 ")
   wait(200ms)
   tab
@@ -54,15 +55,13 @@ fn third_door_tapped() -> BrowserTab {
 
 test "a double tap on a door draws nothing on the seed pad" {
   tab = third_door_tapped()
-  press_along(tab, :finger, [(106.0, 342.0)])
+  press_screen(tab, :finger, [(106.0, 342.0)])
   expect seed_label(tab) == "The seed, with 0 strokes"
 }
 
 test "a drag that begins away from the tap on a door draws at once" {
   tab = third_door_tapped()
-  pad = tab.bounding_box(canvas_of(:seed))
-  dots = [1.0, 2.0].map(q => pixel_on(tab, :seed, q, 0.0))
-  press_along(tab, :finger, dots.map(((x, y)) => (pad.x + x, pad.y + y)))
+  drag_on(tab, :seed, [(1, 0), (2, 0)], hand: :finger)
   expect seed_label(tab) == "The seed, with 1 stroke"
 }
 
@@ -113,11 +112,11 @@ test "however a dialog is closed, two or three presses do just what one does" {
     wait(1s)
     pixels = tabs.map(tab => exit.open(tab))
     wait(1s)
-    for i, tab in tabs { press_along(tab, hand, [pixels[i]]) }
+    for i, tab in tabs { press_screen(tab, hand, [pixels[i]]) }
     expect tabs[0].count(css("dialog")) == 0
     for _ in 0..2 {
       wait(200ms)
-      press_along(tabs[1], hand, [pixels[1]])
+      press_screen(tabs[1], hand, [pixels[1]])
       expect state_of(tabs[1]) == state_of(tabs[0])
     }
   }
@@ -144,11 +143,11 @@ test "only a press within half a second and 20 pixels of the closing one is drop
     wait(1s)
     for button in ["Ice", "How to play"] { tab.click(button) }
     wait(1s)
-    press_along(tab, hand, [(x + dx, y + dy)])
+    press_screen(tab, hand, [(x + dx, y + dy)])
     expect tab.count(css("dialog")) == 0
     before = (player.bench_label(tab), saved_notebook(tab, 9))
     wait(pause)
-    press_along(tab, hand, [(x, y)])
+    press_screen(tab, hand, [(x, y)])
     expect ((player.bench_label(tab), saved_notebook(tab, 9)) == before) == is_dropped
   }
 }
@@ -158,11 +157,11 @@ test "a second press that's dragged away draws nothing" {
   tab = player.open_laptop()
   tab.click("How to play")
   wait(1s)
-  press_along(tab, hand, [(1135.0, 259.0)])
-  press_along(tab, hand, [(1135.0, 259.0), (1241.0, 259.0)])
+  press_screen(tab, hand, [(1135.0, 259.0)])
+  press_screen(tab, hand, [(1135.0, 259.0), (1241.0, 259.0)])
   expect saved_notebook(tab, 1).draft.ice == []
   wait(1s)
-  press_along(tab, hand, [(1135.0, 259.0), (1241.0, 259.0)])
+  press_screen(tab, hand, [(1135.0, 259.0), (1241.0, 259.0)])
   expect saved_notebook(tab, 1).draft.ice.size == 2
 }
 

@@ -5,7 +5,7 @@ import ./chambers
 import ./crystals
 import ./geometry { Bounds, canvas_of, pixel_in_window, pixel_on }
 import ./samples
-import ./player { drag_on, draw_fern, grow_shape, pin_on_fern, text_of }
+import ./player { click_in_window, drag_on, draw_fern, grow_shape, press_along, text_of }
 
 with test_tabs
 
@@ -20,16 +20,6 @@ fn following_fern(lens: Str) -> BrowserTab {
   for button in [lens, "Follow"] { tab.click(button) }
   tab
 }
-
-// This is `pixels` below a place on the fern.
-fn click_below(tab: BrowserTab, q: F64, r: F64, pixels: F64) {
-  (x, y) = pixel_in_window(tab, q, r)
-  tab.point_at(css("#ruler"), x, y + pixels)
-  tab.pointer_down()
-  tab.pointer_up()
-}
-
-fn click_on(tab: BrowserTab, q: F64, r: F64) { click_below(tab, q, r, 0.0) }
 
 // How many outlines there are just below a place on the fern.
 fn outlines_below(tab: BrowserTab, q: F64, r: F64) -> Int {
@@ -60,17 +50,17 @@ test "the switch is only in Yours and Compare, and starts on Measure in each cha
 test "a click within 16 pixels outlines a line and its ancestors, and one further off drops them" {
   set_time_limit(120s)
   tab = following_fern("Yours")
-  click_below(tab, 0.5, 0.0, 15.0)
+  click_in_window(tab, 0.5, 0.0, below: 15.0)
   expect [0.5, 2.3, 6.0, 20.0].map(q => outlines_below(tab, q, 0.0)) == [4, 3, 2, 1]
   tab.right_click(css("#ruler"))
   expect outlines_below(tab, 0.5, 0.0) == 4
-  click_below(tab, 0.5, 0.0, 17.5)
+  click_in_window(tab, 0.5, 0.0, below: 17.5)
   expect not has_pick(tab) and outlines_below(tab, 0.5, 0.0) == 0
 
   // The reach is in pixels, so it's fewer steps in a close-up.
   tab.click("Zoom in")
   for (pixels, is_in_reach) in [(15.0, true), (17.5, false)] {
-    click_below(tab, 12.5, 0.0, pixels)
+    click_in_window(tab, 12.5, 0.0, below: pixels)
     expect has_pick(tab) == is_in_reach
   }
 }
@@ -81,10 +71,10 @@ test "a missing line can be followed in Compare, but not in Yours" {
   grow_shape(tab, "Line")
   drag_on(tab, :bench, [(0, 0), (3, 0)])
   for button in ["Yours", "Follow"] { tab.click(button) }
-  click_on(tab, 20.5, 6.0)
+  click_in_window(tab, 20.5, 6.0)
   expect not has_pick(tab)
   tab.click("Compare")
-  click_on(tab, 20.5, 6.0)
+  click_in_window(tab, 20.5, 6.0)
   expect text_of(tab, "#finding") == "Your recipe grew no line here."
   expect outlines_below(tab, 20.3, 6.0) == 1
 }
@@ -118,7 +108,7 @@ test "the pick outlasts all else, until another tab changes the recipe" {
   set_time_limit(120s)
   tab = following_fern("Yours")
   tab.click("Undo")
-  click_on(tab, 0.5, 0.0)
+  click_in_window(tab, 0.5, 0.0)
   for button in ["Yours", "Generation 3", "Ring", "Try the lock", "Zoom in", "Measure", "Follow"] {
     tab.click(button)
     expect has_pick(tab)
@@ -135,16 +125,12 @@ test "no click, drag or Escape moves the ruler while following" {
   set_time_limit(120s)
   tab = following_fern("Compare")
   tab.click("Measure")
-  for q in [0.0, 3.0] { pin_on_fern(tab, q, 0.0) }
+  for q in [0.0, 3.0] { click_in_window(tab, q, 0.0) }
   tab.click("Follow")
-  tab.point_at(css("#ruler"), 100.0, 100.0)
-  tab.pointer_down()
-  (x, y) = pixel_in_window(tab, 9.0, 0.0)
-  tab.point_at(css("#ruler"), x, y)
-  tab.pointer_up()
+  press_along(tab, :mouse, css("#ruler"), [(100.0, 100.0), pixel_in_window(tab, 9.0, 0.0)])
   expect not has_pick(tab)
   tab.press("escape")
-  click_on(tab, 9.0, 0.0)
+  click_in_window(tab, 9.0, 0.0)
   expect has_pick(tab) and text_of(tab, "#reading") == three_steps
 
   // Back on Measure, Escape takes one thing away at a time.
@@ -195,7 +181,7 @@ test "a line's ancestry is shown, and a stroke that's chosen is marked and light
   set_time_limit(120s)
   tab = following_fern("Yours")
   tab.click("Generation 2")
-  click_on(tab, 18.0, 7.5)
+  click_in_window(tab, 18.0, 7.5)
   expect ancestry(tab) == ["(2, 0) to (2, 1)", "(2, 0) to (3, 0)"].map(of_ice)
   expect marked_on_stem(tab, 1) == [2] and not tab.is_visible("Next")
   tab.click(step_button(1))
@@ -206,7 +192,7 @@ test "a line's ancestry is shown, and a stroke that's chosen is marked and light
 
   tab.click("Generation 3")
   expect ancestry(tab).is_empty() and not is_lit(tab, 7.5, 0.0) and not is_marked(tab, 2.8, 0.0)
-  click_on(tab, 0.5, 0.0)
+  click_in_window(tab, 0.5, 0.0)
   expect ancestry(tab) == List.filled(3, of_ice("(0, 0) to (1, 0)"))
   for i in 0..3 {
     tab.click(step_button(i))
@@ -221,10 +207,10 @@ test "in Compare, the stroke whose arrow is wrong leads to the most faults" {
   drag_on(tab, :bench, [(2, 1), (2, 0)])
   expect text_of(tab, "#caption")
     == "Yours has 23 missing (bright), 0 miscolored (beads) and 23 extra (dashed)."
-  click_on(tab, 20.5, 6.0)
+  click_in_window(tab, 20.5, 6.0)
   expect text_of(tab, "#finding") == "Your recipe grew no line here." and ancestry(tab).is_empty()
 
-  click_on(tab, 5.5, 1.0)
+  click_in_window(tab, 5.5, 1.0)
   expect ancestry(tab) == ["(0, 0) to (1, 0)", "(2, 1) to (2, 0)", "(2, 0) to (3, -1)"].map(of_ice)
   for i, count in [6, 23, 14] {
     tab.click(step_button(i))
@@ -256,10 +242,7 @@ test "Next goes round the lines that share an edge, and a stroke opens its own p
 
   // The player's lines all lie within the chamber's crystal, so that alone fills the window.
   wanted = crystals.finished(chambers.generate(3).secret, samples.ice_then_rose())
-  (x, y) = pixel_in_window(tab, 27.5, 0.0, bounds: Bounds(wanted))
-  tab.point_at(css("#ruler"), x, y)
-  tab.pointer_down()
-  tab.pointer_up()
+  click_in_window(tab, 27.5, 0.0, bounds: Bounds(wanted))
   rose_steps = List<Text>.filled(3, "rose pattern’s stroke from (0, 0) to (1, 0)")
   expect text_of(tab, "#turn") == "1 of 2" and ancestry(tab) == rose_steps
 
@@ -283,7 +266,7 @@ test "looking changes neither the ruler, the saved work nor what Ctrl+Z undoes" 
   tab = open_tab("/")
   grow_shape(tab, "Line")
   draw_fern(tab)
-  for q in [0.0, 3.0] { pin_on_fern(tab, q, 0.0) }
+  for q in [0.0, 3.0] { click_in_window(tab, q, 0.0) }
   saved = tab.stored_keys(:local).map(key => tab.stored(:local, key))
 
   for button in ["Yours", "Follow"] { tab.click(button) }
@@ -299,6 +282,6 @@ test "looking changes neither the ruler, the saved work nor what Ctrl+Z undoes" 
   expect color_on(tab, :bench, 2.5, -0.5).b > 150
 
   tab.click("Crystal")
-  pin_on_fern(tab, 9.0, 0.0)
+  click_in_window(tab, 9.0, 0.0)
   expect text_of(tab, "#reading") == "Now click its other end."
 }

@@ -1,6 +1,6 @@
 // Where things are on the screen while a line is being followed.
 import test_tabs { BoundingBox, BrowserTab, css }
-import ./player { drag_on, is_inside, text_of }
+import ./player { drag_on, is_inside, press_along, text_of }
 
 with test_tabs
 
@@ -27,8 +27,7 @@ fn failed_at_whiteout(width: Int, height: Int, has_touch: Bool) -> BrowserTab {
 
 fn follow_middle(tab: BrowserTab) {
   box = tab.bounding_box(css("#ruler"))
-  tab.finger_down(css("#ruler"), box.width / 2.0, box.height / 2.0)
-  tab.finger_up()
+  press_along(tab, :finger, css("#ruler"), [(box.width / 2.0, box.height / 2.0)])
   tab.click(css("#ancestry button:first-child"))
   expect tab.is_visible("Next") and text_of(tab, "#finding").starts_with("This stroke leads to")
 }

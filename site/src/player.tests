@@ -2,7 +2,7 @@
 import json
 import test_tabs { BoundingBox, BrowserTab, css }
 import ./chambers { Number }
-import ./geometry { canvas_of, pixel_in_window, pixel_on }
+import ./geometry { Bounds, canvas_of, fern_bounds, pixel_in_window, pixel_on }
 import ./notebooks { Notebook }
 import ./pads { Pad }
 
@@ -18,36 +18,8 @@ pub fn grow_shape(tab: BrowserTab, shape: Str) {
   tab.click("Grow")
 }
 
-pub fn point_on(tab: BrowserTab, pad: Pad, q: F64, r: F64) {
-  (x, y) = pixel_on(tab, pad, q, r)
-  tab.point_at(canvas_of(pad), x, y)
-}
-
-pub fn drag_on(tab: BrowserTab, pad: Pad, points: [(Int, Int)]) {
-  for i, (q, r) in points {
-    point_on(tab, pad, F64(q), F64(r))
-    if i == 0 { tab.pointer_down() }
-  }
-
-  tab.pointer_up()
-}
-
-// Sketches the secret of the first chamber.
-pub fn draw_fern(tab: BrowserTab) {
-  drag_on(tab, :bench, [(0, 0), (3, 0)])
-  drag_on(tab, :bench, [(2, 0), (2, 1)])
-  drag_on(tab, :bench, [(2, 0), (3, -1)])
-}
-
 pub fn seed_label(tab: BrowserTab) -> Text { tab.name_of(css(".pad-seed")) }
 pub fn bench_label(tab: BrowserTab) -> Text { tab.name_of(css(".pad-bench")) }
-
-pub fn pin_on_fern(tab: BrowserTab, q: F64, r: F64) {
-  (x, y) = pixel_in_window(tab, q, r)
-  tab.point_at(css("#ruler"), x, y)
-  tab.pointer_down()
-  tab.pointer_up()
-}
 
 pub fn go_to_chamber(tab: BrowserTab, number: Int) {
   tab.click("Chambers")
@@ -73,23 +45,56 @@ pub fn open_laptop() -> BrowserTab {
 
 pub type Hand = mouse | finger
 
-// These are pixels of the screen. With only one, it's a click or a tap.
-pub fn press_along(tab: BrowserTab, hand: Hand, pixels: [(F64, F64)]) {
-  surface = css(if tab.count(css("dialog")) > 0 { "dialog" } else { "html" })
-  box = tab.bounding_box(surface)
-  for i, pixel in pixels {
-    (x, y) = (pixel.0 - box.x, pixel.1 - box.y)
+// Presses on the first pixel, and lets go on the last. With only one, it's a click or a tap.
+pub fn press_along(tab: BrowserTab, hand: Hand, target: Str, pixels: [(F64, F64)]) {
+  for i, (x, y) in pixels {
     match hand {
       :mouse => {
-        tab.point_at(surface, x, y)
+        tab.point_at(target, x, y)
         if i == 0 { tab.pointer_down() }
       }
-      :finger if i == 0 => tab.finger_down(surface, x, y)
-      :finger => tab.finger_move(surface, x, y)
+      :finger if i == 0 => tab.finger_down(target, x, y)
+      :finger => tab.finger_move(target, x, y)
     }
   }
 
   if hand == :mouse { tab.pointer_up() } else { tab.finger_up() }
 }
 
-pub fn click_at(tab: BrowserTab, x: F64, y: F64) { press_along(tab, :mouse, [(x, y)]) }
+// These pixels are counted from the corner of the screen.
+pub fn press_screen(tab: BrowserTab, hand: Hand, pixels: [(F64, F64)]) {
+  surface = css(if tab.count(css("dialog")) > 0 { "dialog" } else { "html" })
+  box = tab.bounding_box(surface)
+  press_along(tab, hand, surface, pixels.map(((x, y)) => (x - box.x, y - box.y)))
+}
+
+pub fn click_at(tab: BrowserTab, x: F64, y: F64) { press_screen(tab, :mouse, [(x, y)]) }
+
+// Clicks a place on the grid, or `below` pixels under it.
+pub fn click_in_window(
+  tab: BrowserTab,
+  q: F64,
+  r: F64,
+  bounds: Bounds = fern_bounds,
+  below: F64 = 0.0,
+) {
+  (x, y) = pixel_in_window(tab, q, r, bounds: bounds)
+  press_along(tab, :mouse, css("#ruler"), [(x, y + below)])
+}
+
+pub fn drag_on(tab: BrowserTab, pad: Pad, points: [(Int, Int)], hand: Hand = :mouse) {
+  pixels = points.map(((q, r)) => pixel_on(tab, pad, F64(q), F64(r)))
+  press_along(tab, hand, canvas_of(pad), pixels)
+}
+
+pub fn point_on(tab: BrowserTab, pad: Pad, q: F64, r: F64) {
+  (x, y) = pixel_on(tab, pad, q, r)
+  tab.point_at(canvas_of(pad), x, y)
+}
+
+// Sketches the secret of the first chamber.
+pub fn draw_fern(tab: BrowserTab) {
+  drag_on(tab, :bench, [(0, 0), (3, 0)])
+  drag_on(tab, :bench, [(2, 0), (2, 1)])
+  drag_on(tab, :bench, [(2, 0), (3, -1)])
+}

@@ -1,6 +1,6 @@
 // Clicks in the window that move a little before they're let go.
 import test_tabs { BrowserTab, css }
-import ./player { Hand, click_at, press_along, text_of }
+import ./player { Hand, click_at, press_screen, text_of }
 
 with test_tabs
 
@@ -16,15 +16,15 @@ fn grown_fern() -> BrowserTab {
 test "either click of a measurement may slip by 5 pixels" {
   (first_slip, second_slip) = each((0.0, 5.0), (5.0, 0.0))
   tab = grown_fern()
-  press_along(tab, :mouse, [(379.0, 305.0), (379.0 + first_slip, 305.0)])
-  press_along(tab, :mouse, [(436.0, 305.0), (436.0 + second_slip, 305.0)])
+  press_screen(tab, :mouse, [(379.0, 305.0), (379.0 + first_slip, 305.0)])
+  press_screen(tab, :mouse, [(436.0, 305.0), (436.0 + second_slip, 305.0)])
   expect text_of(tab, "#reading") == three_steps
 }
 
 test "a drag to another point measures from where it began, and two clicks put the ruler away" {
   tab = grown_fern()
   click_at(tab, 379.0, 305.0)
-  press_along(tab, :mouse, [(436.0, 305.0), (441.0, 305.0), (550.0, 305.0)])
+  press_screen(tab, :mouse, [(436.0, 305.0), (441.0, 305.0), (550.0, 305.0)])
   expect text_of(tab, "#reading") == "6 steps east."
   for _ in 0..2 { click_at(tab, 379.0, 305.0) }
   expect text_of(tab, "#reading").starts_with("Click two points")
@@ -55,7 +55,7 @@ test "a press that stays on one point does what a still click does, wherever the
     still = text_of(tab, "#reading")
     for slip in slips + [[(-14.0, 0.0), (14.0, 0.0)]] {
       set_ruler(tab, clicks)
-      press_along(tab, hand, slip.map(((dx, dy)) => (436.0 + dx, 305.0 + dy)))
+      press_screen(tab, hand, slip.map(((dx, dy)) => (436.0 + dx, 305.0 + dy)))
       expect text_of(tab, "#reading") == still
     }
   }
@@ -65,7 +65,7 @@ test "a press that has left its point is no click, even if it comes back" {
   (hand, reading) = each((Hand.mouse, "Click two points"), (Hand.finger, "Now click its other end"))
   tab = grown_fern()
   click_at(tab, 379.0, 305.0)
-  press_along(tab, hand, [(436.0, 305.0), (493.0, 305.0), (436.0, 305.0)])
+  press_screen(tab, hand, [(436.0, 305.0), (493.0, 305.0), (436.0, 305.0)])
   expect text_of(tab, "#reading").starts_with(reading)
 }
 
@@ -82,9 +82,9 @@ test "nor is a finger that rests on a point while another comes and goes" {
 test "a slip pins nothing in a close-up, and picks no line while following" {
   tab = grown_fern()
   for button in ["Compare", "Follow"] { tab.click(button) }
-  press_along(tab, :mouse, [(436.0, 305.0), (444.0, 305.0)])
+  press_screen(tab, :mouse, [(436.0, 305.0), (444.0, 305.0)])
   expect text_of(tab, "#finding") == "Click a line to see which strokes grew it."
   for button in ["Measure", "Zoom in"] { tab.click(button) }
-  press_along(tab, :mouse, [(436.0, 305.0), (444.0, 305.0)])
+  press_screen(tab, :mouse, [(436.0, 305.0), (444.0, 305.0)])
   expect text_of(tab, "#reading").starts_with("Click two points")
 }

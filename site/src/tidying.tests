@@ -2,7 +2,7 @@
 import json
 import test_tabs { BrowserTab, css, open_tab }
 import ./notebooks { Notebook }
-import ./player { draw_fern, go_to_chamber, grow_shape, text_of }
+import ./player { click_in_window, draw_fern, go_to_chamber, grow_shape, text_of }
 import ./samples
 import ./shapes { Shape }
 
@@ -98,9 +98,9 @@ test "tidying by keyboard keeps the focus, the close-up, the pick, the ruler and
   set_time_limit(120s)
   tab = with_grown(["Line"])
   draw_fern(tab)
-  for q in [0.0, 3.0] { player.pin_on_fern(tab, q, 0.0) }
+  for q in [0.0, 3.0] { click_in_window(tab, q, 0.0) }
   for button in ["Yours", "Follow"] { tab.click(button) }
-  player.pin_on_fern(tab, 12.5, 0.0)
+  click_in_window(tab, 12.5, 0.0)
   for button in [css("#ancestry button:first-child"), "Zoom in"] { tab.click(button) }
   before = window_of(tab)
   expect text_of(tab, "#reading").starts_with("3 steps east") and tab.is_enabled("Zoom out")

@@ -1,7 +1,6 @@
 import random
 import test_tabs { BrowserTab, css, open_tab }
-import ./geometry { canvas_of, pixel_on }
-import ./player { bench_label, drag_on, grow_shape, pin_on_fern, seed_label, text_of }
+import ./player { bench_label, click_in_window, drag_on, grow_shape, seed_label, text_of }
 import ./recipes { Recipe }
 import ./strokes { Stroke }
 
@@ -23,7 +22,7 @@ test "the keys still reach the workbench after Compare or a measurement, and sto
   tab.press("ctrl+z")
   expect has_strokes(tab, 1, 3)
 
-  for q in [0.0, 3.0] { pin_on_fern(tab, q, 0.0) }
+  for q in [0.0, 3.0] { click_in_window(tab, q, 0.0) }
   for _ in 0..3 { tab.press("ctrl+z") }
   expect has_strokes(tab, 1, 0)
   expect text_of(tab, "#reading") == "3 steps east, the length of the smallest motif."
@@ -197,11 +196,7 @@ test "the keys follow a finger from one pad to the other" {
   tab.add_touch_screen()
   tab.visit("/")
   tab.tap("Ring")
-  pad = canvas_of(:bench)
-  (left, y) = pixel_on(tab, :bench, 0.0, 0.0)
-  tab.finger_down(pad, left, y)
-  tab.finger_move(pad, pixel_on(tab, :bench, 3.0, 0.0).0, y)
-  tab.finger_up()
+  drag_on(tab, :bench, [(0, 0), (3, 0)], hand: :finger)
   expect has_strokes(tab, 6, 3)
   tab.press("ctrl+z")
   expect has_strokes(tab, 6, 0)

@@ -5,7 +5,7 @@ import ./canvases { dashed_lines }
 import ./crystals { finished }
 import ./geometry { Bounds }
 import ./strokes { Stroke }
-import ./player { press_along, text_of }
+import ./player { press_screen, text_of }
 import ./chambers
 import ./studies
 
@@ -29,7 +29,7 @@ fn can_zoom_out(tab: BrowserTab) -> List<Bool> {
 
 // What the ruler says after a drag along the fern's first motif, or nothing if it isn't laid.
 fn reading_of_drag(tab: BrowserTab) -> Text {
-  press_along(tab, :mouse, [(379.0, 305.0), (436.0, 305.0)])
+  press_screen(tab, :mouse, [(379.0, 305.0), (436.0, 305.0)])
   if not tab.is_visible("Put away") { return "" }
   reading = text_of(tab, "#reading")
   tab.click("Put away")
