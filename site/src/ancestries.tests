@@ -1,7 +1,5 @@
 import ./grid { Direction, Point }
-import ./samples { AnyRecipe, Few, fern, ice_then_rose, overlapping_recipe, strokes_of }
-
-const line_seed: List<Stroke> = [Stroke(0, 0, :east, :ice)]
+import ./samples { AnyRecipe, Few, fern, ice_then_rose, line_seed, overlapping_recipe, strokes_of }
 
 fn parts(ancestry: Ancestry) -> List<Stroke> { ancestry.steps.map(step => step.part) }
 

@@ -1,5 +1,5 @@
 import test_tabs { BrowserTab, css, open_tab }
-import ./player { bench_label, drag_on, go_to_chamber, grow_shape, is_inside }
+import ./player { bench_label, drag_on, go_to_chamber, grow_shape, is_inside, open_device }
 
 with test_tabs
 
@@ -35,9 +35,7 @@ test "the page fits a phone and a small laptop" {
 
 test "the seed's controls and the window's fit without overlap, in a chamber of three colors" {
   set_time_limit(120s)
-  tab = test_tabs.open_blank_tab()
-  if each(false, true) { tab.add_touch_screen() }
-  tab.visit("/")
+  tab = open_device(has_touch: each(false, true))
   go_to_chamber(tab, 9)
   for width in [340, 360, 390, 1060, 1280] {
     tab.resize(width, 800)

@@ -1,10 +1,10 @@
-import json
-import test_tabs { BrowserTab, css, open_tab, role }
+import test_tabs { css, open_tab, role }
 import ./canvases { color_name, color_on }
 import ./chambers { Number }
 import ./geometry { canvas_of, pixel_on }
-import ./notebooks { Notebook }
-import ./player { bench_label, drag_on, draw_fern, grow_shape, point_on, press_along, text_of }
+import ./player {
+  bench_label, drag_on, draw_fern, grow_shape, point_on, press_along, text_of, write_elsewhere,
+}
 import ./samples { straight }
 
 with test_tabs
@@ -106,18 +106,6 @@ test "a cleared pattern can still be undone after another tab grows a seed in an
   expect first.is_enabled("Undo")
   first.click("Undo")
   expect bench_label(first) == "The ice pattern, with 5 strokes"
-}
-
-// Writes in a chamber's notebook as another tab would.
-fn write_elsewhere(
-  tab: BrowserTab,
-  number: Number,
-  change: fn(edit Notebook),
-  is_heard: Bool = true,
-) {
-  var saved = json.decode<Map<Number, Notebook>>(tab.stored(:local, "notebooks") else "[]")
-  change(edit saved.get_or_insert(number, Notebook()))
-  tab.store(:local, "notebooks", json.encode(saved), is_heard: is_heard)
 }
 
 type Entry = seed | try_at_lock | hint_count | pattern

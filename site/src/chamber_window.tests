@@ -8,7 +8,7 @@ import ./samples { straight }
 import ./shapes
 import ./strokes { Color, Stroke }
 import ./studies
-import ./player { click_in_window, grow_shape, press_along, text_of }
+import ./player { click_in_window, grow_shape, press_along, text_of, three_steps }
 
 with test_tabs
 
@@ -72,7 +72,7 @@ test "a right-click leaves a measurement and its tracing, and leaves a ruler tha
   grow_shape(tab, "Line")
   for q in [0.0, 3.0] { click_in_window(tab, q, 0.0) }
   tab.right_click(css("#ruler"))
-  expect text_of(tab, "#reading") == "3 steps east, the length of the smallest motif."
+  expect text_of(tab, "#reading") == three_steps
   expect color_on(tab, :bench, 2.0, 0.5).b > 150
 
   tab.click("Put away")
@@ -94,7 +94,7 @@ test "a finger pins the ruler, but a press that opens the browser's menu doesn't
     tab.fire_event(css("#ruler"), "contextmenu")
     tab.point_at(css("#ruler"), 100.0 + distance, 100.0)
     tab.pointer_up()
-    expect text_of(tab, "#reading") == "3 steps east, the length of the smallest motif."
+    expect text_of(tab, "#reading") == three_steps
   }
 
   click_in_window(tab, 9.0, 0.0)
@@ -124,7 +124,7 @@ test "a smallest motif measures 3 steps on a phone, where the sample is drawn sm
   tab.resize(360, 740)
   sample = finished(chambers.generate(1).secret, shapes.sample)
   for q in [3.0, 6.0] { click_in_window(tab, q, 0.0, bounds: Bounds(sample)) }
-  expect text_of(tab, "#reading") == "3 steps east, the length of the smallest motif."
+  expect text_of(tab, "#reading") == three_steps
 }
 
 test "the ruler works by keys, and is put away by a new crystal" {

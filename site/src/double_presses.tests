@@ -1,7 +1,8 @@
 // Pressing twice on something that closes a dialog.
 import test_tabs { BrowserTab, css, wait }
 import ./player {
-  Hand, click_at, drag_on, go_to_chamber, press_screen, saved_notebook, seed_label, text_of,
+  Hand, click_at, drag_on, go_to_chamber, open_device, press_screen, saved_notebook, seed_label,
+  text_of,
 }
 import ./strokes { Stroke }
 import ./chambers
@@ -42,9 +43,7 @@ test "a click that comes a second after the door's turns the arrow under it" {
 
 // Taps the third door on a phone, where it lies over the seed pad.
 fn third_door_tapped() -> BrowserTab {
-  tab = test_tabs.open_blank_tab()
-  tab.add_touch_screen()
-  tab.visit("/")
+  tab = open_device(has_touch: true)
   tab.resize(360, 800)
   tab.tap("Chambers")
   press_screen(tab, :finger, [(106.0, 342.0)])

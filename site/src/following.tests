@@ -5,12 +5,13 @@ import ./chambers
 import ./crystals
 import ./geometry { Bounds, canvas_of, pixel_in_window, pixel_on }
 import ./samples
-import ./player { click_in_window, drag_on, draw_fern, grow_shape, press_along, text_of }
+import ./player {
+  click_in_window, drag_on, draw_fern, grow_shape, press_along, text_of, three_steps,
+}
 
 with test_tabs
 
 const no_pick = "Click a line to see which strokes grew it."
-const three_steps = "3 steps east, the length of the smallest motif."
 
 // Grows the first chamber's line, draws the fern, and gets ready to follow its lines.
 fn following_fern(lens: Str) -> BrowserTab {

@@ -1,12 +1,11 @@
 import ./chambers { Number }
-import ./samples { NearStroke, fern }
+import ./samples { NearStroke, fern, strokes_all_over }
 
 expect improved(fern().reversed(), fern()) is none
 expect improved([Stroke(1, 0, :west, :ice)], fern()) == fern()[..1]
 
 test "a hint makes room on a full bench" {
-  full = Pad.bench.edges()[..12]
-    .map(edge => Stroke { start: edge.start, direction: edge.direction, color: :ice })
+  full = strokes_all_over(:bench)[..12]
   expect improved(full, fern()) == full[1..]
 }
 

@@ -1,14 +1,12 @@
 // Where things are on the screen while a line is being followed.
 import test_tabs { BoundingBox, BrowserTab, css }
-import ./player { drag_on, is_inside, press_along, text_of }
+import ./player { drag_on, is_inside, open_device, press_along, text_of }
 
 with test_tabs
 
 // This fills the window's foot: a long caption, a measurement, and lines that share an edge.
 fn failed_at_whiteout(width: Int, height: Int, has_touch: Bool) -> BrowserTab {
-  tab = test_tabs.open_blank_tab()
-  if has_touch { tab.add_touch_screen() }
-  tab.visit("/")
+  tab = open_device(has_touch: has_touch)
   tab.resize(width, height)
   player.go_to_chamber(tab, 9)
   for color in ["Ice", "Rose", "Gold"] {

@@ -2,7 +2,7 @@ import ./crystals { flatten }
 import ./grid { Edge }
 import ./pictures { as_crystal }
 import ./plane
-import ./samples { AnyRecipe, Few, fern, peak, straight, strokes_of }
+import ./samples { AnyRecipe, Few, fern, line_seed, peak, straight, strokes_of }
 
 // What can be seen at the middle of an edge, from the bottom layer up.
 fn marks_on(sight: Sight, edge: Edge) -> List<Text> {
@@ -80,8 +80,6 @@ test "all that a lens draws is inside its frame" (lines: Few, others: Few) {
     }
   }
 }
-
-const line_seed: List<Stroke> = [Stroke(0, 0, :east, :ice)]
 
 fn captions(recipe: Recipe, seed: [Stroke]) -> List<Text> {
   [1, 2, 3].map(generation => yours(Map(), recipe, seed, generation).caption)

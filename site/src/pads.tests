@@ -1,4 +1,4 @@
-import ./samples { NearStroke, peak }
+import ./samples { NearStroke, peak, strokes_all_over }
 
 expect Pad.seed.points().size == 19 and Pad.seed.edges().size == 42
 expect Pad.bench.has(Point(0, 0)) and Pad.bench.has(Point(3, 0))
@@ -11,8 +11,7 @@ test "a stroke replaces the one on its edge, whichever way that points" {
 }
 
 test "a full pad takes no more strokes, but can still be recolored" {
-  lines = Pad.seed.edges()
-    .map(edge => Stroke { start: edge.start, direction: edge.direction, color: :ice })
+  lines = strokes_all_over(:seed)
   expect Pad.seed.drawn(lines[..12], lines[12]) fails Refusal.full
   expect Pad.seed.drawn(lines[..12], Stroke { ..lines[0], color: :rose }).size == 12
 }

@@ -1,9 +1,7 @@
 import ./grid { Direction, Point, origin }
 import ./plane { position }
 import ./strokes { Color }
-import ./samples { fern, ice_then_rose, overlapping_recipe }
-
-const line_seed: List<Stroke> = [Stroke(0, 0, :east, :ice)]
+import ./samples { fern, ice_then_rose, line_seed, overlapping_recipe }
 
 fn edge_picked(x: F64, y: F64, generation: Generation, others: [Edge] = []) -> Edge? {
   pick_near(Vector { x, y }, 1.0, Recipe { ice: fern() }, line_seed, generation, others)?.edge

@@ -6,6 +6,24 @@ import ./geometry { Bounds, canvas_of, fern_bounds, pixel_in_window, pixel_on }
 import ./notebooks { Notebook }
 import ./pads { Pad }
 
+// What the ruler says of a smallest motif.
+pub const three_steps = "3 steps east, the length of the smallest motif."
+
+// A first visit on a small laptop. Tests that give pixels of the screen rely on this size.
+pub fn open_laptop() -> BrowserTab {
+  tab = test_tabs.open_tab("/")
+  tab.resize(1366, 650)
+  tab
+}
+
+// A first visit on a device that has a touch screen, or on one that hasn't.
+pub fn open_device(has_touch: Bool = false) -> BrowserTab {
+  tab = test_tabs.open_blank_tab()
+  if has_touch { tab.add_touch_screen() }
+  tab.visit("/")
+  tab
+}
+
 pub fn text_of(tab: BrowserTab, selector: Str) -> Text { tab.texts(css(selector)).join(" | ") }
 
 pub fn is_inside(inner: BoundingBox, outer: BoundingBox) -> Bool {
@@ -27,20 +45,8 @@ pub fn go_to_chamber(tab: BrowserTab, number: Int) {
   tab.click("Go")
 }
 
-pub fn saved_notebook(tab: BrowserTab, number: Number) -> Notebook {
-  saved = json.decode<Map<Number, Notebook>>(tab.stored(:local, "notebooks") else "[]")
-  saved.get(number) else Notebook()
-}
-
 pub fn pick_pen(tab: BrowserTab, pad: Pad, color: Str) {
   tab.click(css("#{pad.name} [aria-label='{color} pen']"))
-}
-
-// A first visit on the screen that the tickets give their pixels for.
-pub fn open_laptop() -> BrowserTab {
-  tab = test_tabs.open_tab("/")
-  tab.resize(1366, 650)
-  tab
 }
 
 pub type Hand = mouse | finger
@@ -97,4 +103,25 @@ pub fn draw_fern(tab: BrowserTab) {
   drag_on(tab, :bench, [(0, 0), (3, 0)])
   drag_on(tab, :bench, [(2, 0), (2, 1)])
   drag_on(tab, :bench, [(2, 0), (3, -1)])
+}
+
+fn saved_notebooks(tab: BrowserTab) -> Map<Number, Notebook> {
+  json.decode<Map<Number, Notebook>>(tab.stored(:local, "notebooks") else "[]")
+}
+
+pub fn saved_notebook(tab: BrowserTab, number: Number) -> Notebook {
+  saved_notebooks(tab).get(number) else Notebook()
+}
+
+// Writes in a chamber's notebook as another tab would. Unless it `is_heard`, this tab is left at
+// the moment before it hears of that.
+pub fn write_elsewhere(
+  tab: BrowserTab,
+  number: Number,
+  change: fn(edit Notebook),
+  is_heard: Bool = true,
+) {
+  var saved = saved_notebooks(tab)
+  change(edit saved.get_or_insert(number, Notebook()))
+  tab.store(:local, "notebooks", json.encode(saved), is_heard: is_heard)
 }

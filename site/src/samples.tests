@@ -1,5 +1,6 @@
 // Recipes that are small enough to work through by hand, and inputs for generated tests.
 import ./grid { Direction }
+import ./pads { Pad }
 import ./recipes { Recipe }
 import ./strokes { Color, Stroke }
 
@@ -14,6 +15,13 @@ pub fn peak(color: Color) -> List<Stroke> {
 }
 
 pub fn straight(color: Color) -> List<Stroke> { List.filled_by(3, q => Stroke(q, 0, :east, color)) }
+
+pub const line_seed: List<Stroke> = [Stroke(0, 0, :east, :ice)]
+
+// An ice stroke on each of a pad's edges.
+pub fn strokes_all_over(pad: Pad) -> List<Stroke> {
+  pad.edges().map(edge => Stroke { start: edge.start, direction: edge.direction, color: :ice })
+}
 
 pub type Near = Int where -2 <= it <= 2
 

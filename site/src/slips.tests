@@ -1,10 +1,8 @@
 // Clicks in the window that move a little before they're let go.
 import test_tabs { BrowserTab, css }
-import ./player { Hand, click_at, press_screen, text_of }
+import ./player { Hand, click_at, press_screen, text_of, three_steps }
 
 with test_tabs
-
-const three_steps = "3 steps east, the length of the smallest motif."
 
 // The ends of its first motifs are 57 pixels apart, from (379, 305).
 fn grown_fern() -> BrowserTab {

@@ -5,8 +5,8 @@ import ./canvases { hue_of }
 import ./chambers { Number }
 import ./geometry { Bounds, Fit, along }
 import ./notebooks { Notebook }
-import ./pads { Pad }
 import ./player
+import ./samples { strokes_all_over }
 import ./shapes { Shape }
 import ./strokes { Color }
 
@@ -97,8 +97,7 @@ fn stands_alone(tab: BrowserTab, kinds: [List<Stroke>], kind: Int) -> Bool {
 
 test "in a still blizzard, each crystal of a short shelf or of 20 has a flake that stands alone" {
   set_time_limit(240s)
-  lines = Pad.seed.edges()
-    .map(edge => [Stroke { start: edge.start, direction: edge.direction, color: :ice }].list())
+  lines = strokes_all_over(:seed).map(stroke => [stroke].list())
   seeds: List<List<Stroke>> = match each("two shapes", "19 lines") {
     "two shapes" => [Shape.ring.seed(:ice), Shape.triangle.seed(:ice)]
     else => lines[..19]
@@ -137,8 +136,7 @@ test "the crystal of every seed that was tried is in the sky" {
 
 test "the last seeds of a long shelf fall too" {
   set_time_limit(120s)
-  seeds = Pad.seed.edges()
-    .map(edge => [Stroke { start: edge.start, direction: edge.direction, color: :ice }].list())
+  seeds = strokes_all_over(:seed).map(stroke => [stroke].list())
   tab = blizzard_of(1, seeds)
   wait(22s)
 
@@ -163,8 +161,7 @@ test "a seed that another tab grows joins a blizzard that is already blowing" {
 
 test "no seed's flakes are all behind the replay or the plaque, on a phone that holds them still" {
   set_time_limit(120s)
-  lines = Pad.seed.edges()
-    .map(edge => Stroke { start: edge.start, direction: edge.direction, color: :ice })
+  lines = strokes_all_over(:seed)
   seeds = List.filled_by(51, i => lines[i % 30..][..3 + i / 30].list())
   tab = blizzard_of(1, seeds)
   tab.resize(390, 700)

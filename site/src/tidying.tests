@@ -1,8 +1,9 @@
 // Taking crystals off the shelf and putting them back, on the page.
 import json
 import test_tabs { BrowserTab, css, open_tab }
-import ./notebooks { Notebook }
-import ./player { click_in_window, draw_fern, go_to_chamber, grow_shape, text_of }
+import ./player {
+  click_in_window, draw_fern, go_to_chamber, grow_shape, open_device, text_of, write_elsewhere,
+}
 import ./samples
 import ./shapes { Shape }
 
@@ -151,26 +152,24 @@ test "two tabs tidy one shelf" {
   for tab in [first, second] { expect shelf_of(tab) == ["Star", "Ring", "Triangle", "Line"] }
 }
 
-// Makes a change as another tab would, at the moment before this one hears of it.
-fn change_unheard(tab: BrowserTab, change: fn(edit Notebook)) {
-  var notebook = player.saved_notebook(tab, 1)
-  change(edit notebook)
-  tab.store(:local, "notebooks", "[[1,{json.encode(notebook)}]]", is_heard: false)
-}
-
 test "when two tabs act at once, no other crystal leaves and none is there twice" {
   set_time_limit(120s)
   tab = with_grown(["Line", "Triangle", "Ring"])
   tab.click("Crystal 2")
-  change_unheard(tab, it => it.take_off(Shape.line.seed(:ice)))
+  write_elsewhere(tab, 1, it => it.take_off(Shape.line.seed(:ice)), is_heard: false)
   tab.click(take_off)
   expect shelf_of(tab) == ["Star", "Ring"]
 
-  change_unheard(tab, it => it.record_seed(Shape.triangle.seed(:ice).reversed()))
+  write_elsewhere(
+    tab,
+    1,
+    it => it.record_seed(Shape.triangle.seed(:ice).reversed()),
+    is_heard: false,
+  )
   tab.click(put_back)
   expect shelf_of(tab) == ["Star", "Ring", "Triangle"]
 
-  change_unheard(tab, it => it.take_off(Shape.triangle.seed(:ice)))
+  write_elsewhere(tab, 1, it => it.take_off(Shape.triangle.seed(:ice)), is_heard: false)
   tab.click(take_off)
   expect shelf_of(tab) == ["Star", "Ring"]
 }
@@ -219,9 +218,7 @@ test "work that was saved before opens whole, and can be tidied" {
 
 test "the button's label fits it, and a press never moves the crystal" {
   set_time_limit(120s)
-  tab = test_tabs.open_blank_tab()
-  if each(false, true) { tab.add_touch_screen() }
-  tab.visit("/")
+  tab = open_device(has_touch: each(false, true))
   grow_shape(tab, "Line")
   for width in [340, 360, 1060, 1200, 1366] {
     tab.resize(width, 650)

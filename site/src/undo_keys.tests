@@ -1,6 +1,8 @@
 import random
 import test_tabs { BrowserTab, css, open_tab }
-import ./player { bench_label, click_in_window, drag_on, grow_shape, seed_label, text_of }
+import ./player {
+  bench_label, click_in_window, drag_on, grow_shape, open_device, seed_label, text_of, three_steps,
+}
 import ./recipes { Recipe }
 import ./strokes { Stroke }
 
@@ -25,7 +27,7 @@ test "the keys still reach the workbench after Compare or a measurement, and sto
   for q in [0.0, 3.0] { click_in_window(tab, q, 0.0) }
   for _ in 0..3 { tab.press("ctrl+z") }
   expect has_strokes(tab, 1, 0)
-  expect text_of(tab, "#reading") == "3 steps east, the length of the smallest motif."
+  expect text_of(tab, "#reading") == three_steps
   tab.press("ctrl+shift+z")
   expect has_strokes(tab, 1, 3)
 }
@@ -192,9 +194,7 @@ test "the keys still work once the button that had the focus is disabled or gone
 }
 
 test "the keys follow a finger from one pad to the other" {
-  tab = test_tabs.open_blank_tab()
-  tab.add_touch_screen()
-  tab.visit("/")
+  tab = open_device(has_touch: true)
   tab.tap("Ring")
   drag_on(tab, :bench, [(0, 0), (3, 0)], hand: :finger)
   expect has_strokes(tab, 6, 3)

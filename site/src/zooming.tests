@@ -4,8 +4,8 @@ import test_tabs { BrowserTab, css }
 import ./canvases { dashed_lines }
 import ./crystals { finished }
 import ./geometry { Bounds }
-import ./strokes { Stroke }
-import ./player { press_screen, text_of }
+import ./samples { line_seed }
+import ./player { press_screen, text_of, three_steps }
 import ./chambers
 import ./studies
 
@@ -36,8 +36,6 @@ fn reading_of_drag(tab: BrowserTab) -> Text {
   reading
 }
 
-const three_steps = "3 steps east, the length of the smallest motif."
-
 test "after five notches in and five out, a drag measures and Compare shows every extra line" {
   set_time_limit(120s)
   tab = outgrown_fern()
@@ -48,9 +46,8 @@ test "after five notches in and five out, a drag measures and Compare shows ever
   expect can_zoom_out(tab) == [false, false] and reading_of_drag(tab) == three_steps
 
   tab.click("Compare")
-  seed = [Stroke(0, 0, :east, :ice)]
-  wanted = finished(chambers.generate(1).secret, seed)
-  grown = finished(player.saved_notebook(tab, 1).draft, seed)
+  wanted = finished(chambers.generate(1).secret, line_seed)
+  grown = finished(player.saved_notebook(tab, 1).draft, line_seed)
   extra = studies.difference(wanted, grown).extra
   expect extra.size == 216
   var both = copy wanted
