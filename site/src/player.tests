@@ -2,9 +2,11 @@
 import json
 import test_tabs { BoundingBox, BrowserTab, css }
 import ./chambers { Number }
+import ./crystals { Crystal }
 import ./geometry { Bounds, canvas_of, fern_bounds, pixel_in_window, pixel_on }
 import ./notebooks { Notebook }
 import ./pads { Pad }
+import ./strokes { Color, Stroke }
 
 // What the ruler says of a smallest motif.
 pub const three_steps = "3 steps east, the length of the smallest motif."
@@ -124,4 +126,12 @@ pub fn write_elsewhere(
   var saved = saved_notebooks(tab)
   change(edit saved.get_or_insert(number, Notebook()))
   tab.store(:local, "notebooks", json.encode(saved), is_heard: is_heard)
+}
+
+// Grows one stroke in a chamber, and returns the crystal that should now be in the window.
+pub fn grow_line(tab: BrowserTab, number: Number, color: Color) -> Crystal {
+  go_to_chamber(tab, number)
+  pick_pen(tab, :seed, color.label)
+  grow_shape(tab, "Line")
+  crystals.finished(chambers.generate(number).secret, [Stroke(0, 0, :east, color)])
 }

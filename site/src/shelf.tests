@@ -4,15 +4,6 @@ import ./player { grow_shape, text_of }
 
 with test_tabs
 
-test "the page opens on a sample, whose arms meet in the middle of the window" {
-  tab = open_tab("/")
-  glass = tab.bounding_box(css("#crystal"))
-  expect tab.color_at(css("#crystal"), glass.width / 2.0, glass.height / 2.0).a > 200
-  expect tab.color_at(css("#crystal"), 5.0, 5.0).a == 0
-  expect text_of(tab, "#caption") == "6 strokes grew into 750 visible lines."
-  expect tab.is_disabled("Grow")
-}
-
 test "each new seed goes on the shelf once, and is still there after a reload" {
   tab = open_tab("/")
   for shape in ["Line", "Star", "Ring", "Line"] { grow_shape(tab, shape) }

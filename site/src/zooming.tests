@@ -1,15 +1,43 @@
-// Zooming in, and coming back to the window's first size.
+// Zooming the window, and coming back to its first size.
 import random
-import test_tabs { BrowserTab, css }
-import ./canvases { dashed_lines }
+import test_tabs { BrowserTab, css, open_tab }
+import ./canvases { color_in_window, color_name, dashed_lines }
 import ./crystals { finished }
-import ./geometry { Bounds }
+import ./geometry { Bounds, long_fern_bounds }
 import ./samples { line_seed }
-import ./player { press_screen, text_of, three_steps }
+import ./player { grow_shape, press_screen, text_of, three_steps }
 import ./chambers
 import ./studies
 
 with test_tabs
+
+test "zooming doubles the crystal about its middle, until another is grown" {
+  tab = open_tab("/")
+  grow_shape(tab, "Line")
+  expect color_name(color_in_window(tab, 22.5, 7.0)) == "nothing"
+  tab.click("Zoom in")
+  expect color_name(color_in_window(tab, 22.5, 7.0)) == "ice"
+  tab.click("Grow")
+  expect color_name(color_in_window(tab, 22.5, 7.0)) == "nothing"
+}
+
+test "the wheel zooms" {
+  tab = open_tab("/")
+  expect not tab.is_visible(css(".glass.zoomed"))
+  tab.scroll_by(css("#ruler"), 0.0, -200.0)
+  expect tab.is_visible(css(".glass.zoomed"))
+}
+
+test "a close-up holds still while a comparison outgrows it, until all is shown again" {
+  tab = open_tab("/")
+  grow_shape(tab, "Line")
+  for button in ["Zoom in", "Compare"] { tab.click(button) }
+  player.drag_on(tab, :bench, [(0, 0), (4, 0)])
+  expect color_name(color_in_window(tab, 22.5, 7.0)) == "ice"
+  tab.click("Show all")
+  expect color_name(color_in_window(tab, 18.0, 3.5, bounds: long_fern_bounds)) == "ice"
+  expect color_name(color_in_window(tab, 22.5, 7.0)) == "nothing"
+}
 
 // Grows the first chamber's line, and draws a pattern whose crystal is much larger.
 fn outgrown_fern() -> BrowserTab {
@@ -126,14 +154,14 @@ test "so does any mix of the wheel, pinches, keys and buttons, undone in any ord
 }
 
 test "a trackpad's smallest steps add up to a close-up" {
-  tab = test_tabs.open_tab("/")
+  tab = open_tab("/")
   turn_wheel(tab, 20, -0.2)
   expect can_zoom_out(tab) == [true, true]
 }
 
 test "a window that's back at its largest can't be zoomed in" {
   set_time_limit(120s)
-  tab = test_tabs.open_tab("/")
+  tab = open_tab("/")
   for _ in 0..4 { tab.click("Zoom in") }
   for deltas in [[100.0, 100.0], [1.0, 2.0], [3.0, 5.0]] {
     for delta in deltas { turn_wheel(tab, 1, delta) }
