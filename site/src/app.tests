@@ -1,5 +1,5 @@
 import test_tabs { BrowserTab, css, open_tab }
-import ./player { bench_label, drag_on, go_to_chamber, grow_shape, is_inside, open_device }
+import ./player { bench_label, drag_on, go_to_chamber, grow_shape }
 
 with test_tabs
 
@@ -21,44 +21,6 @@ test "the help opens and closes" {
   expect tab.has_text(css(".help"), "“Take off the shelf” clears away the tile")
   tab.click("Close")
   expect not tab.is_visible("Once: the pattern")
-}
-
-test "the page fits a phone and a small laptop" {
-  tab = open_tab("/")
-  go_to_chamber(tab, 8)
-  tab.click("Try the lock")
-  for width in [340, 390, 1060] {
-    tab.resize(width, 700)
-    expect not tab.overflows_horizontally(css("html, .panel"))
-  }
-}
-
-test "the seed's controls and the window's fit without overlap, in a chamber of three colors" {
-  set_time_limit(120s)
-  tab = open_device(has_touch: each(false, true))
-  go_to_chamber(tab, 9)
-  for width in [340, 360, 390, 1060, 1280] {
-    tab.resize(width, 800)
-    expect not tab.overflows_horizontally(css("html"))
-    for (holder, count) in [("#seed", 15), ("#window header", 8)] {
-      parts = tab.bounding_boxes(css("{holder} :is(button, canvas, small, h2)"))
-      whole = tab.bounding_box(css(holder))
-      expect parts.size == count
-      for i, part in parts {
-        expect is_inside(part, whole) and not parts[..i].any(other => other.overlaps(part))
-      }
-    }
-  }
-}
-
-test "no button lies over the crystal, on a phone or a laptop" {
-  tab = open_tab("/")
-  for width in [360, 1366] {
-    tab.resize(width, 800)
-    crystal = tab.bounding_box(css("#crystal"))
-    expect tab.is_visible("Zoom in")
-    expect not tab.bounding_boxes(css("button")).any(button => button.overlaps(crystal))
-  }
 }
 
 test "clicking at random never breaks the page" {
@@ -96,12 +58,4 @@ test "whatever the player has made is there when they come back" {
   expect handiwork(tab) == made
   tab.reload()
   expect handiwork(tab) == made
-}
-
-test "a seed that is being drawn isn't replaced by another tab's" {
-  set_time_limit(120s)
-  (first, second) = (open_tab("/"), open_tab("/"))
-  drag_on(first, :seed, [(0, 0), (0, 2)])
-  second.click("Ring")
-  expect first.name_of(css(".pad-seed")) == "The seed, with 2 strokes"
 }

@@ -1,8 +1,5 @@
-import json
 import test_tabs { css, open_tab }
-import ./notebooks { Notebook }
 import ./player { bench_label, drag_on, go_to_chamber, grow_shape, pick_pen, text_of }
-import ./samples { fern }
 
 with test_tabs
 
@@ -49,61 +46,6 @@ test "only a real chamber can be entered, and a deep one is listed once it's bee
     tab.type(css("#chamber-number"), typed)
     expect tab.is_disabled("Go")
   }
-}
-
-test "a damaged save starts the game afresh" {
-  tab = test_tabs.open_blank_tab()
-  tab.store(:local, "chamber", "-4")
-  tab.store(:local, "notebooks", `[[1,{"seeds":[[]],"is_open":true}]]`)
-  tab.visit("/")
-  expect text_of(tab, "hgroup h2") == "Chamber 1 · First Frost"
-  expect tab.count(css(".shelf button")) == 1
-}
-
-test "damage to one chamber's notebook doesn't cost the player the others" {
-  tab = open_tab("/")
-  grow_shape(tab, "Line")
-  go_to_chamber(tab, 2)
-  tab.click("Hint")
-  saved = tab.stored(:local, "notebooks") else panic("nothing was saved")
-  tab.store(:local, "notebooks", saved.replace(`"hint_count":1`, `"hint_count":-1`))
-  tab.reload()
-  expect bench_label(tab) == "The ice pattern, with 0 strokes"
-
-  tab.click("Hint")
-  go_to_chamber(tab, 1)
-  tab.reload()
-  expect tab.count(css(".shelf button")) == 2
-}
-
-test "whatever is wrong with a notebook, the others are kept whole, and so is a copy of its text" {
-  set_time_limit(120s)
-  (place, damaged) = (
-    each(0, 2),
-    each(
-      `[5,{"seeds":[[]]}]`,
-      `[5,{"draft":{"ice":[{"start":{"q":9,"r":0},"direction":"east","color":"ice"}]}}]`,
-      `[5,{"seeds":[[{"start":{"q":0,"r":0},"direction":"east","color":"jade"}]]}]`,
-      `[1000,{}]`,
-      `null`,
-    ),
-  )
-
-  var notebook = Notebook()
-  notebook.record_seed(fern()[..2])
-  notebook.sketch(:ice, fern())
-  notebook.try_lock(chambers.generate(1))
-  sound = [1, 12].map(number => json.encode((number, notebook)))
-  entries = sound[..place] + [damaged] + sound[place..]
-
-  tab = test_tabs.open_blank_tab()
-  tab.store(:local, "notebooks", "[{entries.join(",")}]")
-  tab.store(:local, "chamber", "2")
-  tab.visit("/")
-  tab.click("Hint")
-  saved = tab.stored(:local, "notebooks") else panic("nothing was saved")
-  expect sound.all(entry => saved.contains(entry))
-  expect tab.stored_keys(:local).any(key => (tab.stored(:local, key) else "").contains(damaged))
 }
 
 test "two tabs in different chambers each write in their own notebook" {

@@ -1,14 +1,66 @@
-// Where things are on the screen while a line is being followed.
-import test_tabs { BoundingBox, BrowserTab, css }
-import ./player { drag_on, is_inside, open_device, press_along, text_of }
+// Where things are on the screen, from a phone to a laptop.
+import test_tabs { BoundingBox, BrowserTab, css, open_tab }
+import ./player { drag_on, go_to_chamber, grow_shape, is_inside, open_device, press_along, text_of }
 
 with test_tabs
+
+test "the page fits a phone and a small laptop" {
+  tab = open_tab("/")
+  go_to_chamber(tab, 8)
+  tab.click("Try the lock")
+  for width in [340, 390, 1060] {
+    tab.resize(width, 700)
+    expect not tab.overflows_horizontally(css("html, .panel"))
+  }
+}
+
+test "the seed's controls and the window's fit without overlap, in a chamber of three colors" {
+  set_time_limit(120s)
+  tab = open_device(has_touch: each(false, true))
+  go_to_chamber(tab, 9)
+  for width in [340, 360, 390, 1060, 1280] {
+    tab.resize(width, 800)
+    expect not tab.overflows_horizontally(css("html"))
+    for (holder, count) in [("#seed", 15), ("#window header", 8)] {
+      parts = tab.bounding_boxes(css("{holder} :is(button, canvas, small, h2)"))
+      whole = tab.bounding_box(css(holder))
+      expect parts.size == count
+      for i, part in parts {
+        expect is_inside(part, whole) and not parts[..i].any(other => other.overlaps(part))
+      }
+    }
+  }
+}
+
+test "no button lies over the crystal, on a phone or a laptop" {
+  tab = open_tab("/")
+  for width in [360, 1366] {
+    tab.resize(width, 800)
+    crystal = tab.bounding_box(css("#crystal"))
+    expect tab.is_visible("Zoom in")
+    expect not tab.bounding_boxes(css("button")).any(button => button.overlaps(crystal))
+  }
+}
+
+test "the shelf button's label fits it, and a press never moves the crystal" {
+  set_time_limit(120s)
+  tab = open_device(has_touch: each(false, true))
+  grow_shape(tab, "Line")
+  for width in [340, 360, 1060, 1200, 1366] {
+    tab.resize(width, 650)
+    tab.click("Take off the shelf")
+    crystal = tab.bounding_box(css("#crystal"))
+    tab.click("Put back")
+    expect tab.bounding_box(css("#crystal")) == crystal
+    expect not tab.overflows_horizontally(css("html, #window header, #tidy"))
+  }
+}
 
 // This fills the window's foot: a long caption, a measurement, and lines that share an edge.
 fn failed_at_whiteout(width: Int, height: Int, has_touch: Bool) -> BrowserTab {
   tab = open_device(has_touch: has_touch)
   tab.resize(width, height)
-  player.go_to_chamber(tab, 9)
+  go_to_chamber(tab, 9)
   for color in ["Ice", "Rose", "Gold"] {
     tab.click(color)
     player.pick_pen(tab, :bench, color)

@@ -175,3 +175,11 @@ test "Edit this seed brings the pad into view on a phone, even if it has that se
   // The sample is now on the pad, but it hasn't been grown.
   expect seed_label(tab) == "The seed, with 6 strokes" and saved_notebook(tab, 1).seeds.is_empty()
 }
+
+test "a seed that is being drawn isn't replaced by another tab's" {
+  set_time_limit(120s)
+  (first, second) = (open_tab("/"), open_tab("/"))
+  drag_on(first, :seed, [(0, 0), (0, 2)])
+  second.click("Ring")
+  expect first.name_of(css(".pad-seed")) == "The seed, with 2 strokes"
+}

@@ -1,13 +1,27 @@
+// Opening the page on saved work that can't be read in full.
+import json
 import random
 import test_tabs { BrowserTab, css, open_tab, wait }
-import ./player { go_to_chamber, grow_shape }
+import ./chambers
+import ./notebooks { Notebook }
+import ./player { bench_label, go_to_chamber, grow_shape, text_of }
+import ./samples { fern }
 
 with test_tabs
 
 const message = "Some of your saved work couldn't be read, and has started afresh."
 
-test "the player is told of a damaged notebook, and can play on" {
-  set_time_limit(120s)
+test "a damaged save starts the game afresh" {
+  tab = test_tabs.open_blank_tab()
+  tab.store(:local, "chamber", "-4")
+  tab.store(:local, "notebooks", `[[1,{"seeds":[[]],"is_open":true}]]`)
+  tab.visit("/")
+  expect text_of(tab, "hgroup h2") == "Chamber 1 · First Frost"
+  expect tab.count(css(".shelf button")) == 1
+}
+
+// Works in chambers 1 and 2, spoils what was saved for 2, and opens the page again there.
+fn with_second_notebook_damaged() -> BrowserTab {
   tab = open_tab("/")
   grow_shape(tab, "Line")
   go_to_chamber(tab, 2)
@@ -15,6 +29,52 @@ test "the player is told of a damaged notebook, and can play on" {
   saved = tab.stored(:local, "notebooks") else panic("nothing was saved")
   tab.store(:local, "notebooks", saved.replace(`"hint_count":1`, `"hint_count":-1`))
   tab.reload()
+  tab
+}
+
+test "damage to one chamber's notebook doesn't cost the player the others" {
+  tab = with_second_notebook_damaged()
+  expect bench_label(tab) == "The ice pattern, with 0 strokes"
+
+  tab.click("Hint")
+  go_to_chamber(tab, 1)
+  tab.reload()
+  expect tab.count(css(".shelf button")) == 2
+}
+
+test "whatever is wrong with a notebook, the others are kept whole, and so is a copy of its text" {
+  set_time_limit(120s)
+  (place, damaged) = (
+    each(0, 2),
+    each(
+      `[5,{"seeds":[[]]}]`,
+      `[5,{"draft":{"ice":[{"start":{"q":9,"r":0},"direction":"east","color":"ice"}]}}]`,
+      `[5,{"seeds":[[{"start":{"q":0,"r":0},"direction":"east","color":"jade"}]]}]`,
+      `[1000,{}]`,
+      `null`,
+    ),
+  )
+
+  var notebook = Notebook()
+  notebook.record_seed(fern()[..2])
+  notebook.sketch(:ice, fern())
+  notebook.try_lock(chambers.generate(1))
+  sound = [1, 12].map(number => json.encode((number, notebook)))
+  entries = sound[..place] + [damaged] + sound[place..]
+
+  tab = test_tabs.open_blank_tab()
+  tab.store(:local, "notebooks", "[{entries.join(",")}]")
+  tab.store(:local, "chamber", "2")
+  tab.visit("/")
+  tab.click("Hint")
+  saved = tab.stored(:local, "notebooks") else panic("nothing was saved")
+  expect sound.all(entry => saved.contains(entry))
+  expect tab.stored_keys(:local).any(key => (tab.stored(:local, key) else "").contains(damaged))
+}
+
+test "the player is told of a damaged notebook, and can play on" {
+  set_time_limit(120s)
+  tab = with_second_notebook_damaged()
   expect tab.is_visible(message)
   wait(1m)
   go_to_chamber(tab, 1)
