@@ -2,8 +2,10 @@ import test_tabs { css, open_tab, role }
 import ./canvases { color_name, color_on }
 import ./chambers { Number }
 import ./geometry { canvas_of, pixel_on }
+import ./grid { Point }
 import ./player {
-  bench_label, drag_on, draw_fern, grow_shape, point_on, press_along, text_of, write_elsewhere,
+  bench_label, drag_on, draw_fern, grow_shape, open_laptop, point_on, press_along, saved_notebook,
+  text_of, write_elsewhere,
 }
 import ./samples { straight }
 
@@ -49,6 +51,15 @@ test "a whole drag is undone and redone, by the buttons or the keys" {
   expect bench_label(tab) == "The ice pattern, with 4 strokes"
   tab.click("Redo")
   expect bench_label(tab) == "The ice pattern, with 5 strokes"
+}
+
+test "a drag that runs out of room keeps 12 strokes, and is one step" {
+  tab = open_laptop()
+  drag_on(tab, :bench, [(-1, 0), (-1, 2), (2, 2), (4, 0), (4, -2), (1, -2), (-1, 0)])
+  expect bench_label(tab) == "The ice pattern, with 12 strokes"
+  expect tab.is_visible("There’s only room for 12 strokes.")
+  tab.click("Undo")
+  expect bench_label(tab) == "The ice pattern, with 0 strokes" and tab.is_disabled("Undo")
 }
 
 test "going over a stroke that is already there doesn't lose what was undone" {
@@ -184,6 +195,19 @@ test "the first chamber can be solved with the keyboard" {
 
   tab.press_in("Try the lock", "enter")
   expect tab.is_visible("Chamber 1 is open")
+}
+
+test "with the eraser, Enter takes away the stroke ahead of the cursor and moves on" {
+  tab = open_laptop()
+  for _ in 0..5 { tab.click("Hint") }
+  tab.click(css("#bench [aria-label=Eraser]"))
+  tab.focus(css(".pad-bench"))
+  for count in [4, 3] {
+    tab.press("enter")
+    expect bench_label(tab) == "The ice pattern, with {count} strokes"
+  }
+
+  expect saved_notebook(tab, 1).draft.ice.map(stroke => stroke.start) == List.filled(3, Point(2, 0))
 }
 
 test "a click draws an arrow to the right, and another turns it around" {

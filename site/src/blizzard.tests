@@ -2,7 +2,7 @@ import test_tabs { BrowserTab, css, open_tab, wait }
 import ./canvases { bright_lines, is_solid_in_middle }
 import ./chambers
 import ./crystals
-import ./player { draw_fern, go_to_chamber, grow_shape, text_of }
+import ./player { draw_fern, go_to_chamber, grow_shape, open_laptop, text_of }
 import ./shapes
 
 with test_tabs
@@ -46,6 +46,24 @@ test "an open chamber leads to the next, and stays open" {
   tab.click("Clear the pattern")
   tab.click("Blizzard")
   expect tab.is_visible("Chamber 1 is open")
+}
+
+test "once a chamber is open, a new seed counts in its score, but a hint or a try doesn't" {
+  set_time_limit(120s)
+  tab = open_laptop()
+  tab.set_frame_rate(2)
+  for _ in 0..5 { tab.click("Hint") }
+  tab.click("Try the lock")
+  expect text_of(tab, "#score") == "0 seeds grown · 1 try at the lock · 5 hints"
+  for button in ["Stay here", "Clear the pattern", "Hint", "Hint", "Try the lock"] {
+    tab.click(button)
+  }
+
+  expect tab.is_visible("The ice seed grows differently.")
+  grow_shape(tab, "Ring")
+  tab.click("Blizzard")
+  expect text_of(tab, "#score") == "1 seed grown · 1 try at the lock · 5 hints"
+  expect tab.name_of(css("#snow")) == "A blizzard grown from 2 seeds"
 }
 
 test "the last chamber has no next, and its snow holds still for someone who asks" {

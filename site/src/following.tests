@@ -6,7 +6,8 @@ import ./crystals
 import ./geometry { Bounds, canvas_of, pixel_in_window, pixel_on }
 import ./samples
 import ./player {
-  click_in_window, drag_on, draw_fern, grow_shape, press_along, text_of, three_steps,
+  click_at, click_in_window, drag_on, draw_fern, grow_shape, open_laptop, press_along, text_of,
+  three_steps,
 }
 
 with test_tabs
@@ -285,4 +286,30 @@ test "looking changes neither the ruler, the saved work nor what Ctrl+Z undoes" 
   tab.click("Crystal")
   click_in_window(tab, 9.0, 0.0)
   expect text_of(tab, "#reading") == "Now click its other end."
+}
+
+test "in Compare, a stroke that leads to one wrong line says so in the singular" {
+  tab = open_laptop()
+  grow_shape(tab, "Line")
+  drag_on(tab, :bench, [(3, 0), (4, 0)])
+  tab.click("Compare")
+  expect text_of(tab, "#caption")
+    == "Yours has 125 missing (bright), 0 miscolored (beads) and 1 extra (dashed)."
+  tab.click("Follow")
+  click_at(tab, 909.0, 305.0)
+  expect ancestry(tab).size == 3
+  tab.click(step_button(0))
+  expect text_of(tab, "#finding")
+    == "This stroke leads to 1 line. 1 of them is on an edge marked wrong."
+}
+
+test "a line of generation 1 has one stroke in its ancestry, which leads to just that line" {
+  tab = open_laptop()
+  grow_shape(tab, "Line")
+  draw_fern(tab)
+  for button in ["Yours", "Generation 1", "Follow"] { tab.click(button) }
+  click_at(tab, 764.0, 231.0)
+  expect ancestry(tab) == [of_ice("(2, 0) to (2, 1)")]
+  tab.click(step_button(0))
+  expect text_of(tab, "#finding") == "This stroke leads to 1 line."
 }

@@ -122,6 +122,26 @@ fn grown_fern() -> BrowserTab {
   tab
 }
 
+test "the ruler measures at a slant, and a third click begins another measurement" {
+  tab = grown_fern()
+  for (x, y, reading) in [
+    (379.0, 305.0, "Now click its other end."),
+    (806.0, 157.0, "About 23.8 steps, at a slant to the grid."),
+    (892.0, 305.0, "Now click its other end."),
+    (379.0, 305.0, "27 steps west, the length of a seed’s stroke."),
+  ] {
+    click_at(tab, x, y)
+    expect text_of(tab, "#reading") == reading
+  }
+}
+
+// Here it's the window's height that sets the fern's size, and not its width.
+test "the tests' own geometry finds the fern's ends on a small laptop" {
+  tab = grown_fern()
+  for q in [0.0, 27.0] { click_in_window(tab, q, 0.0) }
+  expect text_of(tab, "#reading") == "27 steps east, the length of a seed’s stroke."
+}
+
 test "either click of a measurement may slip by 5 pixels" {
   (first_slip, second_slip) = each((0.0, 5.0), (5.0, 0.0))
   tab = grown_fern()

@@ -1,7 +1,7 @@
 import test_tabs { css, open_tab }
 import ./canvases { color_name, color_on }
 import ./geometry { canvas_of, pixel_on }
-import ./player { drag_on, point_on, saved_notebook, seed_label, text_of }
+import ./player { drag_on, grow_shape, open_laptop, point_on, saved_notebook, seed_label, text_of }
 import ./shapes { Shape }
 import ./strokes { Stroke }
 
@@ -66,6 +66,20 @@ test "each pen draws in its own color" {
 
   expect [0.0, 1.0, 2.0].map(r => color_name(color_on(tab, :seed, -0.75, r)))
     == ["ice", "rose", "gold"]
+}
+
+test "a ready-made seed takes the pen's color, and is ice while the eraser is chosen" {
+  set_time_limit(120s)
+  tab = open_laptop()
+  player.go_to_chamber(tab, 7)
+  player.pick_pen(tab, :seed, "Gold")
+  grow_shape(tab, "Ring")
+  expect text_of(tab, "#caption") == "6 strokes grew into 1,428 visible lines."
+  tab.click(css("#seed [aria-label=Eraser]"))
+  grow_shape(tab, "Ring")
+  expect text_of(tab, "#caption") == "6 strokes grew into 882 visible lines."
+  expect saved_notebook(tab, 7).seeds == [Shape.ring.seed(:gold), Shape.ring.seed(:ice)]
+  expect tab.count(css(".shelf button")) == 3
 }
 
 test "a seed that hasn't been grown yet outlasts a reload" {

@@ -2,7 +2,9 @@
 import json
 import test_tabs { BrowserTab, css, open_tab }
 import ./canvases { color_name, is_solid_in_middle }
-import ./player { click_in_window, draw_fern, go_to_chamber, grow_shape, text_of, write_elsewhere }
+import ./player {
+  click_in_window, draw_fern, go_to_chamber, grow_shape, open_laptop, text_of, write_elsewhere,
+}
 import ./samples
 import ./shapes { Shape }
 
@@ -263,6 +265,55 @@ test "work that was saved before opens whole, and can be tidied" {
   expect shelf_of(tab) == ["Star", "Ring", "Line", "Triangle"] and tab.count(css("#damage")) == 0
   for button in ["Crystal 2", take_off] { tab.click(button) }
   expect shelf_of(tab) == ["Star", "Ring", "Triangle"]
+}
+
+// What the page saved with Ring and Line on the shelf, and Triangle off it. This is written out, so
+// that it stays as it was saved at the time.
+const save_pieces: List<Text> = [
+  `[[1,{"seeds":[LINE,TRIANGLE,RING],"tidied":[RING,LINE],"seed_sketch":RING,`,
+  `"draft":{"ice":[],"rose":[],"gold":[]},"try_count":0,"hint_count":0,"is_open":false}]]`,
+]
+
+const saved_line = `[{"start":{"q":0,"r":0},"direction":"east","color":"ice"}]`
+
+const triangle_pieces: List<Text> = [
+  `[{"start":{"q":0,"r":0},"direction":"northeast","color":"ice"},`,
+  `{"start":{"q":0,"r":1},"direction":"southeast","color":"ice"},`,
+  `{"start":{"q":1,"r":0},"direction":"west","color":"ice"}]`,
+]
+
+const ring_pieces: List<Text> = [
+  `[{"start":{"q":-1,"r":1},"direction":"east","color":"ice"},`,
+  `{"start":{"q":-1,"r":0},"direction":"northeast","color":"ice"},`,
+  `{"start":{"q":0,"r":-1},"direction":"northwest","color":"ice"},`,
+  `{"start":{"q":1,"r":-1},"direction":"west","color":"ice"},`,
+  `{"start":{"q":1,"r":0},"direction":"southwest","color":"ice"},`,
+  `{"start":{"q":0,"r":1},"direction":"southeast","color":"ice"}]`,
+]
+
+const save_without_triangle = save_pieces.join("")
+  .replace("LINE", saved_line)
+  .replace("TRIANGLE", triangle_pieces.join(""))
+  .replace("RING", ring_pieces.join(""))
+
+test "a shelf that was saved with a crystal off it opens whole" {
+  set_time_limit(120s)
+  tab = open_laptop()
+  tab.set_frame_rate(2)
+  tab.store(:local, "notebooks", save_without_triangle, is_heard: false)
+  tab.reload()
+  expect shelf_of(tab) == ["Star", "Ring", "Line"] and tab.count(css("#damage")) == 0
+  draw_fern(tab)
+  tab.click("Try the lock")
+  expect tab.name_of(css("#snow")) == "A blizzard grown from 4 seeds"
+}
+
+test "the same steps still save the very same text" {
+  set_time_limit(120s)
+  tab = open_laptop()
+  for shape in ["Line", "Triangle", "Ring"] { grow_shape(tab, shape) }
+  for button in ["Crystal 1", take_off, put_back, "Crystal 1", take_off] { tab.click(button) }
+  expect tab.stored(:local, "notebooks") == save_without_triangle
 }
 
 fn is_in_sight(tab: BrowserTab, tile: Str) -> Bool {
