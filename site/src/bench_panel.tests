@@ -127,7 +127,7 @@ test "Undo and Redo last until another tab changes this chamber's recipe, and no
   tab = open_tab("/")
   for button in ["Hint", "Hint", "Undo"] { tab.click(button) }
   write_elsewhere(tab, number, notebook => match entry {
-    :seed => notebook.record_seed(straight(:ice)[..1])
+    :seed => notebook.shelve(straight(:ice)[..1])
     :try_at_lock => notebook.try_lock(chambers.generate(number))
     :hint_count => notebook.count_hint()
     :pattern => notebook.sketch(:ice, straight(:ice))

@@ -30,7 +30,7 @@ header {
 #source { position: relative; width: 2.75rem; height: 2.25rem }
 
 /* Either label fits this width, so that a press can't wrap the header and move the crystal. */
-#tidy { width: 9.25em; padding-inline: 0 }
+#shelf-button { width: 9.25em; padding-inline: 0 }
 
 .lenses { max-width: 100%; margin-inline-start: auto }
 

@@ -32,7 +32,7 @@ pub view ChamberWindow() {
 // One button does both jobs, so that it keeps the focus.
 view ShelfButton() {
   <button
-    id="tidy"
+    id="shelf-button"
     class="small"
     disabled={viewer.is_sample}
     on.click={if viewer.is_on_shelf { viewer.take_off() } else { viewer.put_back() }}

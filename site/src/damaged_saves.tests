@@ -56,7 +56,7 @@ test "whatever is wrong with a notebook, the others are kept whole, and so is a 
   )
 
   var notebook = Notebook()
-  notebook.record_seed(fern()[..2])
+  notebook.shelve(fern()[..2])
   notebook.sketch(:ice, fern())
   notebook.try_lock(chambers.generate(1))
   sound = [1, 12].map(number => json.encode((number, notebook)))

@@ -40,7 +40,7 @@ pub fn sketch(color: Color, pattern: [Stroke]) {
   write(it => it.sketch(color, pattern))
 }
 
-pub fn record_seed(seed: [Stroke]) { write(it => it.record_seed(seed)) }
+pub fn shelve(seed: [Stroke]) { write(it => it.shelve(seed)) }
 pub fn take_off(seed: [Stroke]) { write(it => it.take_off(seed)) }
 pub fn count_hint() { write(it => it.count_hint()) }
 

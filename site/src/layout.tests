@@ -52,7 +52,7 @@ test "the shelf button's label fits it, and a press never moves the crystal" {
     crystal = tab.bounding_box(css("#crystal"))
     tab.click("Put back")
     expect tab.bounding_box(css("#crystal")) == crystal
-    expect not tab.overflows_horizontally(css("html, #window header, #tidy"))
+    expect not tab.overflows_horizontally(css("html, #window header, #shelf-button"))
   }
 }
 

@@ -10,9 +10,9 @@ import ./strokes { Color, Stroke }
 pub type Notebook {
   // Every seed that has been tried, whether or not it's still on the shelf.
   pub readonly seeds: List<List<Stroke>> = [],
-  // Those that are on the shelf, in its order. Until one is taken off, this is none and they all
-  // are.
-  tidied: List<List<Stroke>>? = none,
+  // Those that are still on the shelf, in its order. Until one is taken off, this is none and they
+  // all are.
+  shelved: List<List<Stroke>>? = none,
   // The seed that was left on the pad, whether or not it has been grown.
   pub readonly seed_sketch: List<Stroke> = [],
   pub readonly draft: Recipe = Recipe {},
@@ -21,8 +21,8 @@ pub type Notebook {
   pub readonly is_open: Bool = false,
 }
   claim every seed in @seeds { not seed.is_empty() and Pad.seed.allows(seed) }
-  claim if @tidied is some(tidied) {
-    every seed in tidied { Pad.seed.allows(seed) and has_sketch(@seeds, seed) }
+  claim if @shelved is some(shelved) {
+    every seed in shelved { Pad.seed.allows(seed) and has_sketch(@seeds, seed) }
   }
 
   claim @seed_sketch.is_empty() or Pad.seed.allows(@seed_sketch)
@@ -30,7 +30,8 @@ pub type Notebook {
     @draft.pattern(color).is_empty() or Pad.bench.allows(@draft.pattern(color))
   }
 
-pub Notebook is Json
+// This is the name that saved work has for the field.
+pub Notebook is Json { shelved as "tidied" }
 
 pub fn Notebook.new() -> Notebook {
   claim not result.is_open and result.seeds.is_empty() and result.draft == (Recipe {})
@@ -48,7 +49,8 @@ pub fn Notebook.sketch_seed(edit self, seed: [Stroke]) {
   @seed_sketch = seed
 }
 
-pub fn Notebook.record_seed(edit self, seed: [Stroke]) {
+// This is for a seed that has just been grown, and for one that is put back.
+pub fn Notebook.shelve(edit self, seed: [Stroke]) {
   require not seed.is_empty() and Pad.seed.allows(seed)
 
   // The blizzard needs every seed, so none is ever dropped to make room.
@@ -59,7 +61,7 @@ pub fn Notebook.record_seed(edit self, seed: [Stroke]) {
   spec is_new = every kept in old @seeds { not is_same_sketch(kept, seed) }
   claim @seeds.size == (old @seeds).size + if is_new { 1 } else { 0 }
   claim if is_new { @seeds.last() == seed }
-  claim identical(self, Notebook { ..old self, seeds: @seeds, tidied: @tidied })
+  claim identical(self, Notebook { ..old self, seeds: @seeds, shelved: @shelved })
 
   // A seed that's on the shelf stays where it is. One that's new or was taken off goes at the end.
   claim if old @is_on_shelf(seed) { @shelf() == old @shelf() }
@@ -67,7 +69,7 @@ pub fn Notebook.record_seed(edit self, seed: [Stroke]) {
   claim if has_none_twice(old @shelf()) { has_none_twice(@shelf()) }
 
   if not has_sketch(@seeds, seed) { @seeds.push(seed) }
-  if edit @tidied is some(tidied) and not has_sketch(tidied, seed) { tidied.push(seed) }
+  if edit @shelved is some(shelved) and not has_sketch(shelved, seed) { shelved.push(seed) }
 }
 
 pub fn Notebook.take_off(edit self, seed: [Stroke]) {
@@ -77,13 +79,13 @@ pub fn Notebook.take_off(edit self, seed: [Stroke]) {
 
   // No other crystal is lost, and nor is anything else that the player has done.
   claim every other in old @shelf() { is_same_sketch(other, seed) or @shelf().has(other) }
-  claim identical(self, Notebook { ..old self, tidied: @tidied })
+  claim identical(self, Notebook { ..old self, shelved: @shelved })
   claim @blizzard_seeds() == old @blizzard_seeds()
   claim if has_none_twice(old @shelf()) { has_none_twice(@shelf()) }
 
   others = @shelf()[1..].filter(kept => not is_same_sketch(kept, seed))
   proof filter_all(others, kept => not is_same_sketch(shapes.sample, kept))
-  @tidied = others
+  @shelved = others
 }
 
 pub fn Notebook.shelf(self) -> List<List<Stroke>> {
@@ -92,9 +94,9 @@ pub fn Notebook.shelf(self) -> List<List<Stroke>> {
     has_sketch(@seeds, kept) and not is_same_sketch(shapes.sample, kept)
   }
 
-  claim if @tidied is none { result == @blizzard_seeds() }
+  claim if @shelved is none { result == @blizzard_seeds() }
 
-  led_by_sample(@tidied else @seeds)
+  led_by_sample(@shelved else @seeds)
 }
 
 pub fn Notebook.is_on_shelf(self, seed: [Stroke]) -> Bool {

@@ -4,7 +4,7 @@ import ./shapes { Shape }
 test "a seed is recorded once, in whatever order it's drawn" {
   var notebook = Notebook()
   (star, line) = (Shape.star.seed(:ice), Shape.line.seed(:ice))
-  for seed in [star, line, star.reversed()] { notebook.record_seed(seed) }
+  for seed in [star, line, star.reversed()] { notebook.shelve(seed) }
   expect notebook.seeds == [star, line]
 }
 
@@ -34,9 +34,9 @@ test "a notebook that was saved before the seed pad was kept still reads" {
 }
 
 // There are few enough of these that steps often meet on one.
-data Tidying { shape: Shape, is_backward: Bool, is_taken_off: Bool }
+data ShelfStep { shape: Shape, is_backward: Bool, is_taken_off: Bool }
 
-test "the shelf follows a plain model, and the blizzard keeps every seed" (steps: List<Tidying>) {
+test "the shelf follows a plain model, and the blizzard keeps every seed" (steps: List<ShelfStep>) {
   var notebook = Notebook(), shelved = [Shape.star].list(), tried = [Shape.star].list()
   for step in steps {
     strokes = step.shape.seed(:ice)
@@ -45,7 +45,7 @@ test "the shelf follows a plain model, and the blizzard keeps every seed" (steps
       notebook.take_off(seed)
       if step.shape != :star { shelved.retain(shape => shape != step.shape) }
     } else {
-      notebook.record_seed(seed)
+      notebook.shelve(seed)
       if not shelved.has(step.shape) { shelved.push(step.shape) }
       if not tried.has(step.shape) { tried.push(step.shape) }
     }

@@ -146,7 +146,7 @@ fn window_of(tab: BrowserTab) -> List<Text> {
   ]
 }
 
-test "tidying by keyboard keeps the focus, the close-up, the pick, the ruler and Undo" {
+test "the shelf's button, by keyboard, keeps the focus, the close-up, the pick, the ruler and Undo" {
   set_time_limit(120s)
   tab = with_grown(["Line"])
   draw_fern(tab)
@@ -169,7 +169,7 @@ test "tidying by keyboard keeps the focus, the close-up, the pick, the ruler and
   expect shelf_of(tab) == ["Star"]
 }
 
-test "tidying keeps both pads' Undo and Redo, and the lock's verdict" {
+test "taking off and putting back keep both pads' Undo and Redo, and the lock's verdict" {
   set_time_limit(120s)
   tab = with_grown(["Line", "Ring"])
   draw_fern(tab)
@@ -188,7 +188,7 @@ test "tidying keeps both pads' Undo and Redo, and the lock's verdict" {
   expect shelf_of(tab) == ["Star", "Line"]
 }
 
-test "two tabs tidy one shelf" {
+test "two tabs take off and put back on one shelf" {
   set_time_limit(120s)
   (second, first) = (open_tab("/"), with_grown(["Line", "Ring"]))
   for tab in [first, second] { tab.click("Crystal 1") }
@@ -211,12 +211,7 @@ test "when two tabs act at once, no other crystal leaves and none is there twice
   tab.click(take_off)
   expect shelf_of(tab) == ["Star", "Ring"]
 
-  write_elsewhere(
-    tab,
-    1,
-    it => it.record_seed(Shape.triangle.seed(:ice).reversed()),
-    is_heard: false,
-  )
+  write_elsewhere(tab, 1, it => it.shelve(Shape.triangle.seed(:ice).reversed()), is_heard: false)
   tab.click(put_back)
   expect shelf_of(tab) == ["Star", "Ring", "Triangle"]
 
@@ -225,7 +220,7 @@ test "when two tabs act at once, no other crystal leaves and none is there twice
   expect shelf_of(tab) == ["Star", "Ring"]
 }
 
-test "each chamber's shelf is tidied by itself" {
+test "a crystal that's taken off one chamber's shelf stays on another's" {
   set_time_limit(120s)
   tab = with_grown(["Line"])
   go_to_chamber(tab, 2)
@@ -249,7 +244,7 @@ test "a crystal that was taken off still counts, and falls in the blizzard" {
   expect tab.name_of(css(".replay")) == "Seed 1 of 2, growing"
 }
 
-// A save as the page wrote it before shelves could be tidied.
+// A save as the page wrote it before crystals could be taken off the shelf.
 fn old_save(seeds: [Shape]) -> Text {
   `[[1,{"seeds":SEEDS,"seed_sketch":[],"draft":{"ice":[],"rose":[],"gold":[]},`.replace(
     "SEEDS",
@@ -257,7 +252,7 @@ fn old_save(seeds: [Shape]) -> Text {
   ) + `"try_count":2,"hint_count":1,"is_open":false}]]`
 }
 
-test "work that was saved before opens whole, and can be tidied" {
+test "work that was saved before opens whole, and its crystals can be taken off" {
   set_time_limit(120s)
   tab = open_tab("/")
   tab.store(:local, "notebooks", old_save([:ring, :star, :line, :triangle]), is_heard: false)
@@ -346,7 +341,7 @@ test "a full shelf scrolls to a crystal that's grown or put back, and the page h
 
   button = tab.bounding_box(take_off)
   expect player.is_inside(button, tab.bounding_box(css("#window")))
-  parts = tab.bounding_boxes(css("#window :is(button, canvas, small, p):not(#tidy)"))
+  parts = tab.bounding_boxes(css("#window :is(button, canvas, small, p):not(#shelf-button)"))
   expect not parts.any(part => part.overlaps(button))
 
   // It scrolls back for a seed that's there already, but only if its tile is out of sight.

@@ -16,7 +16,7 @@ with test_tabs
 fn blizzard_of(number: Number, seeds: [List<Stroke>]) -> BrowserTab {
   chamber = chambers.generate(number)
   var notebook = Notebook(), saved = Map<Number, Notebook>()
-  for seed in seeds { notebook.record_seed(seed) }
+  for seed in seeds { notebook.shelve(seed) }
   for color in chamber.colors { notebook.sketch(color, chamber.secret.pattern(color)) }
   notebook.try_lock(chamber)
   saved[number] = notebook

@@ -59,7 +59,7 @@ pub fn grow(strokes: [Stroke]) {
 }
 
 fn shelve(strokes: [Stroke]) {
-  game.record_seed(strokes)
+  game.shelve(strokes)
   @shelving_count += 1
 }
 
