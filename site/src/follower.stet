@@ -1,7 +1,6 @@
 // The state of following a line back to the seed. None of it is saved.
 import ./ancestries { PatternStroke }
 import ./bench
-import ./crystals
 import ./game
 import ./picks { Pick }
 import ./plane { Vector }
@@ -40,11 +39,7 @@ pub live lit_lines: List<Stroke> = match (@pick, @chosen_stroke) {
 }
 
 pub live wrong_count: Int? = if @chosen_stroke is not none and viewer.lens == :compare {
-  studies.count_wrong(
-    @lit_lines,
-    viewer.crystal,
-    crystals.finished(game.notebook.draft, viewer.seed),
-  )
+  studies.count_wrong(@lit_lines, viewer.crystal, viewer.own_crystal)
 } else {
   none
 }

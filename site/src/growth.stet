@@ -1,7 +1,7 @@
 // A picture of growth in progress, which can be seen only once the chamber is open.
-import ./layers { Ink, Layer, Line }
+import ./layers { Layer, Line }
 import ./recipes { Recipe, generations, line_lengths }
-import ./strokes { Color, Stroke }
+import ./strokes { Stroke }
 
 // `age` is in generations, so 1.5 is halfway from the first to the second.
 pub fn picture(recipe: Recipe, seed: [Stroke], age: F64) -> List<Layer> {
@@ -10,8 +10,7 @@ pub fn picture(recipe: Recipe, seed: [Stroke], age: F64) -> List<Layer> {
   var parents: List<Stroke> = seed
   for _ in 0..generation { parents = recipe.next_generation(parents) }
 
-  var sheets =
-    Color.all.map(color => Layer { lines: [], ink: Ink { color: layers.tint(color), glows: true } })
+  var sheets = layers.glowing_layers(_ => [])
 
   // Each new line starts flat against its parent, and swings out to its own place.
   for parent in parents {

@@ -30,14 +30,26 @@ pub fn Line.closest_to(self, place: Vector) -> Vector {
 pub fn Line.dot_at(place: Vector) -> Line { Line { from: place, to: place + Vector { x: 0.001 } } }
 pub fn Line.dot(point: Point) -> Line { Line.dot_at(position(point)) }
 
+const usual_width = 0.3
+const usual_max_pixels = 5.0
+
 // A line is `width` steps wide, but never more than `max_pixels`.
 pub data Ink {
   color: Text,
-  width: F64 = 0.3,
-  max_pixels: F64 = 5.0,
+  width: F64 = usual_width,
+  max_pixels: F64 = usual_max_pixels,
   opacity: F64 = 1.0,
   glows: Bool = false,
   is_dashed: Bool = false,
+}
+
+// This is in steps, and is so wide that a mark is nearly always held to its width in pixels. It's
+// thinner only where a step is about a pixel, as for the very largest crystals on a small screen.
+const widest_mark = 9.0
+
+// The ink of a pin or an outline, which doesn't grow as the picture is zoomed.
+pub fn Ink.of_mark(color: Str, pixels: F64, opacity: F64 = 1.0) -> Ink {
+  Ink { color, width: widest_mark, max_pixels: pixels, opacity }
 }
 
 pub data Layer { lines: List<Line>, ink: Ink }
@@ -74,13 +86,23 @@ pub spec fn depicts(picture: [Layer], crystal: Crystal) -> Bool {
   }
 }
 
+// One glowing layer for each color, in the order of `Color.all`, so that gold is painted on top.
+pub fn glowing_layers(
+  lines_in: fn(Color) -> List<Line>,
+  width: F64 = usual_width,
+  max_pixels: F64 = usual_max_pixels,
+  opacity: F64 = 1.0,
+) -> List<Layer> {
+  Color.all.map(color => Layer {
+    lines: lines_in(color),
+    ink: Ink { color: tint(color), width, max_pixels, opacity, glows: true },
+  })
+}
+
 pub fn crystal_layers(crystal: Crystal) -> List<Layer> {
   claim depicts(result, crystal)
 
-  Color.all.map(color => Layer {
-    lines: lines_of(crystal, color),
-    ink: Ink { color: tint(color), glows: true },
-  })
+  glowing_layers(color => lines_of(crystal, color))
 }
 
 fn lines_of(crystal: Crystal, color: Color) -> List<Line> {
@@ -114,6 +136,13 @@ pub fn roomy_frame(points: [Point]) -> Frame {
 // A line with an arrowhead just past its middle, whose barbs are `barb` steps long.
 pub fn arrow(line: Line, barb: F64) -> List<Line> { [line] + arrowhead(line, barb, 0.75) }
 
+// An arrow for each stroke of one color. The strokes are each `length` steps long.
+pub fn arrows_of(strokes: [Stroke], color: Color, length: Int, barb: F64) -> List<Line> {
+  strokes
+    .filter(stroke => stroke.color == color)
+    .flat_map(stroke => arrow(Line.of_stroke(stroke, length), barb))
+}
+
 // The barbs reach out to the side by `spread` of their length.
 pub fn arrowhead(line: Line, barb: F64, spread: F64) -> List<Line> {
   span = line.to - line.from
@@ -125,10 +154,5 @@ pub fn arrowhead(line: Line, barb: F64, spread: F64) -> List<Line> {
 
 // The strokes of a seed or a pattern, with their arrows.
 pub fn sketch_layers(sketch: [Stroke], opacity: F64 = 1.0) -> List<Layer> {
-  Color.all.map(color => Layer {
-    lines: sketch
-      .filter(stroke => stroke.color == color)
-      .flat_map(stroke => arrow(Line.between(stroke.start, stroke.end()), 0.15)),
-    ink: Ink { color: tint(color), width: 0.08, opacity, glows: true },
-  })
+  glowing_layers(color => arrows_of(sketch, color, 1, 0.15), width: 0.08, opacity: opacity)
 }

@@ -114,12 +114,8 @@ fn frame_of_growth(wanted: Crystal, recipe: Recipe, seed: [Stroke]) -> Frame {
 }
 
 fn arrows(lines: [Stroke], length: Int) -> List<Layer> {
-  Color.all.map(color => Layer {
-    lines: lines
-      .filter(line => line.color == color)
-      .flat_map(line => layers.arrow(Line.of_stroke(line, length), 0.4 + 0.1 * F64(length))),
-    ink: Ink { color: tint(color), max_pixels: 3.5, glows: true },
-  })
+  barb = 0.4 + 0.1 * F64(length)
+  layers.glowing_layers(color => layers.arrows_of(lines, color, length, barb), max_pixels: 3.5)
 }
 
 fn dimmed(crystal: Crystal) -> List<Layer> {

@@ -29,14 +29,8 @@ pub fn outlines(pick: Pick, scale: F64) -> List<Layer> {
   }
 
   [
-    Layer {
-      lines: ancestors,
-      ink: Ink { color: "white", width: 9.0, max_pixels: 1.2, opacity: 0.8 },
-    },
-    Layer {
-      lines: outline(picked, first_gap / scale),
-      ink: Ink { color: "white", width: 9.0, max_pixels: 2.2 },
-    },
+    Layer { lines: ancestors, ink: Ink.of_mark("white", 1.2, opacity: 0.8) },
+    Layer { lines: outline(picked, first_gap / scale), ink: Ink.of_mark("white", 2.2) },
   ]
 }
 
@@ -69,6 +63,5 @@ pub fn mark(part: Stroke) -> Layer {
 
 // Where Enter would look for a line.
 pub fn aim(place: Vector) -> List<Layer> {
-  ink = Ink { color: "white", width: 9.0, max_pixels: 7.0, opacity: 0.6 }
-  [Layer { lines: [Line.dot_at(place)], ink }]
+  [Layer { lines: [Line.dot_at(place)], ink: Ink.of_mark("white", 7.0, opacity: 0.6) }]
 }

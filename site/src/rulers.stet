@@ -78,9 +78,6 @@ pub fn Ruler.picture(self, opacity: F64 = 1.0) -> List<Layer> {
       lines,
       ink: Ink { color: marker_color, width: 2.0, max_pixels: 1.5, opacity, is_dashed: true },
     },
-    Layer {
-      lines: pins.map(Line.dot),
-      ink: Ink { color: marker_color, width: 9.0, max_pixels: 11.0, opacity },
-    },
+    Layer { lines: pins.map(Line.dot), ink: Ink.of_mark(marker_color, 11.0, opacity: opacity) },
   ]
 }

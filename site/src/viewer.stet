@@ -15,6 +15,9 @@ import ./strokes { Stroke }
 pub var seed: List<Stroke> = shapes.sample
 pub live crystal = crystals.finished(game.chamber.secret, @seed)
 
+// What the player's recipe grows from the same seed.
+pub live own_crystal = crystals.finished(game.notebook.draft, @seed)
+
 pub live is_sample = pads.is_same_sketch(@seed, shapes.sample)
 pub live is_on_shelf = game.notebook.is_on_shelf(@seed)
 
@@ -26,7 +29,7 @@ pub var generation: Generation = generations
 pub live sight = match @lens {
   :crystal => lenses.plain(@crystal, @seed)
   :motifs => lenses.motifs(@crystal, bench.color, bench.pattern)
-  :compare => lenses.comparison(@crystal, crystals.finished(game.notebook.draft, @seed))
+  :compare => lenses.comparison(@crystal, @own_crystal)
   :yours => lenses.yours(@crystal, game.notebook.draft, @seed, @generation)
 }
 
