@@ -11,6 +11,7 @@ import ./lens_controls { LensControls }
 import ./lenses { Lens }
 import ./pick_pictures
 import ./plane { Camera, Vector }
+import ./pointer_buttons { button_of }
 import ./recipes { line_lengths }
 import ./rulers
 import ./viewer
@@ -81,10 +82,10 @@ pub view Glass() {
 
   // With nothing to pan, a drag measures. A finger's doesn't, since it may be scrolling the page.
   fn press(event: PointerEvent) {
-    claim if event.button != 0 { @drag_start is none }
+    claim if button_of(event) != :main { @drag_start is none }
 
     @pointers.press(event)
-    can_measure = @closeup.scale == 1.0 and event.button == 0
+    can_measure = @closeup.scale == 1.0 and button_of(event) == :main
     point: Point? = if can_measure { point_at(pixel_of(event)) } else { none }
     @drag_start = if event.touch { none } else { point }
     @held_point = if @pointers.count() == 1 and not follower.is_following() { point } else { none }
@@ -108,16 +109,17 @@ pub view Glass() {
   }
 
   fn lift(event: PointerEvent) {
-    // Button 0 is the main one, a finger or a pen's tip.
-    claim if event.button != 0 { follower.pick_near never called }
-    claim if event.button != 0 or follows(old follower.mode, old viewer.lens) {
+    claim if button_of(event) != :main { follower.pick_near never called }
+    claim if button_of(event) != :main or follows(old follower.mode, old viewer.lens) {
       viewer.pin_ruler never called and viewer.put_ruler_away never called
     }
 
     is_tap = @pointers.lift(event)
     has_stayed = @held_point.take() is not none
     is_measuring = @drag_start.take() is not none and not follower.is_following()
-    if (is_tap or has_stayed or is_measuring) and event.button == 0 { point_out(pixel_of(event)) }
+    if (is_tap or has_stayed or is_measuring) and button_of(event) == :main {
+      point_out(pixel_of(event))
+    }
   }
 
   fn cancel(event: PointerEvent) {

@@ -9,16 +9,12 @@ import ./layers { Layer, sketch_layers }
 import ./pad_pictures
 import ./pads { Pad }
 import ./plane { Camera, Vector }
+import ./pointer_buttons { Button, button_of }
 import ./strokes { Stroke }
 import ./tools { Gesture, Tool }
 
-// These are the bits of the middle, Back and Forward buttons.
-const idle_buttons = 4 | 8 | 16
-
-fn holds_only_idle_buttons(event: PointerEvent) -> Bool {
-  held = browser.event_of(event.handle)?.as<MouseEvent>()?.buttons else return false
-  held != 0 and (held & ~idle_buttons) == 0
-}
+// These neither draw nor erase.
+const idle_buttons: List<Button> = [:middle, :back, :forward]
 
 pub view SketchPad(
   pad: Pad,
@@ -59,7 +55,7 @@ pub view SketchPad(
   fn place_of(event: PointerEvent) -> Vector { @camera.place(canvas.pixel_of(event)) }
 
   fn press(event: PointerEvent) {
-    claim if event.button is not 0 | 2 | 5 { Gesture.new never called }
+    claim if button_of(event) is not some(:main | :right | :pen_eraser) { Gesture.new never called }
 
     if double_presses.is_dropped(event) { return }
     if @gesture is not none and event.id != @pointer_id { return }
@@ -72,19 +68,16 @@ pub view SketchPad(
     @pointer_id = event.id
     @hovered = none
     @cursor = none
-    @gesture = match event.button {
-      // This is the main button, a finger or a pen's tip.
-      0 => Gesture(pad, tool, sketch, place_of(event))
-
-      // These are the right button and a pen's eraser.
-      2 | 5 => Gesture(pad, :eraser, sketch, place_of(event))
+    @gesture = match button_of(event) {
+      some(:main) => Gesture(pad, tool, sketch, place_of(event))
+      some(:right | :pen_eraser) => Gesture(pad, :eraser, sketch, place_of(event))
       else => none
     }
   }
 
   fn move(event: PointerEvent) {
     // There's no pointerup until the last button is let go.
-    if holds_only_idle_buttons(event) { lift(event) }
+    if pointer_buttons.holds_only(event, idle_buttons) { lift(event) }
 
     place = place_of(event)
     is_drawing = event.id == @pointer_id
