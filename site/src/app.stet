@@ -6,7 +6,7 @@ import ./blizzard { Blizzard }
 import ./chamber_window { ChamberWindow }
 import ./corridor { Corridor }
 import ./damage_notice { DamageNotice }
-import ./double_presses
+import ./double_presses { DoublePressGuard }
 import ./follower
 import ./game
 import ./help { Help }
@@ -25,12 +25,7 @@ view Page() {
     undo_keys.press(event, game.last_changed else return)
   }
 
-  <div
-    class="app dark"
-    on.mount={double_presses.intercept_clicks()}
-    on.pointerdown={double_presses.press(event)}
-    on.keydown={press_key(event)}
-  >
+  <DoublePressGuard class="app dark" on.keydown={press_key(event)}>
     <header class="masthead">
       <h1>"The Snowflake’s Recipe"</h1>
       <hgroup>
@@ -57,5 +52,5 @@ view Page() {
     if blizzard.is_blowing { <Blizzard/> }
     <toasts.ToastList/>
     <tooltips.Tooltips/>
-  </div>
+  </DoublePressGuard>
 }

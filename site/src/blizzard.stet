@@ -2,8 +2,8 @@
 import icons { Icon }
 import ./chambers { Number }
 import ./corridor
-import ./double_presses { Modal }
 import ./game
+import ./modal { Modal }
 import ./replay { Replay }
 import ./snow { Snow }
 

@@ -2,9 +2,9 @@
 import icons { Icon }
 import ./bench
 import ./chambers { Number, last_number }
-import ./double_presses { Modal }
 import ./follower
 import ./game
+import ./modal { Modal }
 import ./seed_pad
 import ./shapes
 import ./controls { IconButton }

@@ -3,7 +3,6 @@ import extra/gestures { Motion }
 import extra/zoomable/buttons
 import extra/zoomable/zoom { Extent, Zoom }
 import ./canvas { Canvas, pixel_of }
-import ./double_presses
 import ./follower { Mode }
 import ./grid { Point }
 import ./layers { Layer }
@@ -14,6 +13,7 @@ import ./plane { Camera, Vector }
 import ./pointer_buttons { button_of }
 import ./recipes { line_lengths }
 import ./rulers
+import ./surface { Surface }
 import ./viewer
 import ./window_pictures { meshes, seed_shadow }
 
@@ -155,7 +155,20 @@ pub view Glass() {
     tabindex="0"
     on.keydown={press_key(event)}
   >
-    <div class="pane">
+    <Surface
+      class="pane"
+      on.press={press(value)}
+      on.pointermove={move(event)}
+      on.pointerup={lift(event)}
+      on.pointerleave={@aim = none}
+      on.pointercancel={cancel(event)}
+      // On a Mac, Ctrl and the main button make a right-click, which only its menu gives away.
+      on.contextmenu={if not event.touch { cancel(event) }}
+      on.wheel={
+        event.prevent_default()
+        follow(gestures.wheel(event, always_zooms: true))
+      }
+    >
       <Canvas id="backdrop" layers={@backdrop} camera={@camera} size={edit @size}/>
       <Canvas id="halos" layers={@halos} camera={@camera} size={edit @size}/>
       <Canvas
@@ -175,19 +188,8 @@ pub view Glass() {
         layers={@aim_picture + viewer.ruler.picture()}
         camera={@camera}
         size={edit @size}
-        on.pointerdown={if not double_presses.is_dropped(event) { press(event) }}
-        on.pointermove={move(event)}
-        on.pointerup={lift(event)}
-        on.pointerleave={@aim = none}
-        on.pointercancel={cancel(event)}
-        // On a Mac, Ctrl and the main button make a right-click, which only its menu gives away.
-        on.contextmenu={if not event.touch { cancel(event) }}
-        on.wheel={
-          event.prevent_default()
-          follow(gestures.wheel(event, always_zooms: true))
-        }
       />
-    </div>
+    </Surface>
     <div class="sill">
       <LensControls/>
       <buttons.Buttons

@@ -1,6 +1,6 @@
 // How to play.
 import icons
-import ./double_presses { Modal }
+import ./modal { Modal }
 import ./recipes { Recipe }
 import ./shapes { Shape }
 import ./controls { IconButton }

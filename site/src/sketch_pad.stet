@@ -3,7 +3,6 @@ import browser
 import widgets/toasts
 import ./canvas { Canvas }
 import ./cursors { Cursor }
-import ./double_presses
 import ./grid { Edge }
 import ./layers { Layer, sketch_layers }
 import ./pad_pictures
@@ -11,6 +10,7 @@ import ./pads { Pad }
 import ./plane { Camera, Vector }
 import ./pointer_buttons { Button, button_of }
 import ./strokes { Stroke }
+import ./surface { Surface }
 import ./tools { Gesture, Tool }
 
 // These neither draw nor erase.
@@ -57,7 +57,6 @@ pub view SketchPad(
   fn press(event: PointerEvent) {
     claim if button_of(event) is not some(:main | :right | :pen_eraser) { Gesture.new never called }
 
-    if double_presses.is_dropped(event) { return }
     if @gesture is not none and event.id != @pointer_id { return }
 
     // Unlike a mouse's, a finger's drag would leave the focus, and so Ctrl+Z, on the other pad.
@@ -120,14 +119,14 @@ pub view SketchPad(
     if not pads.is_same_sketch(ended.sketch, sketch) { on.draw(ended.sketch) }
   }
 
-  <div
+  <Surface
     class="pad pad-{pad.name}"
     role="application"
     tabindex="0"
     aria-label="{label}, with {sketch.size.with_noun("stroke", "strokes")}"
     on.mount={@surface = element}
     on.keydown={press_key(event)}
-    on.pointerdown={press(event)}
+    on.press={press(value)}
     on.pointermove={move(event)}
     on.pointerup={lift(event)}
     on.pointercancel={if event.id == @pointer_id { @gesture = none }}
@@ -135,5 +134,5 @@ pub view SketchPad(
     on.contextmenu={event.prevent_default()}
   >
     <Canvas layers={@picture} camera={@camera} size={edit @size}/>
-  </div>
+  </Surface>
 }
