@@ -1,27 +1,21 @@
 // The glass of the chamber's window, where a crystal is zoomed, panned, measured and followed.
 import extra/gestures { Motion }
 import extra/zoomable/buttons
-import extra/zoomable/zoom { Extent, Zoom }
 import ./canvas { Canvas, pixel_of }
+import ./closeups { Closeup }
 import ./follower { Mode }
 import ./grid { Point }
 import ./layers { Layer }
 import ./lens_controls { LensControls }
 import ./lenses { Lens }
 import ./pick_pictures
-import ./plane { Camera, Vector }
+import ./plane { Vector }
 import ./pointer_buttons { button_of }
 import ./recipes { line_lengths }
 import ./rulers
 import ./surface { Surface }
 import ./viewer
 import ./window_pictures { meshes, seed_shadow }
-
-const max_zoom = 16.0
-
-// Zooming in and back leaves a rounding error, so scales within this factor count as the same.
-// It moves the edge of a window 1,000 pixels wide by half a pixel.
-const unseen_zoom = 1.001
 
 const snap_pixels = 16.0
 const pick_pixels = 16.0
@@ -30,7 +24,7 @@ spec fn follows(mode: Mode, lens: Lens) -> Bool { mode == :follow and lens is :c
 
 pub view Glass() {
   var size = canvas.unmeasured
-  var zoom = Zoom()
+  var closeup = Closeup(viewer.sight.frame)
   var pointers = gestures.Pointers()
 
   // The pixel where the ruler would be pinned next, or a line picked.
@@ -42,14 +36,7 @@ pub view Glass() {
   // The ruler's point under a press that hasn't left it. That's a click, even if it has slipped.
   var held_point: Point? = none
 
-  // A close-up keeps the frame that it began with, so that a sketch or a lens doesn't shift it.
-  var held_frame = viewer.sight.frame
-
-  // Only `follow` uses the zoom itself, so that steps too small to see still add up.
-  live closeup = if @zoom.scale > unseen_zoom { @zoom } else { Zoom() }
-  live frame = if @closeup.scale > 1.0 { @held_frame } else { viewer.sight.frame }
-  live focus = Vector { x: @closeup.x * @size.x, y: @closeup.y * @size.y }
-  live camera = Camera.fitting(@frame, @size).zoomed(@closeup.scale, @focus, @size)
+  live camera = @closeup.camera(viewer.sight.frame, @size)
   live backdrop = meshes(@camera, @size) + seed_shadow(viewer.seed)
   live outlines = follower.pick.map(pick => pick_pictures.outlines(pick, @camera.scale)) else []
   live halos = follower.pick.map(pick => {
@@ -75,17 +62,14 @@ pub view Glass() {
     }
   }
 
-  fn follow(motion: Motion) {
-    @held_frame = @frame
-    @zoom.follow(motion, Extent(@size.x, @size.x), Extent(@size.y, @size.y), max_zoom)
-  }
+  fn zoom_and_pan(motion: Motion) { @closeup.zoom_and_pan(motion, viewer.sight.frame, @size) }
 
   // With nothing to pan, a drag measures. A finger's doesn't, since it may be scrolling the page.
   fn press(event: PointerEvent) {
     claim if button_of(event) != :main { @drag_start is none }
 
     @pointers.press(event)
-    can_measure = @closeup.scale == 1.0 and button_of(event) == :main
+    can_measure = not @closeup.is_zoomed() and button_of(event) == :main
     point: Point? = if can_measure { point_at(pixel_of(event)) } else { none }
     @drag_start = if event.touch { none } else { point }
     @held_point = if @pointers.count() == 1 and not follower.is_following() { point } else { none }
@@ -104,7 +88,7 @@ pub view Glass() {
       viewer.put_ruler_away()
       viewer.pin_ruler(start)
     } else {
-      follow(motion)
+      zoom_and_pan(motion)
     }
   }
 
@@ -139,7 +123,7 @@ pub view Glass() {
       "Escape" => viewer.put_ruler_away()
       "Enter" if event.target_is_self => point_out(@aim else (@size / 2.0))
       else => {
-        follow(gestures.key(event, @size.x, @size.y) else return)
+        zoom_and_pan(gestures.key(event, @size.x, @size.y) else return)
         @aim = @size / 2.0
       }
     }
@@ -149,7 +133,7 @@ pub view Glass() {
 
   <div
     class="glass"
-    class.zoomed={@closeup.scale > 1.0}
+    class.zoomed={@closeup.is_zoomed()}
     role="group"
     aria-label="The chamber’s window"
     tabindex="0"
@@ -166,7 +150,7 @@ pub view Glass() {
       on.contextmenu={if not event.touch { cancel(event) }}
       on.wheel={
         event.prevent_default()
-        follow(gestures.wheel(event, always_zooms: true))
+        zoom_and_pan(gestures.wheel(event, always_zooms: true))
       }
     >
       <Canvas id="backdrop" layers={@backdrop} camera={@camera} size={edit @size}/>
@@ -193,9 +177,9 @@ pub view Glass() {
     <div class="sill">
       <LensControls/>
       <buttons.Buttons
-        can_zoom_in={@closeup.scale * unseen_zoom < max_zoom}
-        can_zoom_out={@closeup.scale > 1.0}
-        on.zoom={follow(Motion { x: @size.x / 2.0, y: @size.y / 2.0, scale: value })}
+        can_zoom_in={@closeup.can_zoom_in()}
+        can_zoom_out={@closeup.is_zoomed()}
+        on.zoom={zoom_and_pan(Motion { x: @size.x / 2.0, y: @size.y / 2.0, scale: value })}
       />
     </div>
   </div>
