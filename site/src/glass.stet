@@ -4,7 +4,6 @@ import extra/zoomable/buttons
 import ./canvas { Canvas, pixel_of }
 import ./closeups { Closeup }
 import ./follower { Mode }
-import ./grid { Point }
 import ./layers { Layer }
 import ./lens_controls { LensControls }
 import ./lenses { Lens }
@@ -16,8 +15,8 @@ import ./rulers
 import ./surface { Surface }
 import ./viewer
 import ./window_pictures { meshes, seed_shadow }
+import ./window_presses { Presses }
 
-const snap_pixels = 16.0
 const pick_pixels = 16.0
 
 spec fn follows(mode: Mode, lens: Lens) -> Bool { mode == :follow and lens is :compare | :yours }
@@ -25,16 +24,10 @@ spec fn follows(mode: Mode, lens: Lens) -> Bool { mode == :follow and lens is :c
 pub view Glass() {
   var size = canvas.unmeasured
   var closeup = Closeup(viewer.sight.frame)
-  var pointers = gestures.Pointers()
+  var presses = Presses()
 
   // The pixel where the ruler would be pinned next, or a line picked.
   var aim: Vector? = none
-
-  // Where the press began, if dragging it will pull the ruler out.
-  var drag_start: Point? = none
-
-  // The ruler's point under a press that hasn't left it. That's a click, even if it has slipped.
-  var held_point: Point? = none
 
   live camera = @closeup.camera(viewer.sight.frame, @size)
   live backdrop = meshes(@camera, @size) + seed_shadow(viewer.seed)
@@ -45,12 +38,8 @@ pub view Glass() {
 
   live aim_picture: List<Layer> = match @aim {
     some(pixel) if follower.is_following() => pick_pictures.aim(@camera.place(pixel))
-    some(pixel) => viewer.ruler.with_pin(point_at(pixel)).picture(opacity: 0.5)
+    some(pixel) => viewer.ruler.with_pin(rulers.point_under(pixel, @camera)).picture(opacity: 0.5)
     none => []
-  }
-
-  fn point_at(pixel: Vector) -> Point {
-    rulers.snap(@camera.place(pixel), snap_pixels / @camera.scale)
   }
 
   // A click, a tap and Enter all come here.
@@ -58,37 +47,31 @@ pub view Glass() {
     if follower.is_following() {
       follower.pick_near(@camera.place(pixel), pick_pixels / @camera.scale)
     } else {
-      viewer.pin_ruler(point_at(pixel))
+      viewer.pin_ruler(rulers.point_under(pixel, @camera))
     }
   }
 
   fn zoom_and_pan(motion: Motion) { @closeup.zoom_and_pan(motion, viewer.sight.frame, @size) }
 
-  // With nothing to pan, a drag measures. A finger's doesn't, since it may be scrolling the page.
   fn press(event: PointerEvent) {
-    claim if button_of(event) != :main { @drag_start is none }
+    claim if button_of(event) != :main { not @presses.may_measure() }
 
-    @pointers.press(event)
-    can_measure = not @closeup.is_zoomed() and button_of(event) == :main
-    point: Point? = if can_measure { point_at(pixel_of(event)) } else { none }
-    @drag_start = if event.touch { none } else { point }
-    @held_point = if @pointers.count() == 1 and not follower.is_following() { point } else { none }
+    @presses.begin(event, @camera, @closeup.is_zoomed(), follower.is_following())
   }
 
   fn move(event: PointerEvent) {
-    claim if old @drag_start is none or follows(old follower.mode, old viewer.lens) {
+    claim if not old @presses.may_measure() or follows(old follower.mode, old viewer.lens) {
       viewer.pin_ruler never called and viewer.put_ruler_away never called
     }
 
     @aim = pixel_of(event)
-    motion = @pointers.move(event) else return
-    if @held_point == point_at(pixel_of(event)) { return }
-    @held_point = none
-    if @drag_start is some(start) and not follower.is_following() {
-      viewer.put_ruler_away()
-      viewer.pin_ruler(start)
-    } else {
-      zoom_and_pan(motion)
+    drag = @presses.move(event, @camera, follower.is_following()) else return
+    match drag {
+      :measure(from) => {
+        viewer.put_ruler_away()
+        viewer.pin_ruler(from)
+      }
+      :pan(motion) => zoom_and_pan(motion)
     }
   }
 
@@ -98,18 +81,7 @@ pub view Glass() {
       viewer.pin_ruler never called and viewer.put_ruler_away never called
     }
 
-    is_tap = @pointers.lift(event)
-    has_stayed = @held_point.take() is not none
-    is_measuring = @drag_start.take() is not none and not follower.is_following()
-    if (is_tap or has_stayed or is_measuring) and button_of(event) == :main {
-      point_out(pixel_of(event))
-    }
-  }
-
-  fn cancel(event: PointerEvent) {
-    @pointers.cancel(event)
-    @held_point = none
-    @drag_start = none
+    if @presses.lift(event, follower.is_following()) { point_out(pixel_of(event)) }
   }
 
   // The keys move the crystal under a pin that stays in the middle.
@@ -145,9 +117,9 @@ pub view Glass() {
       on.pointermove={move(event)}
       on.pointerup={lift(event)}
       on.pointerleave={@aim = none}
-      on.pointercancel={cancel(event)}
+      on.pointercancel={@presses.cancel(event)}
       // On a Mac, Ctrl and the main button make a right-click, which only its menu gives away.
-      on.contextmenu={if not event.touch { cancel(event) }}
+      on.contextmenu={if not event.touch { @presses.cancel(event) }}
       on.wheel={
         event.prevent_default()
         zoom_and_pan(gestures.wheel(event, always_zooms: true))

@@ -1,7 +1,7 @@
 // The ruler, which measures part of a crystal and copies it to the workbench to be traced.
 import ./grid { Direction, Point }
 import ./layers { Ink, Layer, Line, marker_color }
-import ./plane { Vector, position }
+import ./plane { Camera, Vector, position }
 import ./recipes { line_lengths, stretch }
 
 pub data Span { from: Point, to: Point } where from != to
@@ -21,13 +21,20 @@ pub fn Ruler.with_pin(self, point: Point) -> Ruler {
 const longest_reach = 2.0
 
 // Motifs begin and end on the coarser grids, so a point of those wins if it's within `reach`.
-pub fn snap(place: Vector, reach: F64) -> Point {
+fn snap(place: Vector, reach: F64) -> Point {
   for spacing in line_lengths {
     point = plane.nearest_point(place, spacing: spacing)
     if (position(point) - place).length() <= min(reach, longest_reach) { return point }
   }
 
   plane.nearest_point(place)
+}
+
+const snap_pixels = 16.0
+
+// Where a pin at this pixel would go.
+pub fn point_under(pixel: Vector, camera: Camera) -> Point {
+  snap(camera.place(pixel), snap_pixels / camera.scale)
 }
 
 pub fn Span.reading(self) -> Text {
