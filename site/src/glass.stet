@@ -1,20 +1,18 @@
 // The glass of the chamber's window, where a crystal is zoomed, panned, measured and followed.
+// It passes each press, key and turn of the wheel on to the close-up, the ruler or the follower.
 import extra/gestures { Motion }
 import extra/zoomable/buttons
-import ./canvas { Canvas, pixel_of }
+import ./canvas { pixel_of }
 import ./closeups { Closeup }
 import ./follower { Mode }
-import ./layers { Layer }
 import ./lens_controls { LensControls }
 import ./lenses { Lens }
-import ./pick_pictures
 import ./plane { Vector }
 import ./pointer_buttons { button_of }
-import ./recipes { line_lengths }
 import ./rulers
 import ./surface { Surface }
 import ./viewer
-import ./window_pictures { meshes, seed_shadow }
+import ./window_canvases { WindowCanvases }
 import ./window_presses { Presses }
 
 const pick_pixels = 16.0
@@ -30,17 +28,6 @@ pub view Glass() {
   var aim: Vector? = none
 
   live camera = @closeup.camera(viewer.sight.frame, @size)
-  live backdrop = meshes(@camera, @size) + seed_shadow(viewer.seed)
-  live outlines = follower.pick.map(pick => pick_pictures.outlines(pick, @camera.scale)) else []
-  live halos = follower.pick.map(pick => {
-    pick_pictures.halos(follower.lit_lines, line_lengths[pick.generation], @camera.scale)
-  }) else []
-
-  live aim_picture: List<Layer> = match @aim {
-    some(pixel) if follower.is_following() => pick_pictures.aim(@camera.place(pixel))
-    some(pixel) => viewer.ruler.with_pin(rulers.point_under(pixel, @camera)).picture(opacity: 0.5)
-    none => []
-  }
 
   // A click, a tap and Enter all come here.
   fn point_out(pixel: Vector) {
@@ -125,26 +112,7 @@ pub view Glass() {
         zoom_and_pan(gestures.wheel(event, always_zooms: true))
       }
     >
-      <Canvas id="backdrop" layers={@backdrop} camera={@camera} size={edit @size}/>
-      <Canvas id="halos" layers={@halos} camera={@camera} size={edit @size}/>
-      <Canvas
-        id="crystal"
-        class="crystal"
-        role="img"
-        aria-label={
-          if viewer.lens == :yours { "What your recipe grows" } else { "The finished crystal" }
-        }
-        layers={viewer.sight.picture}
-        camera={@camera}
-        size={edit @size}
-      />
-      <Canvas id="outlines" layers={@outlines} camera={@camera} size={edit @size}/>
-      <Canvas
-        id="ruler"
-        layers={@aim_picture + viewer.ruler.picture()}
-        camera={@camera}
-        size={edit @size}
-      />
+      <WindowCanvases camera={@camera} aim={@aim} size={edit @size}/>
     </Surface>
     <div class="sill">
       <LensControls/>
