@@ -1,5 +1,7 @@
 import test_tabs { BrowserTab, css, open_tab }
-import ./player { bench_label, drag_on, go_to_chamber, grow_shape }
+import ./player {
+  bench_label, click_in_window, drag_on, go_to_chamber, grow_shape, open_laptop, text_of,
+}
 
 with test_tabs
 
@@ -9,6 +11,30 @@ test "a newcomer is told what to do, until they've done it" {
   grow_shape(tab, "Line")
   tab.click("Hint")
   expect not tab.is_visible(css(".nudge")) and not tab.is_visible(css("#preview p"))
+}
+
+test "the example in README.md runs as shown" {
+  set_time_limit(120s)
+  tab = open_laptop()
+  grow_shape(tab, "Line")
+  expect text_of(tab, "#caption") == "1 stroke grew into 125 visible lines."
+  click_in_window(tab, 0.0, 0.0)
+  expect text_of(tab, "#reading") == "Now click its other end."
+  click_in_window(tab, 27.0, 0.0)
+  expect text_of(tab, "#reading") == "27 steps east, the length of a seed’s stroke."
+
+  drag_on(tab, :bench, [(0, 0), (3, 0)])
+  tab.click("Try the lock")
+  expect tab.is_visible("The ice seed grows differently.")
+  tab.click(css("#verdict button", text: "Show where"))
+  expect text_of(tab, "#caption")
+    == "Yours has 98 missing (bright), 0 miscolored (beads) and 0 extra (dashed)."
+
+  for end in [(2, 1), (3, -1)] { drag_on(tab, :bench, [(2, 0), end]) }
+  expect text_of(tab, "#caption") == "Your recipe grows exactly this crystal."
+  tab.click("Try the lock")
+  expect tab.is_visible("Chamber 1 is open")
+  expect text_of(tab, "#score") == "1 seed grown · 2 tries at the lock · 0 hints"
 }
 
 test "the help opens and closes" {
